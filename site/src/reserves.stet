@@ -1,0 +1,61 @@
+// The drill's invented reserves, and how each one answers an order.
+import ./units { Power, Ticks, megawatts, seconds }
+
+// They run from slow and cheap to quick and dear. `limit` is in MW, `delay` is in seconds, `ramp`
+// is in MW a second, and `cost` is in dollars a call.
+pub table Reserve | title: Str   | kind: Str        | limit: Int | delay: Int | ramp: Int | cost: Int {
+  aldermoor       | "Aldermoor"  | "Biomass steam"  | 160        | 70         | 2         | 3_200
+  brackwater      | "Brackwater" | "Combined cycle" | 180        | 75         | 3         | 5_400
+  corran          | "Corran"     | "Undersea link"  | 140        | 80         | 4         | 7_000
+  dunmere         | "Dunmere"    | "Pumped hydro"   | 150        | 55         | 5         | 12_000
+  eastgate        | "Eastgate"   | "Gas turbine"    | 170        | 38         | 10        | 20_400
+  fennick         | "Fennick"    | "Battery"        | 130        | 15         | 26        | 26_000
+}
+
+// How long the reserve takes to climb from nothing to `amount` MW.
+pub fn Reserve.ramp_time(self, amount: Int) -> Ticks { megawatts(amount).ceil_div(@ramp) }
+
+// The last moment at which the reserve can be called and still deliver in full by the deadline.
+pub fn Reserve.last_call(self, deadline: Ticks) -> Ticks {
+  deadline - seconds(@delay) - @ramp_time(@limit)
+}
+
+// A call whose readback was confirmed. `amount` is the MW that was read back, right or wrong.
+pub data Order { reserve: Reserve, called_at: Ticks, confirmed_at: Ticks, amount: Size }
+
+// The order that a call at this moment leads to, if nothing holds it up and nothing is misheard.
+pub fn Reserve.order_at(self, called_at: Ticks) -> Order {
+  Order { reserve: self, called_at, confirmed_at: called_at, amount: @limit }
+}
+
+// A plant starts up as soon as it's called, but then holds at zero until it's confirmed.
+pub fn Order.ramps_from(self) -> Ticks { max(@called_at + seconds(@reserve.delay), @confirmed_at) }
+
+// The MW at which the plant levels off.
+pub fn Order.target(self) -> Int { min(@amount, @reserve.limit) }
+
+pub fn Order.levels_at(self) -> Ticks { @ramps_from() + @reserve.ramp_time(@target()) }
+
+pub fn Order.output(self, at: Ticks) -> Power {
+  claim if at <= @confirmed_at or at <= @called_at + seconds(@reserve.delay) { result == 0 }
+  claim 0 <= result <= megawatts(@reserve.limit)
+  claim result <= megawatts(@amount)
+
+  ((at - @ramps_from()) * @reserve.ramp).clamp(0, megawatts(@target()))
+}
+
+pub proof fn never_ramps_too_fast(order: Order, earlier: Ticks, later: Ticks) {
+  require earlier <= later
+  claim 0 <= order.output(later) - order.output(earlier) <= (later - earlier) * order.reserve.ramp
+}
+
+// The countdown is exact. A call that beats it delivers in full, provided that the right amount is
+// confirmed within the start delay, and a call that misses it never does.
+pub proof fn last_call_is_exact(order: Order, deadline: Ticks) {
+  spec reserve = order.reserve
+  spec is_in_time = order.called_at <= reserve.last_call(deadline)
+  spec is_prompt = order.confirmed_at <= order.called_at + seconds(reserve.delay)
+  spec is_full = order.output(deadline) == megawatts(reserve.limit)
+  claim if is_in_time and is_prompt and order.amount == reserve.limit { is_full }
+  claim if not is_in_time { not is_full }
+}

@@ -1,0 +1,21 @@
+test "the last calls for a deadline of three minutes" {
+  expect Reserve.all.map(reserve => reserve.last_call(1800)) == [300, 450, 650, 950, 1250, 1600]
+}
+
+test "a plant waits out its delay, ramps and levels off" {
+  order = Order { reserve: :dunmere, called_at: 100, confirmed_at: 160, amount: 150 }
+  expect [650, 651, 750, 950, 9000].map(at => order.output(at)) == [0, 5, 500, 1500, 1500]
+  expect order.levels_at() == 950
+}
+
+test "a late confirmation holds the ramp back" {
+  order = Order { reserve: :fennick, called_at: 0, confirmed_at: 400, amount: 130 }
+  expect [399, 400, 401, 450].map(at => order.output(at)) == [0, 0, 26, 1300]
+}
+
+test "a plant stops at the amount that was confirmed, or else at its limit" {
+  order = Reserve.fennick.order_at(0)
+  expect Order { ..order, amount: 113 }.output(9000) == 1130
+  expect Order { ..order, amount: 113 }.levels_at() == 194
+  expect Order { ..order, amount: 310 }.output(9000) == 1300
+}
