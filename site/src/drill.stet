@@ -1,0 +1,169 @@
+// One run of the procedure. It changes only by a tick of its clock or an action of the trainee's,
+// and every countdown and ramp is worked out from that one clock.
+import ./incidents { Incident }
+import ./reserves { Order, Reserve }
+import ./units { Power, Ticks, megawatts, seconds }
+
+// How long a plant takes to read an order back.
+pub const readback_time = seconds(4)
+
+// A call that's waiting to be confirmed. The plant reads back `amount` MW at `heard_at`.
+pub data Call {
+  reserve: Reserve,
+  called_at: Ticks,
+  amount: Size,
+  heard_at: Ticks,
+  is_repeat: Bool = false,
+}
+
+pub type Stage = confirming_loss | line_free | on_line(Call) | declared | abandoned
+
+pub type Action =
+  | confirm_loss(Int)
+  | call(Reserve)
+  | confirm_readback
+  | correct_readback
+  | declare
+  | abandon
+  | pause
+  | resume
+
+pub type Drill {
+  pub readonly incident: Incident,
+  pub readonly now: Ticks = 0,
+  pub readonly is_paused: Bool = false,
+  pub readonly stage: Stage = :confirming_loss,
+  pub readonly orders: Map<Reserve, Order> = Map(),
+}
+  claim every reserve, order in @orders { order.reserve == reserve }
+  claim if @stage is :on_line(call) { not @orders.has(call.reserve) }
+
+pub fn Drill.new(take incident: Incident) -> Drill {
+  claim result.orders.is_empty()
+
+  Drill { incident }
+}
+
+pub fn Drill.is_closed(self) -> Bool { @stage is :declared | :abandoned }
+
+pub fn Drill.is_running(self) -> Bool { not @is_paused and not @is_closed() }
+
+// What a reserve gives at a past or future moment, under the orders that are confirmed so far.
+pub fn Drill.output(self, reserve: Reserve, at: Ticks) -> Power {
+  claim if not @orders.has(reserve) { result == 0 }
+  claim 0 <= result <= megawatts(reserve.limit)
+
+  @orders.get(reserve)?.output(at) else 0
+}
+
+pub fn Drill.delivered(self, at: Ticks) -> Power {
+  Reserve.all.sum(reserve => @output(reserve, at))
+}
+
+pub fn Drill.is_covered(self, at: Ticks) -> Bool { @delivered(at) >= megawatts(@incident.loss()) }
+
+// Whether a readback has been heard, and is waiting for an answer.
+pub fn Drill.has_readback(self) -> Bool { @stage is :on_line(call) and call.heard_at <= @now }
+
+pub fn Drill.allows(self, action: Action) -> Bool {
+  if @is_closed() { return false }
+
+  match action {
+    :confirm_loss(_) => not @is_paused and @stage is :confirming_loss
+    :call(reserve) => not @is_paused and @stage is :line_free and not @orders.has(reserve)
+    :confirm_readback | :correct_readback => not @is_paused and @has_readback()
+    :declare => @is_covered(@now)
+    :abandon => true
+    :pause => not @is_paused
+    :resume => @is_paused
+  }
+}
+
+// Moves the clock on by a tenth of a second.
+pub fn Drill.tick(edit self) {
+  claim if old @is_paused or old @is_closed() {
+    identical(self, old self)
+  } else {
+    @now == old @now + 1
+  }
+
+  claim identical(@orders, old @orders) and @stage == old @stage
+  claim every reserve: Reserve {
+    0 <= @output(reserve, @now) - (old self).output(reserve, old @now) <= reserve.ramp
+  }
+
+  if not @is_running() { return }
+  @now += 1
+}
+
+// Does nothing if the action isn't allowed now.
+pub fn Drill.act(edit self, action: Action) {
+  spec before = old self
+  spec delivered = Reserve.all.sum(reserve => before.output(reserve, before.now))
+
+  // Recovery is declared only when she asks, and then exactly if the power covers the loss.
+  claim if not before.is_closed() {
+    (@stage is :declared) == (action is :declare and delivered >= megawatts(before.incident.loss()))
+  }
+
+  // An order comes only from confirming a readback that has been heard, and never changes.
+  claim every reserve: Reserve {
+    @orders.get(reserve) == before.orders.get(reserve)
+      or (action is :confirm_readback and is_confirmed_now(before, reserve, @orders.get(reserve)))
+  }
+
+  // No action moves the clock, or makes a reserve's output jump.
+  claim @now == before.now and identical(@incident, before.incident)
+  claim every reserve: Reserve { @output(reserve, @now) == before.output(reserve, @now) }
+  claim if before.is_closed() { identical(self, before) }
+
+  // A pause can't be used to get work done for free.
+  claim if before.is_paused and action is not :resume | :declare | :abandon {
+    identical(self, before)
+  }
+
+  if not @allows(action) { return }
+  match action {
+    :confirm_loss(amount) => @confirm_loss(amount)
+    :call(reserve) => @call(reserve)
+    :confirm_readback => @confirm_readback()
+    :correct_readback => @correct_readback()
+    :declare => @stage = :declared
+    :abandon => @stage = :abandoned
+    :pause => @is_paused = true
+    :resume => @is_paused = false
+  }
+}
+
+spec fn is_confirmed_now(drill: Drill, reserve: Reserve, order: Order?) -> Bool {
+  :on_line(call) = drill.stage else return false
+  call.reserve == reserve
+    and call.heard_at <= drill.now
+    and not drill.orders.has(reserve)
+    and order
+      == Order { reserve, called_at: call.called_at, confirmed_at: drill.now, amount: call.amount }
+}
+
+fn Drill.confirm_loss(edit self, amount: Int) {
+  if amount == @incident.loss() { @stage = :line_free }
+}
+
+fn Drill.call(edit self, reserve: Reserve) {
+  require not @orders.has(reserve)
+
+  amount = @incident.first_readback(reserve)
+  @stage = :on_line(Call { reserve, called_at: @now, amount, heard_at: @now + readback_time })
+}
+
+fn Drill.confirm_readback(edit self) {
+  :on_line(Call { reserve, called_at, amount, .. }) = @stage else return
+  @stage = :line_free
+  @orders[reserve] = Order { reserve, called_at, confirmed_at: @now, amount }
+}
+
+// The plant goes on starting up meanwhile, and gets it right the second time.
+fn Drill.correct_readback(edit self) {
+  :on_line(call) = @stage else return
+  heard_at = @now + readback_time
+  @stage = :on_line(Call { ..call, amount: call.reserve.limit, heard_at, is_repeat: true })
+}

@@ -1,0 +1,66 @@
+import ./rehearsal { begin, order, run }
+
+test "nobody can be called until the right loss is confirmed" {
+  var drill = begin(:runback)
+  drill.act(:confirm_loss(420))
+  expect not drill.allows(:call(:corran))
+  drill.act(:confirm_loss(610))
+  expect drill.allows(:call(:corran))
+}
+
+test "a plant that's left on the line gives nothing, and blocks other calls" {
+  var drill = begin(:single_trip)
+  drill.act(:confirm_loss(480))
+  drill.act(:call(:fennick))
+  run(edit drill, 39)
+  expect not drill.allows(:confirm_readback)
+  run(edit drill, 1)
+  expect drill.allows(:confirm_readback)
+  run(edit drill, 600)
+  expect drill.delivered(drill.now) == 0 and not drill.allows(:call(:corran))
+
+  drill.act(:confirm_readback)
+  run(edit drill, 10)
+  expect drill.delivered(drill.now) == 260
+  expect drill.allows(:call(:corran)) and not drill.allows(:call(:fennick))
+}
+
+test "a wrong amount is delivered unless it's corrected" (is_corrected: Bool) {
+  var drill = begin(:single_trip, slips: [(:dunmere, 115)])
+  drill.act(:confirm_loss(480))
+  drill.act(:call(:dunmere))
+  run(edit drill, 40)
+  if is_corrected { drill.act(:correct_readback) }
+  expect drill.has_readback() == not is_corrected
+  run(edit drill, 40)
+  drill.act(:confirm_readback)
+
+  // Either way, the start delay runs from the first call.
+  expect drill.delivered(560) == 50
+  expect drill.delivered(1800) == if is_corrected { 1500 } else { 1150 }
+}
+
+test "recovery can be declared from the very tick that the loss is covered" {
+  var drill = begin(:single_trip)
+  run(edit drill, 300)
+  drill.act(:confirm_loss(480))
+  for reserve in [Reserve.aldermoor, :brackwater, :corran] { order(edit drill, reserve) }
+  run(edit drill, 1349)
+  drill.act(:declare)
+  expect not drill.is_closed()
+
+  drill.tick()
+  drill.act(:pause)
+  drill.act(:declare)
+  expect drill.now == 1800 and drill.stage == :declared
+}
+
+test "a pause holds a readback that's on its way" {
+  var drill = begin(:single_trip)
+  drill.act(:confirm_loss(480))
+  drill.act(:call(:corran))
+  drill.act(:pause)
+  run(edit drill, 100)
+  drill.act(:resume)
+  expect drill.now == 0 and not drill.has_readback()
+}
