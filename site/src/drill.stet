@@ -1,6 +1,7 @@
 // One run of the procedure. It changes only by a tick of its clock or an action of the trainee's,
 // and every countdown and ramp is worked out from that one clock.
 import ./incidents { Incident }
+import ./journal { Activity, Event, Journal }
 import ./reserves { Order, Reserve }
 import ./units { Power, Ticks, megawatts, seconds }
 
@@ -34,7 +35,10 @@ pub type Drill {
   pub readonly is_paused: Bool = false,
   pub readonly stage: Stage = :confirming_loss,
   pub readonly orders: Map<Reserve, Order> = Map(),
+  pub readonly journal: Journal = Journal(),
 }
+  // The record accounts for every tick, and for nothing else.
+  claim @journal.spans.sum(span => span.length) == @now
   claim every reserve, order in @orders { order.reserve == reserve }
   claim if @stage is :on_line(call) { not @orders.has(call.reserve) }
 
@@ -61,6 +65,15 @@ pub fn Drill.delivered(self, at: Ticks) -> Power {
 }
 
 pub fn Drill.is_covered(self, at: Ticks) -> Bool { @delivered(at) >= megawatts(@incident.loss()) }
+
+// The MW at which the confirmed reserves will level off.
+pub fn Drill.ordered(self) -> Int { @orders.values().sum(order => order.target()) }
+
+pub fn Drill.call_on_line(self) -> Call? {
+  if @stage is :on_line(call) { call } else { none }
+}
+
+pub fn Drill.called_at(self, reserve: Reserve) -> Ticks? { @journal.time_of(:called(reserve)) }
 
 // Whether a readback has been heard, and is waiting for an answer.
 pub fn Drill.has_readback(self) -> Bool { @stage is :on_line(call) and call.heard_at <= @now }
@@ -93,7 +106,43 @@ pub fn Drill.tick(edit self) {
   }
 
   if not @is_running() { return }
+  for event in @missed_moments() { @journal.note(@now, event) }
+  activity = @activity()
+  @journal.spend_tick(activity)
   @now += 1
+  for event in @arrivals() { @journal.note(@now, event) }
+}
+
+fn Drill.activity(self) -> Activity {
+  if @is_covered(@now) { return :declaring }
+
+  match @stage {
+    :confirming_loss => :confirming
+    :on_line(_) if @has_readback() => :checking
+    :on_line(call) => if call.is_repeat { :repeating } else { :listening }
+    else => if @ordered() < @incident.loss() { :choosing } else { :waiting }
+  }
+}
+
+// The chances that are lost by letting this moment pass.
+fn Drill.missed_moments(self) -> List<Event> {
+  deadline = @incident.deadline()
+  var events = Reserve.all
+    .filter(reserve => reserve.last_call(deadline) == @now and @called_at(reserve) is none)
+    .map(reserve => Event.expired(reserve))
+  if @now == deadline and not @is_covered(@now) { events.push(:deadline_missed) }
+  events
+}
+
+// What has come about at this very moment.
+fn Drill.arrivals(self) -> List<Event> {
+  var events = List<Event>()
+  if @stage is :on_line(call) and call.heard_at == @now {
+    events.push(:read_back(call.reserve, call.amount))
+  }
+
+  if @is_covered(@now) and not @is_covered(@now - 1) { events.push(:covered) }
+  events
 }
 
 // Does nothing if the action isn't allowed now.
@@ -128,9 +177,9 @@ pub fn Drill.act(edit self, action: Action) {
     :call(reserve) => @call(reserve)
     :confirm_readback => @confirm_readback()
     :correct_readback => @correct_readback()
-    :declare => @stage = :declared
-    :abandon => @stage = :abandoned
-    :pause => @is_paused = true
+    :declare => @declare()
+    :abandon => @abandon()
+    :pause => @pause()
     :resume => @is_paused = false
   }
 }
@@ -145,7 +194,12 @@ spec fn is_confirmed_now(drill: Drill, reserve: Reserve, order: Order?) -> Bool 
 }
 
 fn Drill.confirm_loss(edit self, amount: Int) {
-  if amount == @incident.loss() { @stage = :line_free }
+  if amount == @incident.loss() {
+    @stage = :line_free
+    @journal.note(@now, :loss_confirmed(amount))
+  } else {
+    @journal.note(@now, :wrong_loss(amount))
+  }
 }
 
 fn Drill.call(edit self, reserve: Reserve) {
@@ -153,12 +207,14 @@ fn Drill.call(edit self, reserve: Reserve) {
 
   amount = @incident.first_readback(reserve)
   @stage = :on_line(Call { reserve, called_at: @now, amount, heard_at: @now + readback_time })
+  @journal.note(@now, :called(reserve))
 }
 
 fn Drill.confirm_readback(edit self) {
   :on_line(Call { reserve, called_at, amount, .. }) = @stage else return
   @stage = :line_free
   @orders[reserve] = Order { reserve, called_at, confirmed_at: @now, amount }
+  @journal.note(@now, :confirmed(reserve, amount))
 }
 
 // The plant goes on starting up meanwhile, and gets it right the second time.
@@ -166,4 +222,20 @@ fn Drill.correct_readback(edit self) {
   :on_line(call) = @stage else return
   heard_at = @now + readback_time
   @stage = :on_line(Call { ..call, amount: call.reserve.limit, heard_at, is_repeat: true })
+  @journal.note(@now, :corrected(call.reserve, call.amount))
+}
+
+fn Drill.declare(edit self) {
+  @stage = :declared
+  @journal.note(@now, :declared)
+}
+
+fn Drill.abandon(edit self) {
+  @stage = :abandoned
+  @journal.note(@now, :abandoned)
+}
+
+fn Drill.pause(edit self) {
+  @is_paused = true
+  @journal.note(@now, :paused)
 }

@@ -1,0 +1,59 @@
+// What happened in a drill, and what each of its ticks was spent on.
+import ./reserves { Reserve }
+import ./units { Ticks }
+
+// `is_own` marks the time in which the procedure was waiting for the trainee.
+pub table Activity | title: Str               | is_own: Bool {
+  confirming       | "Confirming the loss"    | true
+  choosing         | "Choosing reserves"      | true
+  listening        | "Waiting for readbacks"  | false
+  checking         | "Checking readbacks"     | true
+  repeating        | "Repeating orders"       | false
+  waiting          | "Waiting for the plants" | false
+  declaring        | "Covered but undeclared" | true
+}
+
+// The amounts are in MW.
+pub type Event =
+  | wrong_loss(amount: Int)
+  | loss_confirmed(amount: Int)
+  | called(reserve: Reserve)
+  | read_back(reserve: Reserve, amount: Int)
+  | confirmed(reserve: Reserve, amount: Int)
+  | corrected(reserve: Reserve, amount: Int)
+  | expired(reserve: Reserve)
+  | deadline_missed
+  | covered
+  | paused
+  | declared
+  | abandoned
+
+pub data Entry { at: Ticks, event: Event }
+
+// An unbroken stretch of one activity.
+pub data Span { activity: Activity, length: Ticks }
+
+pub type Journal { pub readonly entries: List<Entry> = [], pub readonly spans: List<Span> = [] }
+
+pub fn Journal.new() -> Journal { Journal {} }
+
+pub fn Journal.note(edit self, at: Ticks, event: Event) { @entries.push(Entry { at, event }) }
+
+pub fn Journal.spend_tick(edit self, activity: Activity) {
+  claim @spans.sum(span => span.length) == (old @spans).sum(span => span.length) + 1
+
+  if @spans.last()?.activity == activity {
+    @spans[@spans.size - 1].length += 1
+  } else {
+    @spans.push(Span { activity, length: 1 })
+  }
+}
+
+pub fn Journal.spent_on(self, activity: Activity) -> Ticks {
+  @spans.sum(span => if span.activity == activity { span.length } else { 0 })
+}
+
+// When this first happened, if it has.
+pub fn Journal.time_of(self, event: Event) -> Ticks? {
+  @entries.first_where(entry => entry.event == event)?.at
+}

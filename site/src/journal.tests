@@ -1,0 +1,38 @@
+import ./rehearsal { begin, order, run }
+
+test "each tick goes to what she was doing at the time" {
+  var drill = begin(:single_trip, slips: [(:aldermoor, 116)])
+  run(edit drill, 70)
+  drill.act(:confirm_loss(480))
+  run(edit drill, 30)
+  drill.act(:call(:aldermoor))
+  run(edit drill, 65)
+  drill.act(:correct_readback)
+  run(edit drill, 45)
+  drill.act(:confirm_readback)
+  order(edit drill, :brackwater)
+  order(edit drill, :corran)
+
+  // Aldermoor is the last to reach its limit, at 160 seconds.
+  run(edit drill, 1310)
+  expect drill.journal.time_of(:covered) == 1600
+  spent = Activity.all.map(activity => drill.journal.spent_on(activity))
+  expect spent == [70, 30, 120, 50, 40, 1290, 20]
+}
+
+test "only an uncalled reserve is noted as expired, and a missed deadline is noted once" {
+  var drill = begin(:short_notice)
+  drill.act(:confirm_loss(460))
+  run(edit drill, 150)
+  drill.act(:call(:corran))
+  run(edit drill, 2000)
+  expect drill.journal.entries.map(entry => (entry.at, entry.event)) == [
+    (0, :loss_confirmed(460)),
+    (150, :called(:corran)),
+    (190, :read_back(:corran, 140)),
+    (450, :expired(:dunmere)),
+    (750, :expired(:eastgate)),
+    (1100, :expired(:fennick)),
+    (1300, :deadline_missed),
+  ]
+}
