@@ -28,6 +28,9 @@ pub fn Reserve.order_at(self, called_at: Ticks) -> Order {
   Order { reserve: self, called_at, confirmed_at: called_at, amount: @limit }
 }
 
+// The most that the reserve can give this long after it's called.
+pub fn Reserve.reach(self, time: Ticks) -> Power { @order_at(0).output(time) }
+
 // A plant starts up as soon as it's called, but then holds at zero until it's confirmed.
 pub fn Order.ramps_from(self) -> Ticks { max(@called_at + seconds(@reserve.delay), @confirmed_at) }
 

@@ -1,0 +1,58 @@
+import ./incidents { Exercise }
+import ./rehearsal { begin, run }
+
+fn after_hesitating(exercise: Exercise, ticks: Ticks) -> Drill {
+  var drill = begin(exercise)
+  drill.act(:confirm_loss(drill.incident.loss()))
+  run(edit drill, ticks)
+  drill
+}
+
+fn order_at_once(edit drill: Drill, reserve: Reserve) {
+  drill.act(:call(reserve))
+  while not drill.has_readback() { drill.tick() }
+  drill.act(:confirm_readback)
+}
+
+// A slow model, which plays every sequence of calls through the drill itself.
+fn least_cost_by_playing(drill: Drill) -> Int? {
+  if drill.is_covered(drill.incident.deadline()) { return 0 }
+
+  var costs = List<Int>()
+  for reserve in Reserve.all {
+    if not drill.allows(:call(reserve)) { continue }
+    var next = copy drill
+    order_at_once(edit next, reserve)
+    if least_cost_by_playing(next) is some(rest) { costs.push(reserve.cost + rest) }
+  }
+
+  costs.min()
+}
+
+test "the price rises the moment that the cheapest reserve expires" {
+  expect cheapest(after_hesitating(:single_trip, 300))
+    == Plan { calls: [:aldermoor, :brackwater, :corran], cost: 15_600 }
+  expect cheapest(after_hesitating(:single_trip, 301))
+    == Plan { calls: [:aldermoor, :brackwater, :dunmere], cost: 20_600 }
+  expect cheapest(after_hesitating(:single_trip, 1000)) is none
+}
+
+test "a wrong readback changes the price only once it's confirmed" {
+  var drill = begin(:single_trip, slips: [(:aldermoor, 60)])
+  drill.act(:confirm_loss(480))
+  drill.act(:call(:aldermoor))
+  run(edit drill, 50)
+  expect cheapest(drill)?.cost == 15_600
+  drill.act(:confirm_readback)
+  expect cheapest(drill)?.cost == 27_600
+}
+
+test "the plan works, and no sequence of calls is cheaper" {
+  hesitation = each(0, 14, 33, 47, 61, 70, 88, 97)
+  var drill = after_hesitating(each(Exercise.all), hesitation * 10)
+  expect cheapest(drill)?.cost == least_cost_by_playing(drill)
+
+  plan = cheapest(drill) else return
+  for reserve in plan.calls { order_at_once(edit drill, reserve) }
+  expect drill.is_covered(drill.incident.deadline()) and cost_so_far(drill) == plan.cost
+}
