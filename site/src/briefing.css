@@ -1,0 +1,28 @@
+.start { gap: 1.25rem }
+
+.exercises {
+  display: grid;
+  grid-template-columns: repeat(4, 1fr);
+  gap: 0.75rem;
+}
+
+.exercise {
+  display: grid;
+  grid-template: auto 1fr auto / auto 1fr;
+  align-items: start;
+  gap: 0.4rem 0.6rem;
+  width: auto;
+  padding: 0.9rem 1rem;
+  border: 1px solid var(--border);
+  border-radius: var(--radius);
+  background: var(--card);
+  cursor: pointer;
+}
+
+.exercise:has(:checked) { border-color: var(--primary); box-shadow: 0 0 0 1px var(--primary) }
+.exercise span { grid-column: 1 / -1; color: var(--muted-foreground); font-size: 0.875rem }
+.exercise .figure { color: var(--foreground); font-size: 0.8rem }
+
+@media (width < 52rem) {
+  .exercises { grid-template-columns: 1fr 1fr }
+}

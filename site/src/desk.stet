@@ -1,0 +1,49 @@
+// The screen on which a drill is run.
+import icons { Icon }
+import ./drill { Drill }
+import ./session
+import ./units { clock, countdown }
+
+pub view Desk(drill: Drill) {
+  <main class="desk">
+    <TopBar drill={drill}/>
+  </main>
+}
+
+view TopBar(drill: Drill) {
+  time_left = drill.incident.deadline() - drill.now
+
+  <header class="top-bar" class.paused={drill.is_paused}>
+    <div class="name">
+      <h1>{drill.incident.exercise.title}</h1>
+      <p role="status">
+        if drill.is_paused {
+          "Paused. Every clock and ramp is frozen."
+        } else {
+          "Generator tripped. This is a drill."
+        }
+      </p>
+    </div>
+    <dl class="clocks">
+      <div><dt class="eyebrow">"Since trip"</dt><dd class="figure">{clock(drill.now)}</dd></div>
+      <div class.overdue={time_left < 0}>
+        <dt class="eyebrow">
+          if time_left < 0 { "Past deadline" } else { "To deadline" }
+        </dt>
+        <dd class="figure">
+          if time_left < 0 { "+{clock(-time_left)}" } else { {countdown(time_left)} }
+        </dd>
+      </div>
+    </dl>
+    <div class="controls">
+      <button
+        class="pause"
+        class.primary={drill.is_paused}
+        on.click={session.act(if drill.is_paused { :resume } else { :pause })}
+      >
+        <Icon name={if drill.is_paused { icons.play } else { icons.pause }}/>
+        if drill.is_paused { "Resume" } else { "Pause" }
+      </button>
+    </div>
+  </header>
+}

@@ -1,0 +1,51 @@
+// The drill that's on the screen, and the one task that moves its clock.
+import router
+import ./drill { Action, Drill }
+import ./incidents { Exercise }
+
+const tick_length = 100ms
+
+// After a longer gap than this the computer was asleep, and the trainee shouldn't pay for that.
+const longest_gap = 3s
+
+// This is none during the briefing.
+pub var current: Drill? = none
+
+live is_running = @current?.is_running() else false
+
+// With "?seed=7" in the address, everyone gets the same incident.
+pub fn start(exercise: Exercise) {
+  seed = router.query("seed")?.to_int() else Random.below(1_000_000_000)
+  @current = Drill(incidents.draw(exercise, seed))
+}
+
+pub fn act(action: Action) {
+  if edit @current is some(drill) { drill.act(action) }
+}
+
+fn tick() {
+  if edit @current is some(drill) { drill.tick() }
+}
+
+task keep_time {
+  run while @is_running
+
+  // Each tick is due at a fixed moment, so that late timers don't add up to a slow clock.
+  var due = Clock.monotonic() + tick_length
+  loop {
+    await sleep(due - Clock.monotonic())
+    now = Clock.monotonic()
+    if now - due > longest_gap { act(:pause) }
+    while due <= now {
+      tick()
+      due += tick_length
+    }
+  }
+}
+
+task pause_when_hidden {
+  loop {
+    await Window.wait_for(["visibilitychange"])
+    if not Window.is_visible() { act(:pause) }
+  }
+}
