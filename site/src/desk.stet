@@ -1,12 +1,14 @@
 // The screen on which a drill is run.
 import icons { Icon }
 import ./drill { Drill }
+import ./procedure { Procedure }
 import ./session
 import ./units { clock, countdown }
 
 pub view Desk(drill: Drill) {
   <main class="desk">
     <TopBar drill={drill}/>
+    <Procedure drill={drill}/>
   </main>
 }
 

@@ -50,6 +50,10 @@ pub fn Drill.new(take incident: Incident) -> Drill {
 
 pub fn Drill.is_closed(self) -> Bool { @stage is :declared | :abandoned }
 
+pub fn Drill.knows_loss(self) -> Bool {
+  @journal.time_of(:loss_confirmed(@incident.loss())) is not none
+}
+
 pub fn Drill.is_running(self) -> Bool { not @is_paused and not @is_closed() }
 
 // What a reserve gives at a past or future moment, under the orders that are confirmed so far.
@@ -113,7 +117,7 @@ pub fn Drill.tick(edit self) {
   for event in @arrivals() { @journal.note(@now, event) }
 }
 
-fn Drill.activity(self) -> Activity {
+pub fn Drill.activity(self) -> Activity {
   if @is_covered(@now) { return :declaring }
 
   match @stage {

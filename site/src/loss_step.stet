@@ -1,0 +1,63 @@
+// Step 1, in which the trainee reads the size of the loss off the meters.
+import ./drill { Drill }
+import ./incidents { Meter }
+import ./session
+import ./units { clock }
+
+pub view LossStep(drill: Drill) {
+  loss = drill.incident.loss()
+
+  if drill.journal.time_of(:loss_confirmed(loss)) is some(time) {
+    <p>"{loss} MW lost, confirmed at {clock(time)}."</p>
+  } else {
+    <p>"Read the meters, and enter the total that was lost."</p>
+    <ul class="meters" aria-label="Meters, before and after the trip">
+      for meter in drill.incident.meters { <Reading meter={meter}/> }
+    </ul>
+    <LossForm drill={drill}/>
+  }
+}
+
+view Reading(meter: Meter) {
+  <li class.fallen={meter.after < meter.before}>
+    <span>{meter.unit}</span>
+    <span class="gauge"><span style.width="{meter.after * 100 / meter.before}%"></span></span>
+    <span class="figure">"{meter.before} → {meter.after} MW"</span>
+  </li>
+}
+
+view LossForm(drill: Drill) {
+  var typed = ""
+  var problem = ""
+
+  fn submit() {
+    amount = @typed.lower_ascii().replace("mw", "").trim().to_int() else {
+      @problem = "Enter the loss as a whole number of MW."
+      return
+    }
+
+    session.act(:confirm_loss(amount))
+
+    // The form goes away if she was right, so this is only seen if she wasn't.
+    @problem = "The meters don't show {amount} MW lost. Add up every drop."
+    @typed = ""
+    Window.focus("loss")
+  }
+
+  <form on.submit={submit()}>
+    <input
+      id="loss"
+      class="figure"
+      aria-label="Loss in MW"
+      placeholder="MW lost"
+      inputmode="numeric"
+      autocomplete="off"
+      maxlength="8"
+      autofocus={not drill.is_paused}
+      disabled={drill.is_paused}
+      value={edit @typed}
+    />
+    <button class="primary" disabled={drill.is_paused}>"Confirm loss"</button>
+  </form>
+  if not @problem.is_empty() { <p class="problem" role="alert">{@problem}</p> }
+}

@@ -1,0 +1,70 @@
+// The numbered procedure, which is where the trainee does everything but choose reserves.
+import icons { Icon }
+import ./drill { Drill }
+import ./loss_step { LossStep }
+
+table Step  | title: Str {
+  loss      | "Confirm the loss"
+  calls     | "Call reserves"
+  readbacks | "Check each readback"
+  recovery  | "Declare recovery"
+}
+
+// Steps 2 and 3 take turns until enough has been ordered.
+fn current_step(drill: Drill) -> Step {
+  match drill.activity() {
+    :confirming => :loss
+    :choosing => :calls
+    :listening | :checking | :repeating => :readbacks
+    :waiting | :declaring => :recovery
+  }
+}
+
+fn is_done(step: Step, drill: Drill) -> Bool {
+  has_enough = drill.ordered() >= drill.incident.loss()
+  match step {
+    :loss => drill.knows_loss()
+    :calls => has_enough
+    :readbacks => has_enough and drill.call_on_line() is none
+    :recovery => drill.stage is :declared
+  }
+}
+
+pub view Procedure(drill: Drill) {
+  <ol class="procedure panel" aria-label="Procedure">
+    <Item step={:loss} drill={drill}><LossStep drill={drill}/></Item>
+    <Item step={:calls} drill={drill}><p>{calling_advice(drill)}</p></Item>
+  </ol>
+}
+
+view Item(step: Step, drill: Drill, children: view()) {
+  is_current = step == current_step(drill)
+
+  <li
+    class="step-{step.name}"
+    class.done={is_done(step, drill)}
+    aria-current={if is_current { "step" } else { "false" }}
+  >
+    <span class="marker figure">{Int(step) + 1}</span>
+    <h2>
+      {step.title}
+      if is_done(step, drill) {
+        <Icon name={icons.check}/><span class="sr-only">" (done)"</span>
+      }
+    </h2>
+    <div class="body">children()</div>
+  </li>
+}
+
+fn calling_advice(drill: Drill) -> Text {
+  if not drill.knows_loss() { return "Call enough to cover the loss, one plant at a time." }
+
+  missing = drill.incident.loss() - drill.ordered()
+  if missing > 0 {
+    "{drill.ordered()} MW is confirmed. Call {missing} MW more, before the countdowns run out."
+  } else if drill.is_covered(drill.incident.deadline()) {
+    "{drill.ordered()} MW is confirmed, which covers the loss in time."
+  } else {
+    "{drill.ordered()} MW is confirmed, but not enough of it by the deadline."
+  }
+}
