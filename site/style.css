@@ -46,3 +46,23 @@ button.large { min-height: 2.9rem; padding-inline: 1.4rem; font-size: 1rem }
 .sheet-page h1 { font-size: clamp(1.9rem, 5vw, 2.9rem); line-height: 1.1; outline: none }
 .sheet-page h2 { padding-top: 0.75rem; border-top: 2px solid var(--foreground); font-size: 1.45rem }
 .lead { max-width: 46rem; font-size: 1.1rem; line-height: 1.5 }
+
+/* Each reserve has one color, wherever it's drawn. */
+.aldermoor { --tone: light-dark(#2f7a45, #6cc487) }
+.brackwater { --tone: light-dark(#0f7682, #4cc3cf) }
+.corran { --tone: light-dark(#3563b8, #85a9f2) }
+.dunmere { --tone: light-dark(#7250b3, #b79af0) }
+.eastgate { --tone: light-dark(#a83f7d, #ec8fc4) }
+.fennick { --tone: light-dark(#ad5316, #f0a268) }
+
+.letter {
+  display: inline-grid;
+  flex: none;
+  place-items: center;
+  width: 1.6rem;
+  height: 1.6rem;
+  border-radius: 4px;
+  background: var(--tone);
+  color: var(--card);
+  font: 700 0.85rem var(--font-figure);
+}

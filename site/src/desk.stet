@@ -1,5 +1,6 @@
 // The screen on which a drill is run.
 import icons { Icon }
+import ./board { Board }
 import ./drill { Drill }
 import ./procedure { Procedure }
 import ./session
@@ -9,6 +10,7 @@ pub view Desk(drill: Drill) {
   <main class="desk">
     <TopBar drill={drill}/>
     <Procedure drill={drill}/>
+    <Board drill={drill}/>
   </main>
 }
 

@@ -12,6 +12,8 @@ pub table Reserve | title: Str   | kind: Str        | limit: Int | delay: Int | 
   fennick         | "Fennick"    | "Battery"        | 130        | 15         | 26        | 26_000
 }
 
+pub fn Reserve.letter(self) -> Text { @title.first_bytes(1) }
+
 // How long the reserve takes to climb from nothing to `amount` MW.
 pub fn Reserve.ramp_time(self, amount: Int) -> Ticks { megawatts(amount).ceil_div(@ramp) }
 

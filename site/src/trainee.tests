@@ -20,3 +20,8 @@ pub fn enter_loss(tab: BrowserTab, typed: Str) {
 }
 
 pub fn step_shown(tab: BrowserTab) -> Text { tab.texts(css("[aria-current=step] h2")).join("|") }
+
+// What the board says of a reserve, as in "0:30, left to call".
+pub fn state_of(tab: BrowserTab, reserve: Str) -> Text {
+  tab.texts(css(".reserve.{reserve} .state > *")).join(", ")
+}

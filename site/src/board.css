@@ -1,0 +1,38 @@
+/* Every row shares these columns, so that one time axis runs down the middle of the board. */
+.board { display: grid; grid-template-columns: 16rem minmax(0, 1fr) 12.5rem; overflow: clip }
+.board > div { display: grid; grid-column: 1 / -1; grid-template-columns: subgrid }
+.reserve { min-height: 3.6rem; border-top: 1px solid var(--border) }
+
+.about {
+  display: grid;
+  grid-template-columns: auto 1fr;
+  align-content: center;
+  align-items: center;
+  column-gap: 0.6rem;
+  padding-inline: 1rem 0.75rem;
+  white-space: nowrap;
+}
+
+.about .letter { grid-row: span 2 }
+h3 { display: flex; justify-content: space-between; align-items: baseline; gap: 0.5rem; font: 600 0.95rem var(--font-sans) }
+h3 span { font-size: 0.85rem; font-weight: 400 }
+.about p, .state span { color: var(--muted-foreground); font-size: 0.75rem }
+.about b { color: var(--foreground); font-size: 0.85rem }
+
+.side {
+  grid-column: -2;
+  display: flex;
+  justify-content: space-between;
+  align-items: center;
+  gap: 0.4rem;
+  padding-inline: 1rem;
+}
+
+.state { display: grid; line-height: 1.25; white-space: nowrap }
+.state strong { font-size: 1.25rem }
+.called .state strong { color: var(--tone) }
+.urgent { background: color-mix(in srgb, var(--caution) 13%, var(--card)) }
+.urgent .state strong { color: var(--caution) }
+.reserve.expired { --tone: var(--muted-foreground); color: var(--muted-foreground) }
+.expired .about b { color: inherit; text-decoration: line-through }
+.expired .state strong { color: var(--alarm); font-size: 1rem }
