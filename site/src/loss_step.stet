@@ -37,8 +37,8 @@ view LossForm(drill: Drill) {
     }
 
     session.act(:confirm_loss(amount))
+    if amount == drill.incident.loss() { return }
 
-    // The form goes away if she was right, so this is only seen if she wasn't.
     @problem = "The meters don't show {amount} MW lost. Add up every drop."
     @typed = ""
     Window.focus("loss")

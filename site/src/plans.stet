@@ -47,7 +47,7 @@ fn search(plan: Plan, uncalled: [Reserve], missing: Power, time_left: Ticks, edi
 
   if uncalled.sum(reserve => reserve.reach(time_left)) < missing { return }
   for reserve in uncalled {
-    longer = Plan { calls: plan.calls + [reserve], cost: plan.cost + reserve.cost }
+    longer = Plan { calls: copy plan.calls + [reserve], cost: plan.cost + reserve.cost }
     others = uncalled.filter(other => other != reserve)
     search(longer, others, missing - reserve.reach(time_left), time_left - readback_time, edit best)
   }
