@@ -2,6 +2,8 @@
 import icons { Icon }
 import ./drill { Drill }
 import ./loss_step { LossStep }
+import ./readback_step { ReadbackStep }
+import ./recovery_step { RecoveryStep }
 
 table Step  | title: Str {
   loss      | "Confirm the loss"
@@ -34,6 +36,8 @@ pub view Procedure(drill: Drill) {
   <ol class="procedure panel" aria-label="Procedure">
     <Item step={:loss} drill={drill}><LossStep drill={drill}/></Item>
     <Item step={:calls} drill={drill}><p>{calling_advice(drill)}</p></Item>
+    <Item step={:readbacks} drill={drill}><ReadbackStep drill={drill}/></Item>
+    <Item step={:recovery} drill={drill}><RecoveryStep drill={drill}/></Item>
   </ol>
 }
 

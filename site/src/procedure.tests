@@ -1,5 +1,7 @@
 import test_tabs { css, role, wait }
-import ./trainee { step_shown, enter_loss, start }
+import ./trainee {
+  bad_line, call_and_confirm, call_the_cheapest, enter_loss, start, state_of, step_shown,
+}
 
 with test_tabs
 
@@ -28,4 +30,59 @@ test "a half-typed loss outlasts a pause, and can't be confirmed during it" {
   expect tab.is_disabled("Confirm loss")
   tab.click("Resume")
   expect tab.value("Loss in MW") == "48" and tab.is_focused("Loss in MW")
+}
+
+test "she catches one wrong readback, and is held to another that she misses" {
+  tab = start(seed: bad_line)
+  enter_loss(tab, "480")
+  tab.click("Call Aldermoor")
+  wait(3.9s)
+  expect step_shown(tab) == "Check each readback"
+  expect tab.texts(css("q")) == ["Aldermoor, raise to 160 MW."]
+  expect tab.is_disabled("That's correct") and tab.is_disabled("Wrong amount")
+  wait(100ms)
+  expect tab.texts(css(".heard q")) == ["Understood, raising to 106 MW."]
+
+  tab.click("Wrong amount")
+  wait(4s)
+  expect tab.texts(css("q")) == ["Negative. I say again, 160 MW.", "Understood, raising to 160 MW."]
+  tab.click("That's correct")
+  call_and_confirm(tab, "Brackwater")
+  expect tab.texts(css(".missed"))
+    == ["You confirmed 80 MW from Brackwater, but had asked for 180."]
+  expect tab.is_visible("240 MW is confirmed. Call 240 MW more, before the countdowns run out.")
+
+  wait(3m)
+  expect state_of(tab, "aldermoor") == "160 MW, steady"
+  expect state_of(tab, "brackwater") == "80 MW, steady"
+}
+
+test "recovery can be declared from the moment that the power covers the loss" {
+  tab = start()
+  call_the_cheapest(tab)
+  expect step_shown(tab) == "Declare recovery"
+  expect tab.is_visible("480 MW is confirmed, which covers the loss in time.")
+  wait(134.9s)
+  expect tab.is_disabled(role(:button, "Declare recovery"))
+  wait(100ms)
+  expect tab.is_enabled(role(:button, "Declare recovery"))
+}
+
+test "a pause freezes the clocks, the countdowns, the ramps and a readback together" {
+  tab = start()
+  call_the_cheapest(tab)
+  wait(68s)
+  tab.click("Call Fennick")
+  wait(2s)
+  tab.click("Pause")
+  frozen = tab.screen()
+  wait(5m)
+  expect tab.screen() == frozen
+
+  tab.click("Resume")
+  wait(1s)
+  expect tab.texts(css(".clocks dd")) == ["1:36", "1:24"] and tab.is_disabled("That's correct")
+  expect state_of(tab, "aldermoor") == "32 MW, ramping"
+  expect state_of(tab, "corran") == "0 MW, ramps in 0:04.0"
+  expect state_of(tab, "eastgate") == "0:29, left to call"
 }

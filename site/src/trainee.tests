@@ -25,3 +25,19 @@ pub fn step_shown(tab: BrowserTab) -> Text { tab.texts(css("[aria-current=step] 
 pub fn state_of(tab: BrowserTab, reserve: Str) -> Text {
   tab.texts(css(".reserve.{reserve} .state > *")).join(", ")
 }
+
+// Calls a plant, and confirms whatever it read back five seconds later.
+pub fn call_and_confirm(tab: BrowserTab, plant: Str) {
+  tab.click("Call {plant}")
+  wait(5s)
+  tab.click("That's correct")
+}
+
+// Calls the three cheapest plants at 0:10, 0:15 and 0:20, and returns at 0:25. They ramp from 1:20,
+// 1:30 and 1:40, and level off at 2:40, 2:30 and 2:15.
+pub fn call_the_cheapest(tab: BrowserTab) {
+  wait(7s)
+  enter_loss(tab, "480")
+  wait(3s)
+  for plant in ["Aldermoor", "Brackwater", "Corran"] { call_and_confirm(tab, plant) }
+}
