@@ -1,27 +1,33 @@
 // The reserves, each with its countdown and the button that calls it.
 import ./drill { Drill }
+import ./plots { Lane, PowerChart }
 import ./reserves { Reserve }
 import ./session
+import ./shapes { Axis }
 import ./standing { Standing }
 import ./units { countdown, dollars, seconds, whole_megawatts }
 
 const urgent_time = seconds(10)
 
 pub view Board(drill: Drill) {
+  axis = Axis { now: drill.now, deadline: drill.incident.deadline() }
+
   <section class="board panel" aria-label="Reserves">
-    for reserve in Reserve.all { <Row reserve={reserve} drill={drill}/> }
+    <div class="overview"><div></div><PowerChart drill={drill} axis={axis}/></div>
+    for reserve in Reserve.all { <Row reserve={reserve} drill={drill} axis={axis}/> }
   </section>
 }
 
-view Row(reserve: Reserve, drill: Drill) {
+view Row(reserve: Reserve, drill: Drill, axis: Axis) {
   state = standing.of(drill, reserve)
   (headline, detail) = describe(state)
+  called_at = drill.called_at(reserve)
 
   <div
     class="reserve {reserve.name}"
     class.expired={state is :expired(_)}
     class.urgent={state is :open(time_left) and time_left < urgent_time}
-    class.called={drill.called_at(reserve) is not none}
+    class.called={called_at is not none}
     role="group"
     aria-label={reserve.title}
   >
@@ -30,9 +36,10 @@ view Row(reserve: Reserve, drill: Drill) {
       <h3>{reserve.title} <span class="figure">{dollars(reserve.cost)}</span></h3>
       <p><b>"{reserve.limit} MW"</b> " · {reserve.delay} s delay · {reserve.ramp} MW/s"</p>
     </div>
+    <Lane reserve={reserve} axis={axis} called_at={called_at} order={drill.orders.get(reserve)}/>
     <div class="side">
       <p class="state"><strong class="figure">{headline}</strong><span>{detail}</span></p>
-      if drill.called_at(reserve) is none {
+      if called_at is none {
         <button
           aria-label="Call {reserve.title}"
           disabled={not drill.allows(:call(reserve))}
