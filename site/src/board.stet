@@ -1,6 +1,7 @@
 // The reserves, each with its countdown and the button that calls it.
 import ./drill { Drill }
 import ./plots { Lane, PowerChart }
+import ./readouts { CostReadout, PowerReadout }
 import ./reserves { Reserve }
 import ./session
 import ./shapes { Axis }
@@ -13,7 +14,11 @@ pub view Board(drill: Drill) {
   axis = Axis { now: drill.now, deadline: drill.incident.deadline() }
 
   <section class="board panel" aria-label="Reserves">
-    <div class="overview"><div></div><PowerChart drill={drill} axis={axis}/></div>
+    <div class="overview">
+      <PowerReadout drill={drill}/>
+      <PowerChart drill={drill} axis={axis}/>
+      <CostReadout drill={drill}/>
+    </div>
     for reserve in Reserve.all { <Row reserve={reserve} drill={drill} axis={axis}/> }
   </section>
 }

@@ -7,11 +7,11 @@ test "the clocks start with the drill, and use the chosen exercise's deadline" {
   wait(5s)
   tab.click("Short notice")
   tab.click("Start the drill")
-  expect tab.texts(css(".clocks dd")) == ["0:00", "2:10"]
+  expect tab.texts(css(".clocks dd")) == ["0:00", "2:20"]
   wait(12.5s)
-  expect tab.texts(css(".clocks dd")) == ["0:12", "1:58"]
-  wait(2m)
-  expect tab.texts(css(".clocks dd")) == ["2:12", "+0:02"]
+  expect tab.texts(css(".clocks dd")) == ["0:12", "2:08"]
+  wait(130s)
+  expect tab.texts(css(".clocks dd")) == ["2:22", "+0:02"]
 }
 
 test "leaving the tab pauses the drill until she resumes it" {

@@ -7,7 +7,7 @@ import ./units { Ticks, seconds }
 pub table Exercise | title: Str         | deadline: Int | summary: Str {
   single_trip      | "Single trip"      | 180           | "One unit drops to zero."
   runback          | "Trip and runback" | 170           | "One unit trips, and drags its twin down."
-  short_notice     | "Short notice"     | 130           | "The cheapest plants can only give part."
+  short_notice     | "Short notice"     | 140           | "The cheapest plants can only give part."
   unannounced      | "Unannounced"      | 180           | "A different loss every time."
 }
 
@@ -49,7 +49,7 @@ fn draw_drops(exercise: Exercise, edit rng: random.Rng) -> List<Int> {
   match exercise {
     :single_trip => [0, 480, 0, 0]
     :runback => [0, 0, 420, 190]
-    :short_notice => [0, 0, 0, 460]
+    :short_notice => [540, 0, 0, 0]
     :unannounced => {
       var drops = List.filled(generators.size, 0)
       tripped = rng.below(generators.size)

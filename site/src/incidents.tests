@@ -1,7 +1,7 @@
 test "each set exercise has its own loss" (seed: Int) {
   expect draw(:single_trip, seed).loss() == 480
   expect draw(:runback, seed).loss() == 610
-  expect draw(:short_notice, seed).loss() == 460
+  expect draw(:short_notice, seed).loss() == 540
 }
 
 test "an unannounced loss has one tripped unit, and the reserves can cover it" (seed: Int) {

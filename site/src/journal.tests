@@ -22,17 +22,18 @@ test "each tick goes to what she was doing at the time" {
 
 test "only an uncalled reserve is noted as expired, and a missed deadline is noted once" {
   var drill = begin(:short_notice)
-  drill.act(:confirm_loss(460))
-  run(edit drill, 150)
+  drill.act(:confirm_loss(540))
+  run(edit drill, 250)
   drill.act(:call(:corran))
   run(edit drill, 2000)
   expect drill.journal.entries.map(entry => (entry.at, entry.event)) == [
-    (0, :loss_confirmed(460)),
-    (150, :called(:corran)),
-    (190, :read_back(:corran, 140)),
-    (450, :expired(:dunmere)),
-    (750, :expired(:eastgate)),
-    (1100, :expired(:fennick)),
-    (1300, :deadline_missed),
+    (0, :loss_confirmed(540)),
+    (50, :expired(:brackwater)),
+    (250, :called(:corran)),
+    (290, :read_back(:corran, 140)),
+    (550, :expired(:dunmere)),
+    (850, :expired(:eastgate)),
+    (1200, :expired(:fennick)),
+    (1400, :deadline_missed),
   ]
 }

@@ -1,5 +1,6 @@
 // What a drill has cost, and the least that recovering by the deadline can still cost.
 import ./drill { Drill, readback_time }
+import ./incidents { Incident }
 import ./reserves { Order, Reserve }
 import ./units { Power, Ticks, megawatts }
 
@@ -35,6 +36,11 @@ pub fn cheapest(drill: Drill) -> Plan? {
     edit best,
   )
   best
+}
+
+// The cheapest plan at the moment of the trip.
+pub fn ideal(incident: Incident) -> Plan {
+  cheapest(Drill(incident)) else panic("this incident can't be recovered from in time")
 }
 
 // Tries every way to carry on from `plan`. Their order matters, since each call takes up the line.

@@ -56,3 +56,19 @@ test "the plan works, and no sequence of calls is cheaper" {
   for reserve in plan.calls { order_at_once(edit drill, reserve) }
   expect drill.is_covered(drill.incident.deadline()) and cost_so_far(drill) == plan.cost
 }
+
+test "a person who takes 12 seconds over the loss and 7 over each call can match the ideal" (
+  exercise: Exercise,
+  seed: Int,
+) {
+  var drill = Drill(Incident { ..incidents.draw(exercise, seed), slips: Map() })
+  calls = ideal(drill.incident).calls
+  run(edit drill, 120)
+  drill.act(:confirm_loss(drill.incident.loss()))
+  for reserve in calls {
+    order_at_once(edit drill, reserve)
+    run(edit drill, 30)
+  }
+
+  expect drill.is_covered(drill.incident.deadline())
+}
