@@ -13,7 +13,8 @@
 }
 
 body { background: var(--paper) }
-dl, dd, figure { margin: 0 }
+h1, h2, h3, p, dl, dd, figure { margin: 0 }
+h2 { font-family: var(--font-heading) }
 
 .figure { font-family: var(--font-figure); font-variant-numeric: tabular-nums }
 

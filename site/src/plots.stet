@@ -12,7 +12,7 @@ pub view Lane(reserve: Reserve, axis: Axis, called_at: Ticks? = none, order: Ord
   shown = order else Order { ..reserve.order_at(called_at else axis.now), confirmed_at: axis.now }
   last_call = reserve.last_call(axis.deadline)
 
-  <div class="plot lane {reserve.name}">
+  <div class="plot lane">
     <Drawing axis={axis} top={lane_top}>
       <polygon
         class={if order is none { "possible" } else { "due" }}

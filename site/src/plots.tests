@@ -7,14 +7,14 @@ fn points(tab: BrowserTab, selector: Str) -> Text? { tab.attribute(css(selector)
 
 test "an uncalled ramp slides with the clock, and tops out on the deadline at its last call" {
   tab = start()
-  expect points(tab, ".lane.aldermoor .possible") == "700,0 1500,1600 2000,1600 2000,0"
+  expect points(tab, ".reserve.aldermoor .possible") == "700,0 1500,1600 2000,1600 2000,0"
   wait(10s)
-  expect tab.attribute(css(".lane.aldermoor .window"), "style") == "left: 5%; width: 10%;"
+  expect tab.attribute(css(".reserve.aldermoor .window"), "style") == "left: 5%; width: 10%;"
   wait(20s)
-  expect points(tab, ".lane.aldermoor .possible") == "1000,0 1800,1600 2000,1600 2000,0"
-  expect tab.attribute(css(".lane.aldermoor .deadline"), "x1") == "1800"
-  expect tab.attribute(css(".lane.aldermoor .now"), "x1") == "300"
-  expect tab.attribute(css(".lane.aldermoor .last-call"), "style") == "left: 15%;"
+  expect points(tab, ".reserve.aldermoor .possible") == "1000,0 1800,1600 2000,1600 2000,0"
+  expect tab.attribute(css(".reserve.aldermoor .deadline"), "x1") == "1800"
+  expect tab.attribute(css(".reserve.aldermoor .now"), "x1") == "300"
+  expect tab.attribute(css(".reserve.aldermoor .last-call"), "style") == "left: 15%;"
 }
 
 test "a call pins the ramp, but only for its start delay unless it's confirmed" {
@@ -22,13 +22,13 @@ test "a call pins the ramp, but only for its start delay unless it's confirmed" 
   enter_loss(tab, "480")
   tab.click("Call Fennick")
   wait(10s)
-  expect points(tab, ".lane.fennick .possible") == "150,0 200,1300 2000,1300 2000,0"
+  expect points(tab, ".reserve.fennick .possible") == "150,0 200,1300 2000,1300 2000,0"
   wait(10s)
-  expect points(tab, ".lane.fennick .possible") == "200,0 250,1300 2000,1300 2000,0"
+  expect points(tab, ".reserve.fennick .possible") == "200,0 250,1300 2000,1300 2000,0"
   tab.click("That's correct")
   wait(2s)
-  expect points(tab, ".lane.fennick .due") == "200,0 250,1300 2000,1300 2000,0"
-  expect points(tab, ".lane.fennick .delivered") == "200,0 220,520 220,0"
+  expect points(tab, ".reserve.fennick .due") == "200,0 250,1300 2000,1300 2000,0"
+  expect points(tab, ".reserve.fennick .delivered") == "200,0 220,520 220,0"
 }
 
 test "the chart stacks the confirmed reserves against the loss" {
