@@ -1,4 +1,5 @@
 import test_tabs { css, open_tab, wait }
+import ./trainee { call_the_cheapest, start, state_of }
 
 with test_tabs
 
@@ -26,4 +27,28 @@ test "leaving the tab pauses the drill until she resumes it" {
   tab.click("Resume")
   wait(2s)
   expect tab.texts(css(".clocks dd")) == ["0:05", "2:55"]
+}
+
+test "fast-forward hurries the clock and the ramps alike, and stops when the loss is covered" {
+  tab = start()
+  expect not tab.is_visible("Fast-forward")
+  call_the_cheapest(tab)
+  wait(300ms)
+  tab.click("Fast-forward")
+  wait(7s)
+  expect tab.texts(css(".clocks dd")) == ["1:35", "1:25"]
+  expect state_of(tab, "aldermoor") == "30 MW, ramping"
+  wait(7.4s)
+  expect tab.texts(css(".clocks dd")) == ["2:40", "0:20"] and not tab.is_visible("Fast-forward")
+}
+
+test "a pause ends the fast-forward" {
+  tab = start()
+  call_the_cheapest(tab)
+  tab.click("Fast-forward")
+  wait(1s)
+  tab.click("Pause")
+  tab.click("Resume")
+  wait(1s)
+  expect tab.texts(css(".clocks dd")) == ["0:36", "2:24"]
 }

@@ -1,4 +1,5 @@
 // Step 4, in which the trainee waits for the power and then declares recovery.
+import icons { Icon }
 import ./drill { Drill }
 import ./session
 
@@ -16,5 +17,15 @@ pub view RecoveryStep(drill: Drill) {
     <button class.primary={can_declare} disabled={not can_declare} on.click={session.act(:declare)}>
       "Declare recovery"
     </button>
+    if session.can_hurry {
+      <button
+        aria-label="Fast-forward"
+        aria-pressed={session.is_fast}
+        on.click={session.toggle_speed()}
+      >
+        <Icon name={icons.fast_forward}/>
+        if session.is_fast { "×{session.fast_speed} speed" } else { "Fast-forward" }
+      </button>
+    }
   </div>
 }

@@ -8,8 +8,15 @@ const tick_length = 100ms
 // After a longer gap than this the computer was asleep, and the trainee shouldn't pay for that.
 const longest_gap = 3s
 
+pub const fast_speed = 10
+
 // This is none during the briefing.
 pub var current: Drill? = none
+
+pub var is_fast = false
+
+// Only time in which she has nothing to do can be hurried.
+pub live can_hurry = @is_running and @current?.activity() == :waiting
 
 live is_running = @current?.is_running() else false
 
@@ -21,10 +28,19 @@ pub fn start(exercise: Exercise) {
 
 pub fn act(action: Action) {
   if edit @current is some(drill) { drill.act(action) }
+  if not @can_hurry { @is_fast = false }
 }
 
-fn tick() {
-  if edit @current is some(drill) { drill.tick() }
+pub fn toggle_speed() { @is_fast = @can_hurry and not @is_fast }
+
+// Real time returns at the very tick that the loss is covered, so that her reaction is timed
+// fairly.
+fn advance() {
+  for _ in 0..fast_speed {
+    if edit @current is some(drill) { drill.tick() }
+    if not @can_hurry { @is_fast = false }
+    if not @is_fast { return }
+  }
 }
 
 task keep_time {
@@ -37,7 +53,7 @@ task keep_time {
     now = Clock.monotonic()
     if now - due > longest_gap { act(:pause) }
     while due <= now {
-      tick()
+      advance()
       due += tick_length
     }
   }
