@@ -1,0 +1,104 @@
+// What the closing record concludes from a drill's journal.
+import ./drill { Drill }
+import ./journal { Event }
+import ./plans
+import ./reserves { Order, Reserve }
+import ./units { Ticks, dollars, exact_clock, megawatts, seconds_text, whole_megawatts }
+
+pub table Outcome | title: Str {
+  in_time         | "Recovered in time"
+  late            | "Recovered late"
+  ended           | "Ended without a declaration"
+}
+
+// The deadline is for the power and not the declaration, or a last call would be too late.
+pub fn outcome(drill: Drill) -> Outcome {
+  if drill.stage is not :declared { return :ended }
+  if drill.is_covered(drill.incident.deadline()) { :in_time } else { :late }
+}
+
+pub fn summary(drill: Drill) -> Text {
+  (loss, deadline) = (drill.incident.loss(), drill.incident.deadline())
+  covered_at = drill.journal.time_of(:covered) else {
+    short = loss - whole_megawatts(drill.delivered(drill.now))
+    return "At {exact_clock(drill.now)}, {short} MW of the {loss} MW loss was still uncovered."
+  }
+
+  "The {loss} MW loss was covered at {exact_clock(covered_at)}, {margin(deadline - covered_at)}."
+}
+
+pub fn margin(time: Ticks) -> Text {
+  if time < 0 { "{seconds_text(-time)} late" } else { "{seconds_text(time)} early" }
+}
+
+// The time in which the procedure was waiting for her.
+pub fn own_time(drill: Drill) -> Ticks {
+  drill.journal.spans.sum(span => if span.activity.is_own { span.length } else { 0 })
+}
+
+// Of the wrong readbacks that she answered, how many she caught, and how many there were.
+pub fn catches(drill: Drill) -> (Int, Int) {
+  entries = drill.journal.entries
+  caught = entries.count(it => it.event is :corrected(reserve, amount) and amount != reserve.limit)
+  missed = entries.count(it => it.event is :confirmed(reserve, amount) and amount != reserve.limit)
+  (caught, caught + missed)
+}
+
+pub data Finding { text: Text, is_good: Bool = false }
+
+pub fn findings(drill: Drill) -> List<Finding> {
+  deadline = drill.incident.deadline()
+  drill.journal.entries.filter_map(entry => event_finding(entry.event))
+    + drill.orders.values().filter_map(order => timing_finding(order, deadline))
+    + [cost_finding(drill)]
+}
+
+fn event_finding(event: Event) -> Finding? {
+  match event {
+    :wrong_loss(amount) => Finding { text: "You misread the loss as {amount} MW." }
+    :corrected(reserve, amount) if amount == reserve.limit => Finding {
+      text: "You made {reserve.title} repeat a readback that was right.",
+    }
+    :corrected(reserve, amount) => Finding {
+      text: "You caught {reserve.title} reading back {amount} MW for {reserve.limit}.",
+      is_good: true,
+    }
+    :confirmed(reserve, amount) if amount != reserve.limit => Finding {
+      text: "You missed {reserve.title} reading back {amount} MW for {reserve.limit}.",
+    }
+    else => none
+  }
+}
+
+fn timing_finding(order: Order, deadline: Ticks) -> Finding? {
+  (plant, last_call) = (order.reserve.title, order.reserve.last_call(deadline))
+
+  // She isn't to blame for a last call that came before the trip.
+  if last_call < 0 or order.output(deadline) == megawatts(order.target()) { return none }
+  if order.called_at > last_call {
+    Finding {
+      text: "You called {plant} {seconds_text(order.called_at - last_call)} after its last call.",
+    }
+  } else {
+    Finding {
+      text: "You called {plant} in time, but confirmed too late for it to deliver in full.",
+    }
+  }
+}
+
+fn cost_finding(drill: Drill) -> Finding {
+  ideal = plans.ideal(drill.incident)
+  if outcome(drill) == :in_time and plans.cost_so_far(drill) == ideal.cost {
+    return Finding { text: "No recovery in time could have cost less.", is_good: true }
+  }
+
+  Finding {
+    text: "Prompt calls to {listed(ideal.calls)} would have met the deadline for {dollars(ideal.cost)}.",
+  }
+}
+
+fn listed(plants: [Reserve]) -> Text {
+  var titles: List<Text> = plants.map(plant => plant.title)
+  last = titles.pop() else return "nobody"
+  if titles.is_empty() { last } else { "{titles.join(", ")} and {last}" }
+}
