@@ -1,10 +1,12 @@
 import ./briefing { Briefing }
 import ./desk { Desk }
+import ./record { Record }
 import ./session
 
 view Page() {
   match session.current {
     none => <Briefing/>
+    some(drill) if drill.is_closed() => <Record drill={drill}/>
     some(drill) => <Desk drill={drill}/>
   }
 }

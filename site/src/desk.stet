@@ -1,5 +1,6 @@
 // The screen on which a drill is run.
 import icons { Icon }
+import widgets/dialog
 import ./board { Board }
 import ./drill { Drill }
 import ./procedure { Procedure }
@@ -11,7 +12,21 @@ pub view Desk(drill: Drill) {
     <TopBar drill={drill}/>
     <Procedure drill={drill}/>
     <Board drill={drill}/>
+    <dialog.ConfirmDialog/>
   </main>
+}
+
+// The clock stops while she decides.
+action ask_to_end(was_paused: Bool) {
+  skip if running
+
+  session.act(:pause)
+  detail = "The record will show that recovery wasn't declared."
+  if await dialog.confirm("End the drill?", detail: detail, accept: "End it", decline: "Carry on") {
+    session.act(:abandon)
+  } else if not was_paused {
+    session.act(:resume)
+  }
 }
 
 view TopBar(drill: Drill) {
@@ -48,6 +63,7 @@ view TopBar(drill: Drill) {
         <Icon name={if drill.is_paused { icons.play } else { icons.pause }}/>
         if drill.is_paused { "Resume" } else { "Pause" }
       </button>
+      <button class="ghost" on.click={ask_to_end(drill.is_paused)}>"End drill"</button>
     </div>
   </header>
 }

@@ -26,6 +26,8 @@ pub fn start(exercise: Exercise) {
   @current = Drill(incidents.draw(exercise, seed))
 }
 
+pub fn leave() { @current = none }
+
 pub fn act(action: Action) {
   if edit @current is some(drill) { drill.act(action) }
   if not @can_hurry { @is_fast = false }

@@ -1,0 +1,75 @@
+// The closing record.
+import icons { Icon }
+import ./debrief
+import ./drill { Drill }
+import ./plans
+import ./session
+import ./time_spent { TimeSpent }
+import ./units { dollars, exact_clock, seconds_text }
+
+pub view Record(drill: Drill) {
+  exercise = drill.incident.exercise
+  outcome = debrief.outcome(drill)
+
+  <main class="sheet-page">
+    <header>
+      <p class="eyebrow">"Closing record · {exercise.title}"</p>
+      <h1 class={outcome.name} tabindex="-1" autofocus>{outcome.title}</h1>
+      <p class="lead">{debrief.summary(drill)}</p>
+      <Results drill={drill}/>
+      <div class="row actions">
+        <button class="primary" on.click={session.start(exercise)}>
+          <Icon name={icons.rotate_ccw}/>"Run it again"
+        </button>
+        <button on.click={session.leave()}>"Back to the briefing"</button>
+      </div>
+    </header>
+    <section><h2>"Where your seconds went"</h2><TimeSpent drill={drill}/></section>
+    <section><h2>"Findings"</h2><Findings drill={drill}/></section>
+  </main>
+}
+
+view Results(drill: Drill) {
+  (caught, wrong) = debrief.catches(drill)
+  pauses = drill.journal.entries.count(entry => entry.event is :paused)
+
+  <dl class="results panel">
+    <Figure
+      label={if drill.stage is :declared { "Declared at" } else { "Ended at" }}
+      value={exact_clock(drill.now)}
+      note={
+        if pauses == 0 { "without a pause" } else { "with {pauses.with_noun("pause", "pauses")}" }
+      }
+    />
+    <Figure
+      label="Your own time"
+      value={seconds_text(debrief.own_time(drill))}
+      note="when the next move was yours"
+    />
+    <Figure
+      label="Cost"
+      value={dollars(plans.cost_so_far(drill))}
+      note="cheapest in time: {dollars(plans.ideal(drill.incident).cost)}"
+    />
+    <Figure
+      label="Wrong readbacks"
+      value={if wrong == 0 { "None" } else { "{caught} of {wrong}" }}
+      note={if wrong == 0 { "among those you answered" } else { "caught" }}
+    />
+  </dl>
+}
+
+view Figure(label: Str, value: Str, note: Str) {
+  <div><dt class="eyebrow">{label}</dt><dd class="figure">{value}</dd><dd>{note}</dd></div>
+}
+
+view Findings(drill: Drill) {
+  <ul class="findings">
+    for i, finding in debrief.findings(drill) key i {
+      <li class.good={finding.is_good}>
+        <Icon name={if finding.is_good { icons.circle_check } else { icons.triangle_alert }}/>
+        <span>{finding.text}</span>
+      </li>
+    }
+  </ul>
+}

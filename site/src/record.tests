@@ -1,0 +1,77 @@
+import test_tabs { BrowserTab, css, role, wait }
+import ./trainee { bad_line, call_and_confirm, call_the_cheapest, enter_loss, start, state_of }
+
+with test_tabs
+
+// She catches Aldermoor's slip, misses Brackwater's, and makes up for it too late with Dunmere.
+// That ramps from 2:45 at 5 MW a second, and so supplies the missing 100 MW at 3:05.
+fn play_badly() -> BrowserTab {
+  tab = start(seed: bad_line)
+  wait(8s)
+  enter_loss(tab, "480")
+  wait(2s)
+  tab.click("Call Aldermoor")
+  wait(6s)
+  tab.click("Wrong amount")
+  wait(4s)
+  tab.click("That's correct")
+  call_and_confirm(tab, "Brackwater")
+  call_and_confirm(tab, "Corran")
+  wait(80s)
+  call_and_confirm(tab, "Dunmere")
+  wait(73s)
+  tab.click(role(:button, "Declare recovery"))
+  tab
+}
+
+test "the record of a clean run" {
+  tab = start()
+  call_the_cheapest(tab)
+  wait(136.5s)
+  tab.click(role(:button, "Declare recovery"))
+  wait(10s)
+  expect tab.is_focused(role(:heading, "Recovered in time"))
+  expect tab.is_visible("The 480 MW loss was covered at 2:40.0, 20.0 s early.")
+  expect tab.texts(css(".results .figure")) == ["2:41.5", "14.5 s", "$15,600", "None"]
+  expect tab.texts(css(".findings li")) == ["No recovery in time could have cost less."]
+}
+
+test "the record of a poor run shows where the seconds went" {
+  tab = play_badly()
+  expect tab.texts(css("h1")) == ["Recovered late"]
+  expect tab.is_visible("The 480 MW loss was covered at 3:05.0, 5.0 s late.")
+  expect tab.texts(css(".results .figure")) == ["3:08.0", "98.0 s", "$27,600", "1 of 2"]
+  expect tab.is_visible("cheapest in time: $15,600")
+  expect tab.texts(css(".totals .figure"))
+    == ["8.0 s", "82.0 s", "16.0 s", "5.0 s", "4.0 s", "70.0 s", "3.0 s"]
+  expect tab.attribute(css(".ribbon .waiting"), "style") == "flex-grow: 700;"
+}
+
+test "ending early asks first, with the clock stopped" {
+  tab = start()
+  wait(2s)
+  tab.click("End drill")
+  wait(1m)
+  tab.click("Carry on")
+  wait(1s)
+  tab.click("Pause")
+  tab.click("End drill")
+  tab.press("escape")
+  wait(1m)
+  tab.click("End drill")
+  tab.click("End it")
+  expect tab.texts(css("h1")) == ["Ended without a declaration"]
+  expect tab.is_visible("At 0:03.0, 480 MW of the 480 MW loss was still uncovered.")
+  expect tab.is_visible("with 2 pauses")
+}
+
+test "a second run keeps nothing from one that ended in the middle of a call" {
+  tab = start(exercise: "Trip and runback")
+  enter_loss(tab, "610")
+  tab.click("Call Corran")
+  tab.click("End drill")
+  tab.click("End it")
+  tab.click("Run it again")
+  wait(1s)
+  expect state_of(tab, "corran") == "0:54, left to call" and tab.value("Loss in MW") == ""
+}
