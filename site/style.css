@@ -67,3 +67,5 @@ button.large { min-height: 2.9rem; padding-inline: 1.4rem; font-size: 1rem }
   color: var(--card);
   font: 700 0.85rem var(--font-figure);
 }
+
+.reserve-name { display: inline-flex; align-items: center; gap: 0.6rem }

@@ -11,19 +11,17 @@ import ./units { countdown, dollars, seconds, whole_megawatts }
 const urgent_time = seconds(10)
 
 pub view Board(drill: Drill) {
-  axis = Axis { now: drill.now, deadline: drill.incident.deadline() }
-
   <section class="board panel" aria-label="Reserves">
     <div class="overview">
       <PowerReadout drill={drill}/>
-      <PowerChart drill={drill} axis={axis}/>
+      <PowerChart drill={drill}/>
       <CostReadout drill={drill}/>
     </div>
-    for reserve in Reserve.all { <Row reserve={reserve} drill={drill} axis={axis}/> }
+    for reserve in Reserve.all { <Row reserve={reserve} drill={drill}/> }
   </section>
 }
 
-view Row(reserve: Reserve, drill: Drill, axis: Axis) {
+view Row(reserve: Reserve, drill: Drill) {
   state = standing.of(drill, reserve)
   (headline, detail) = describe(state)
   called_at = drill.called_at(reserve)
@@ -41,7 +39,12 @@ view Row(reserve: Reserve, drill: Drill, axis: Axis) {
       <h3>{reserve.title} <span class="figure">{dollars(reserve.cost)}</span></h3>
       <p><b>"{reserve.limit} MW"</b> " · {reserve.delay} s delay · {reserve.ramp} MW/s"</p>
     </div>
-    <Lane reserve={reserve} axis={axis} called_at={called_at} order={drill.orders.get(reserve)}/>
+    <Lane
+      reserve={reserve}
+      axis={Axis(drill)}
+      called_at={called_at}
+      order={drill.orders.get(reserve)}
+    />
     <div class="side">
       <p class="state"><strong class="figure">{headline}</strong><span>{detail}</span></p>
       if called_at is none {

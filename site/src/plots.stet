@@ -37,7 +37,8 @@ pub view Lane(reserve: Reserve, axis: Axis, called_at: Ticks? = none, order: Ord
 }
 
 // The confirmed reserves, stacked against the loss.
-pub view PowerChart(drill: Drill, axis: Axis) {
+pub view PowerChart(drill: Drill) {
+  axis = Axis(drill)
   loss = megawatts(drill.incident.loss())
   top = max(loss, megawatts(drill.ordered())) * 5 / 4
   orders = drill.orders.values()

@@ -1,8 +1,11 @@
 // The closing record.
 import icons { Icon }
+import ./call_table { CallTable }
 import ./debrief
 import ./drill { Drill }
+import ./event_log { EventLog }
 import ./plans
+import ./plots { PowerChart }
 import ./session
 import ./time_spent { TimeSpent }
 import ./units { dollars, exact_clock, seconds_text }
@@ -26,6 +29,12 @@ pub view Record(drill: Drill) {
     </header>
     <section><h2>"Where your seconds went"</h2><TimeSpent drill={drill}/></section>
     <section><h2>"Findings"</h2><Findings drill={drill}/></section>
+    <section>
+      <h2>"What the reserves gave"</h2>
+      <div class="power panel"><PowerChart drill={drill}/></div>
+      <CallTable drill={drill}/>
+    </section>
+    <section><h2>"Log"</h2><EventLog entries={drill.journal.entries}/></section>
   </main>
 }
 

@@ -44,7 +44,48 @@ test "the record of a poor run shows where the seconds went" {
   expect tab.is_visible("cheapest in time: $15,600")
   expect tab.texts(css(".totals .figure"))
     == ["8.0 s", "82.0 s", "16.0 s", "5.0 s", "4.0 s", "70.0 s", "3.0 s"]
-  expect tab.attribute(css(".ribbon .waiting"), "style") == "flex-grow: 700;"
+}
+
+test "the ribbon and the bars are as long as the times that they stand for" {
+  set_time_limit(120s)
+  tab = start()
+  wait(1s)
+  enter_loss(tab, "480")
+  wait(3s)
+  tab.click("End drill")
+  tab.click("End it")
+  for selector in [".ribbon span", ".totals :is(.confirming, .choosing) .bar"] {
+    widths = tab.bounding_boxes(css(selector)).map(box => box.width)
+    expect widths.size == 2 and (widths[1] / widths[0] - 3.0).abs() < 0.01
+  }
+}
+
+fn table_column(tab: BrowserTab, number: Int) -> List<Text> {
+  tab.texts(css(".calls tbody tr > :nth-child({number})"))
+}
+
+test "the record lists each call and each event" {
+  tab = play_badly()
+  expect table_column(tab, 2) == ["0:30", "0:45", "1:05", "1:35", "2:05", "2:40"]
+  expect table_column(tab, 3)[..5] == ["0:10.0", "0:20.0", "0:25.0", "1:50.0", "Not called"]
+  expect table_column(tab, 4)[2..5] == ["40.0 s early", "15.0 s late", "–"]
+  expect table_column(tab, 5)[1..5]
+    == ["80 of 180 MW", "140 of 140 MW", "75 of 150 MW", "0 of 170 MW"]
+  expect table_column(tab, 6) == ["$3,200", "$5,400", "$7,000", "$12,000", "$0", "$0"]
+
+  log = tab.texts(css(".log li"))
+  expect log[..4] == [
+    "0:08.0 Loss confirmed as 480 MW",
+    "0:10.0 Aldermoor called for 160 MW",
+    "0:14.0 Aldermoor read back 106 MW",
+    "0:16.0 Order repeated to Aldermoor",
+  ]
+  expect log[log.size - 4..] == [
+    "2:40.0 Fennick's last call passed",
+    "3:00.0 Deadline passed",
+    "3:05.0 Loss covered",
+    "3:08.0 Recovery declared",
+  ]
 }
 
 test "ending early asks first, with the clock stopped" {

@@ -1,9 +1,14 @@
 // The geometry of the plots. They're drawn in the drill's own units, with time across and power up.
+import ./drill { Drill }
 import ./reserves { Order }
 import ./units { Ticks, seconds }
 
 // A time axis, which starts at the trip.
 pub data Axis { now: Ticks, deadline: Ticks }
+
+pub fn Axis.new(drill: Drill) -> Axis {
+  Axis { now: drill.now, deadline: drill.incident.deadline() }
+}
 
 const mark_gap = seconds(30)
 const margin = seconds(20)
