@@ -1,4 +1,6 @@
-.start { gap: 1.25rem }
+header.opening { grid-template-columns: minmax(0, 1fr) minmax(0, 1fr); align-items: center; gap: 1.5rem 2.5rem }
+.opening > div { display: grid; gap: 0.9rem }
+section.start { gap: 1.25rem }
 
 .exercises {
   display: grid;
@@ -24,5 +26,6 @@
 .exercise .figure { color: var(--foreground); font-size: 0.8rem }
 
 @media (width < 52rem) {
+  header.opening { grid-template-columns: minmax(0, 1fr) }
   .exercises { grid-template-columns: 1fr 1fr }
 }

@@ -1,6 +1,8 @@
 // The first screen, where the trainee chooses an exercise.
 import icons { Icon }
 import ./incidents { Exercise }
+import ./primer { Primer }
+import ./rule_sheet { RuleSheet }
 import ./session
 import ./units { clock, seconds }
 
@@ -8,13 +10,16 @@ var chosen = Exercise.single_trip
 
 pub view Briefing() {
   <main class="sheet-page">
-    <header>
-      <p class="eyebrow">"Balancing desk · Practice procedure"</p>
-      <h1>"Lost Generator Recovery Drill"</h1>
-      <p class="lead">
-        "A large generator is about to trip. Replace its power before the deadline, as cheaply as "
-        "you can. The cheap reserves are the slow ones, and they expire while you hesitate."
-      </p>
+    <header class="opening">
+      <div>
+        <p class="eyebrow">"Balancing desk · Practice procedure"</p>
+        <h1>"Lost Generator Recovery Drill"</h1>
+        <p class="lead">
+          "A large generator is about to trip. Replace its power before the deadline, as cheaply as "
+          "you can. The cheap reserves are the slow ones, and they expire while you hesitate."
+        </p>
+      </div>
+      <Primer deadline={seconds(@chosen.deadline)}/>
     </header>
     <section class="start" aria-label="Exercise">
       <div class="exercises" role="radiogroup" aria-label="Choose an exercise">
@@ -27,6 +32,7 @@ pub view Briefing() {
         <span class="muted">"The clock starts at once. You can pause at any time."</span>
       </div>
     </section>
+    <RuleSheet deadline={seconds(@chosen.deadline)}/>
   </main>
 }
 
