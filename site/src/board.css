@@ -1,5 +1,5 @@
 /* Every row shares these columns, so that one time axis runs down the middle of the board. */
-.board { display: grid; grid-template-columns: 16rem minmax(0, 1fr) 12.5rem; overflow: clip }
+.board { display: grid; grid-template-columns: 16rem minmax(0, 1fr) 14rem; overflow: clip }
 .board > div { display: grid; grid-column: 1 / -1; grid-template-columns: subgrid }
 .reserve { min-height: 3.5rem; border-top: 1px solid var(--border) }
 

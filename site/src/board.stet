@@ -1,5 +1,6 @@
 // The reserves, each with its countdown and the button that calls it.
 import ./drill { Drill }
+import ./keyboard { KeyHint }
 import ./plots { Lane, PowerChart }
 import ./readouts { CostReadout, PowerReadout }
 import ./reserves { Reserve }
@@ -53,7 +54,7 @@ view Row(reserve: Reserve, drill: Drill) {
           disabled={not drill.allows(:call(reserve))}
           on.click={session.act(:call(reserve))}
         >
-          "Call"
+          "Call"<KeyHint keys={keyboard.call_key(reserve)}/>
         </button>
       }
     </div>

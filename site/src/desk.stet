@@ -1,14 +1,24 @@
 // The screen on which a drill is run.
 import icons { Icon }
 import widgets/dialog
+import widgets/shortcuts
 import ./board { Board }
 import ./drill { Drill }
+import ./keyboard { KeyHint }
 import ./procedure { Procedure }
 import ./session
 import ./units { clock, countdown }
 
 pub view Desk(drill: Drill) {
-  <main class="desk">
+  var listener = shortcuts.Listener()
+
+  fn press(event: KeyEvent) {
+    // A held key mustn't answer a readback the instant that it arrives.
+    if event.repeat { return }
+    if @listener.press(event, keyboard.commands(drill)) is some(chosen) { session.act(chosen) }
+  }
+
+  <main class="desk" on.keydown={press(event)}>
     <TopBar drill={drill}/>
     <Procedure drill={drill}/>
     <Board drill={drill}/>
@@ -62,6 +72,7 @@ view TopBar(drill: Drill) {
       >
         <Icon name={if drill.is_paused { icons.play } else { icons.pause }}/>
         if drill.is_paused { "Resume" } else { "Pause" }
+        <KeyHint keys="p"/>
       </button>
       <button class="ghost" on.click={ask_to_end(drill.is_paused)}>"End drill"</button>
     </div>

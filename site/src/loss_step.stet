@@ -1,4 +1,5 @@
 // Step 1, in which the trainee reads the size of the loss off the meters.
+import widgets/shortcuts
 import ./drill { Drill }
 import ./incidents { Meter }
 import ./session
@@ -44,6 +45,13 @@ view LossForm(drill: Drill) {
     Window.focus("loss")
   }
 
+  // Shortcuts don't reach a text field, but a loss never has a P in it.
+  fn pause_on_p(event: KeyEvent) {
+    if shortcuts.keys_of(event) != "p" { return }
+    event.prevent_default()
+    if not event.repeat { session.act(:pause) }
+  }
+
   <form on.submit={submit()}>
     <input
       id="loss"
@@ -56,6 +64,7 @@ view LossForm(drill: Drill) {
       autofocus={not drill.is_paused}
       disabled={drill.is_paused}
       value={edit @typed}
+      on.keydown={pause_on_p(event)}
     />
     <button class="primary" disabled={drill.is_paused}>"Confirm loss"</button>
   </form>

@@ -1,5 +1,6 @@
 // Step 3, in which the trainee compares a plant's readback with what she asked for.
 import ./drill { Call, Drill }
+import ./keyboard { KeyHint }
 import ./session
 
 pub view ReadbackStep(drill: Drill) {
@@ -48,13 +49,13 @@ view Conversation(call: Call, drill: Drill) {
         disabled={not drill.allows(:confirm_readback)}
         on.click={session.act(:confirm_readback)}
       >
-        "That's correct"
+        "That's correct"<KeyHint keys="y"/>
       </button>
       <button
         disabled={not drill.allows(:correct_readback)}
         on.click={session.act(:correct_readback)}
       >
-        "Wrong amount"
+        "Wrong amount"<KeyHint keys="n"/>
       </button>
     </div>
   </div>

@@ -1,6 +1,7 @@
 // Step 4, in which the trainee waits for the power and then declares recovery.
 import icons { Icon }
 import ./drill { Drill }
+import ./keyboard { KeyHint }
 import ./session
 
 pub view RecoveryStep(drill: Drill) {
@@ -16,6 +17,7 @@ pub view RecoveryStep(drill: Drill) {
   <div class="row">
     <button class.primary={can_declare} disabled={not can_declare} on.click={session.act(:declare)}>
       "Declare recovery"
+      if can_declare { <KeyHint keys="r"/> }
     </button>
     if session.can_hurry {
       <button

@@ -1,0 +1,3 @@
+@media (width < 40rem) or (pointer: coarse) {
+  .key-hint { display: none }
+}
