@@ -1,5 +1,6 @@
 // The first screen, where the trainee chooses an exercise.
 import icons { Icon }
+import ./history { History }
 import ./incidents { Exercise }
 import ./primer { Primer }
 import ./rule_sheet { RuleSheet }
@@ -33,6 +34,7 @@ pub view Briefing() {
       </div>
     </section>
     <RuleSheet deadline={seconds(@chosen.deadline)}/>
+    <History/>
   </main>
 }
 

@@ -1,6 +1,7 @@
 // The drill that's on the screen, and the one task that moves its clock.
 import router
 import ./drill { Action, Drill }
+import ./history
 import ./incidents { Exercise }
 
 const tick_length = 100ms
@@ -29,7 +30,10 @@ pub fn start(exercise: Exercise) {
 pub fn leave() { @current = none }
 
 pub fn act(action: Action) {
+  if @current?.allows(action) != true { return }
+
   if edit @current is some(drill) { drill.act(action) }
+  if @current is some(drill) and drill.is_closed() { history.add(drill) }
   if not @can_hurry { @is_fast = false }
 }
 

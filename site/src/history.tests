@@ -1,0 +1,32 @@
+import test_tabs { css, role, wait }
+import ./trainee { bad_line, call_and_confirm, call_the_cheapest, start }
+
+with test_tabs
+
+test "a finished run is listed after a reload, and an unfinished one isn't" {
+  tab = start(seed: bad_line)
+  tab.reload()
+  expect tab.count(css(".runs")) == 0
+  tab.click("Start the drill")
+  call_the_cheapest(tab)
+  call_and_confirm(tab, "Eastgate")
+  wait(110s)
+  tab.click(role(:button, "Declare recovery"))
+  tab.reload()
+
+  // Corran brings the total to 480 MW at about 2:11.7, which is 8.3 s before she declares.
+  expect tab.texts(css(".runs tbody tr > *"))
+    == ["1", "Single trip", "Recovered in time", "22.3 s", "2", "$36,000"]
+}
+
+test "only the latest ten runs are kept" {
+  tab = start()
+  for _ in 0..11 {
+    tab.click("End drill")
+    tab.click("End it")
+    tab.click("Run it again")
+  }
+
+  tab.reload()
+  expect tab.texts(css(".runs tbody tr > :first-child")).join(" ") == "11 10 9 8 7 6 5 4 3 2"
+}
