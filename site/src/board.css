@@ -36,3 +36,18 @@ h3 span { font-size: 0.85rem; font-weight: 400 }
 .reserve.expired { --tone: var(--muted-foreground); color: var(--muted-foreground) }
 .expired .about b { color: inherit; text-decoration: line-through }
 .expired .state strong { color: var(--alarm); font-size: 1rem }
+
+@media (width < 46rem) {
+  .board { grid-template-columns: minmax(0, 1fr) }
+  .board > .overview { grid-template-columns: 1fr 1fr; order: 1; border-top: 1px solid var(--border) }
+  .overview > :global(.chart) { grid-area: 1 / 1 / 2 / -1 }
+  .board > .reserve { grid-template: auto 1.25rem / minmax(0, 1fr) auto; row-gap: 0.15rem; padding-top: 0.35rem }
+  .overview + .reserve { border-top: 0 }
+  .reserve > :global(.lane) { grid-area: 2 / 1 / 3 / -1; min-height: 0 }
+  .about { grid-template-columns: 1fr; padding-inline: 0.6rem 0; white-space: normal }
+  .about .letter { display: none }
+  .about b { font-size: inherit }
+  h3 { justify-content: start; color: var(--tone) }
+  .side { grid-area: 1 / 2; padding-inline: 0 0.6rem; text-align: end }
+  .state strong { font-size: 1.05rem }
+}

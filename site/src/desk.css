@@ -33,3 +33,19 @@
 .overdue dd { color: var(--alarm) }
 .controls { display: flex; justify-content: end; gap: 0.5rem }
 .pause { min-width: 6.75rem }
+
+@media (width < 68rem) {
+  /* The padding leaves room for the step that's pinned to the bottom of the window. */
+  .desk { grid-template: none / minmax(0, 1fr); align-content: start; padding-bottom: 18rem }
+}
+
+@media (width < 46rem) {
+  .desk { gap: 0.5rem; padding-inline: 0.5rem }
+  .top-bar { grid-template-columns: auto 1fr; gap: 0.25rem; margin-inline: -0.5rem; padding-inline: 0.75rem 0.25rem }
+  .name { position: absolute; width: 1px; height: 1px; overflow: clip }
+  .clocks { gap: 0.75rem; text-align: start; white-space: nowrap }
+  .clocks div, .pause { min-width: 0 }
+  .clocks dd { font-size: 1.35rem }
+  .controls { gap: 0 }
+  .controls button { padding-inline: 0.5rem }
+}

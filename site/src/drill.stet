@@ -73,6 +73,10 @@ pub fn Drill.is_covered(self, at: Ticks) -> Bool { @delivered(at) >= megawatts(@
 // The MW at which the confirmed reserves will level off.
 pub fn Drill.ordered(self) -> Int { @orders.values().sum(order => order.target()) }
 
+pub fn Drill.misheard_orders(self) -> List<Order> {
+  @orders.values().filter(order => order.amount != order.reserve.limit)
+}
+
 pub fn Drill.call_on_line(self) -> Call? {
   if @stage is :on_line(call) { call } else { none }
 }

@@ -23,3 +23,4 @@ line, polygon { vector-effect: non-scaling-stroke }
 .nothing { top: 55%; left: 50%; color: var(--muted-foreground); font-weight: 400; translate: -50% }
 .marks { position: relative; border-top: 1px solid var(--border); color: var(--muted-foreground); font-size: 0.7rem }
 .marks span { position: absolute; top: 0.15rem; translate: -50% }
+.marks span:first-child { translate: 0.2rem }

@@ -38,3 +38,20 @@ h2 { display: flex; align-items: center; gap: 0.4rem; color: inherit; font-size:
   background: var(--primary);
   color: var(--primary-foreground);
 }
+
+/* Without room for a column, the current step stays in reach while the board scrolls behind it. */
+@media (width < 68rem) {
+  .procedure {
+    position: fixed;
+    inset: auto 0 0;
+    z-index: 1;
+    max-height: 60dvh;
+    overflow-y: auto;
+    border-radius: 0;
+    box-shadow: 0 -4px 16px rgb(0 0 0 / 0.15);
+  }
+
+  li { padding-inline: max(1rem, 50% - 18rem) }
+  li:not([aria-current="step"], .flagged) { display: none }
+  li:not([aria-current="step"]) > :is(.marker, h2) { display: none }
+}

@@ -45,7 +45,7 @@ view Item(step: Step, drill: Drill, children: view()) {
   is_current = step == current_step(drill)
 
   <li
-    class="step-{step.name}"
+    class.flagged={step == :readbacks and not drill.misheard_orders().is_empty()}
     class.done={is_done(step, drill)}
     aria-current={if is_current { "step" } else { "false" }}
   >

@@ -10,13 +10,11 @@ pub view ReadbackStep(drill: Drill) {
     <p>"A plant gives nothing until you confirm its readback."</p>
   }
 
-  for _, order in drill.orders {
-    if order.amount != order.reserve.limit {
-      <p class="missed" role="alert">
-        "You confirmed {order.amount} MW from {order.reserve.title}, "
-        "but had asked for {order.reserve.limit}."
-      </p>
-    }
+  for order in drill.misheard_orders() key order.reserve {
+    <p class="missed" role="alert">
+      "You confirmed {order.amount} MW from {order.reserve.title}, "
+      "but had asked for {order.reserve.limit}."
+    </p>
   }
 }
 

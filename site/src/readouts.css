@@ -3,3 +3,8 @@ dd { color: var(--muted-foreground); font-size: 0.8rem }
 dd.figure { color: var(--foreground); font-size: 1.75rem; font-weight: 700; line-height: 1.15 }
 dd.bad { color: var(--alarm) }
 dd.good { color: var(--good) }
+
+@media (width < 46rem) {
+  .readout { align-content: start; padding-inline: 0.6rem 0 }
+  dd.figure { font-size: 1.35rem }
+}

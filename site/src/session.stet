@@ -25,9 +25,13 @@ live is_running = @current?.is_running() else false
 pub fn start(exercise: Exercise) {
   seed = router.query("seed")?.to_int() else Random.below(1_000_000_000)
   @current = Drill(incidents.draw(exercise, seed))
+  Window.scroll("html", 0, 0)
 }
 
-pub fn leave() { @current = none }
+pub fn leave() {
+  @current = none
+  Window.scroll("html", 0, 0)
+}
 
 pub fn act(action: Action) {
   if @current?.allows(action) != true { return }

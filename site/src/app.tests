@@ -1,0 +1,40 @@
+import test_tabs { css, open_tab, wait }
+import ./trainee { bad_line, call_and_confirm, enter_loss, start }
+
+with test_tabs
+
+test "every screen fits a phone, and a readback is in reach without scrolling" {
+  set_time_limit(120s)
+  tab = open_tab("/")
+  tab.resize(360, 700)
+  expect not tab.overflows_horizontally(css("html"))
+  tab.click("Start the drill")
+  expect tab.bounding_box(css(".reserve.aldermoor")).y > 50.0
+  enter_loss(tab, "480")
+  tab.click("Call Fennick")
+  answer = tab.bounding_box("That's correct")
+  expect 0.0 < answer.y and answer.y + answer.height < 700.0
+  expect not tab.overflows_horizontally(css("html"))
+  tab.click("End drill")
+  tab.click("End it")
+  expect not tab.overflows_horizontally(css("html")) and tab.bounding_box(css("h1")).y > 0.0
+}
+
+test "a phone shows only the current step, and any readback that she missed" {
+  set_time_limit(120s)
+  tab = start(seed: bad_line)
+  tab.resize(360, 700)
+  expect tab.is_visible("Confirm the loss") and not tab.is_visible("Call reserves")
+  enter_loss(tab, "480")
+  call_and_confirm(tab, "Aldermoor")
+  expect tab.is_visible("Call reserves") and tab.is_visible(css(".missed"))
+}
+
+test "random clicks in the middle of a drill break nothing" {
+  set_time_limit(120s)
+  tab = start()
+  enter_loss(tab, "480")
+  tab.click("Call Corran")
+  wait(4s)
+  tab.run_random_steps(60)
+}
