@@ -73,6 +73,14 @@ pub fn Drill.is_covered(self, at: Ticks) -> Bool { @delivered(at) >= megawatts(@
 // The MW at which the confirmed reserves will level off.
 pub fn Drill.ordered(self) -> Int { @orders.values().sum(order => order.target()) }
 
+// Whether too little is ordered, or it will come late while another call could still help.
+pub fn Drill.needs_calls(self) -> Bool {
+  if @ordered() < @incident.loss() { return true }
+
+  deadline = @incident.deadline()
+  not @is_covered(deadline) and @uncalled().any(reserve => reserve.reach(deadline - @now) > 0)
+}
+
 pub fn Drill.misheard_orders(self) -> List<Order> {
   @orders.values().filter(order => order.amount != order.reserve.limit)
 }
@@ -82,6 +90,10 @@ pub fn Drill.call_on_line(self) -> Call? {
 }
 
 pub fn Drill.called_at(self, reserve: Reserve) -> Ticks? { @journal.time_of(:called(reserve)) }
+
+pub fn Drill.uncalled(self) -> List<Reserve> {
+  Reserve.all.filter(reserve => @called_at(reserve) is none)
+}
 
 // Whether a readback has been heard, and is waiting for an answer.
 pub fn Drill.has_readback(self) -> Bool { @stage is :on_line(call) and call.heard_at <= @now }
@@ -128,15 +140,15 @@ pub fn Drill.activity(self) -> Activity {
     :confirming_loss => :confirming
     :on_line(_) if @has_readback() => :checking
     :on_line(call) => if call.is_repeat { :repeating } else { :listening }
-    else => if @ordered() < @incident.loss() { :choosing } else { :waiting }
+    else => if @needs_calls() { :choosing } else { :waiting }
   }
 }
 
 // The chances that are lost by letting this moment pass.
 fn Drill.missed_moments(self) -> List<Event> {
   deadline = @incident.deadline()
-  var events = Reserve.all
-    .filter(reserve => reserve.last_call(deadline) == @now and @called_at(reserve) is none)
+  var events = @uncalled()
+    .filter(reserve => reserve.last_call(deadline) == @now)
     .map(reserve => Event.expired(reserve))
   if @now == deadline and not @is_covered(@now) { events.push(:deadline_missed) }
   events

@@ -26,15 +26,9 @@ pub fn cheapest(drill: Drill) -> Plan? {
     missing -= order.output(deadline)
   }
 
-  uncalled = Reserve.all.filter(reserve => drill.called_at(reserve) is none)
+  so_far = Plan { calls: [], cost: cost_so_far(drill) }
   var best: Plan? = none
-  search(
-    Plan { calls: [], cost: cost_so_far(drill) },
-    uncalled,
-    missing,
-    deadline - free_at,
-    edit best,
-  )
+  search(so_far, drill.uncalled(), missing, deadline - free_at, edit best)
   best
 }
 

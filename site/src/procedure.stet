@@ -4,6 +4,7 @@ import ./drill { Drill }
 import ./loss_step { LossStep }
 import ./readback_step { ReadbackStep }
 import ./recovery_step { RecoveryStep }
+import ./reserves
 
 table Step  | title: Str {
   loss      | "Confirm the loss"
@@ -23,11 +24,10 @@ fn current_step(drill: Drill) -> Step {
 }
 
 fn is_done(step: Step, drill: Drill) -> Bool {
-  has_enough = drill.ordered() >= drill.incident.loss()
   match step {
     :loss => drill.knows_loss()
-    :calls => has_enough
-    :readbacks => has_enough and drill.call_on_line() is none
+    :calls => not drill.needs_calls()
+    :readbacks => not drill.needs_calls() and drill.call_on_line() is none
     :recovery => drill.stage is :declared
   }
 }
@@ -63,12 +63,19 @@ view Item(step: Step, drill: Drill, children: view()) {
 fn calling_advice(drill: Drill) -> Text {
   if not drill.knows_loss() { return "Call enough to cover the loss, one plant at a time." }
 
-  missing = drill.incident.loss() - drill.ordered()
-  if missing > 0 {
-    "{drill.ordered()} MW is confirmed. Call {missing} MW more, before the countdowns run out."
+  ordered = drill.ordered()
+  missing = drill.incident.loss() - ordered
+  if ordered == 0 {
+    "Call {missing} MW from the board, one plant at a time."
+  } else if missing > 0 and drill.orders.size == reserves.Reserve.all.size {
+    "All the reserves are confirmed, and they come to {missing} MW too little. End the drill."
+  } else if missing > 0 {
+    "{ordered} MW is confirmed. You need {missing} MW more to cover the loss."
   } else if drill.is_covered(drill.incident.deadline()) {
-    "{drill.ordered()} MW is confirmed, which covers the loss in time."
+    "{ordered} MW is confirmed, which covers the loss in time."
+  } else if drill.needs_calls() {
+    "{ordered} MW is confirmed, but too little of it comes by the deadline. Call a quicker plant."
   } else {
-    "{drill.ordered()} MW is confirmed, but not enough of it by the deadline."
+    "{ordered} MW is confirmed, which covers the loss, but after the deadline."
   }
 }

@@ -50,7 +50,7 @@ test "she catches one wrong readback, and is held to another that she misses" {
   call_and_confirm(tab, "Brackwater")
   expect tab.texts(css(".missed"))
     == ["You confirmed 80 MW from Brackwater, but had asked for 180."]
-  expect tab.is_visible("240 MW is confirmed. Call 240 MW more, before the countdowns run out.")
+  expect tab.is_visible("240 MW is confirmed. You need 240 MW more to cover the loss.")
 
   wait(3m)
   expect state_of(tab, "aldermoor") == "160 MW, steady"
@@ -85,4 +85,26 @@ test "a pause freezes the clocks, the countdowns, the ramps and a readback toget
   expect state_of(tab, "aldermoor") == "32 MW, ramping"
   expect state_of(tab, "corran") == "0 MW, ramps in 0:04.0"
   expect state_of(tab, "eastgate") == "0:29, left to call"
+}
+
+test "step 2 stays open while the power is late and a quicker plant could help" {
+  tab = start()
+  wait(25s)
+  call_the_cheapest(tab)
+  expect step_shown(tab) == "Call reserves" and not tab.is_visible("Fast-forward")
+  expect tab.has_text(css(".procedure"), "Call a quicker plant.")
+  wait(115s)
+  expect step_shown(tab) == "Declare recovery" and tab.is_visible("Fast-forward")
+  expect tab.is_visible("480 MW is confirmed, which covers the loss, but after the deadline.")
+}
+
+test "she's told when missed readbacks have left too little to recover with" {
+  // With this seed, four plants each read back 100 MW too little, which leaves 530.
+  tab = start(exercise: "Trip and runback", seed: 2)
+  enter_loss(tab, "610")
+  for plant in ["Aldermoor", "Brackwater", "Corran", "Dunmere", "Eastgate", "Fennick"] {
+    call_and_confirm(tab, plant)
+  }
+
+  expect tab.has_text(css(".procedure"), "they come to 80 MW too little. End the drill.")
 }
