@@ -6,13 +6,12 @@
   --radius: 6px;
   --font-heading: Charter, "Iowan Old Style", Georgia, "Liberation Serif", serif;
   --font-figure: ui-monospace, "SF Mono", Menlo, Consolas, "Liberation Mono", monospace;
-  --paper: light-dark(#f4f3ef, #0d1116);
+  --background: light-dark(#f4f3ef, #0d1116);
   --alarm: light-dark(#b3261e, #ff8f85);
   --caution: light-dark(#945800, #f2b84b);
   --good: light-dark(#1c6e44, #6fd39b);
 }
 
-body { background: var(--paper) }
 h1, h2, h3, p, dl, dd, figure { margin: 0 }
 h2 { font-family: var(--font-heading) }
 
@@ -26,6 +25,8 @@ h2 { font-family: var(--font-heading) }
 }
 
 .panel { border: 1px solid var(--border); border-radius: var(--radius); background: var(--card) }
+button:where(.outlined:enabled) { background: var(--card); box-shadow: inset 0 0 0 1px var(--tone, var(--input)) }
+button.outlined:enabled:hover { background: color-mix(in srgb, var(--tone, var(--input)) 12%, var(--card)) }
 button.large { min-height: 2.9rem; padding-inline: 1.4rem; font-size: 1rem }
 
 /* A screen that's read from top to bottom. */

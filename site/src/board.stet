@@ -50,6 +50,7 @@ view Row(reserve: Reserve, drill: Drill) {
       <p class="state"><strong class="figure">{headline}</strong><span>{detail}</span></p>
       if called_at is none {
         <button
+          class="outlined"
           aria-label="Call {reserve.title}"
           disabled={not drill.allows(:call(reserve))}
           on.click={session.act(:call(reserve))}

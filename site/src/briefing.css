@@ -22,6 +22,8 @@ section.start { gap: 1.25rem }
 }
 
 .exercise:has(:checked) { border-color: var(--primary); box-shadow: 0 0 0 1px var(--primary) }
+.exercise input { grid-area: 1 / 1; align-self: center; margin: 0 }
+.exercise strong { grid-area: 1 / 2; font-size: 0.95rem }
 .exercise span { grid-column: 1 / -1; color: var(--muted-foreground); font-size: 0.875rem }
 .exercise .figure { color: var(--foreground); font-size: 0.8rem }
 

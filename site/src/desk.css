@@ -20,10 +20,10 @@
   margin-inline: -1rem;
   padding: 0.5rem 1rem;
   border-bottom: 1px solid var(--border);
-  background: var(--paper);
+  background: var(--background);
 }
 
-.top-bar.paused { background: color-mix(in srgb, var(--caution) 16%, var(--paper)) }
+.top-bar.paused { background: color-mix(in srgb, var(--caution) 16%, var(--background)) }
 .name h1 { font-size: 1.15rem }
 .name p { color: var(--muted-foreground); font-size: 0.85rem }
 .paused .name p { color: var(--foreground); font-weight: 600 }

@@ -67,6 +67,7 @@ view TopBar(drill: Drill) {
     <div class="controls">
       <button
         class="pause"
+        class.outlined={not drill.is_paused}
         class.primary={drill.is_paused}
         on.click={session.act(if drill.is_paused { :resume } else { :pause })}
       >

@@ -1,6 +1,7 @@
 .primer { display: grid; gap: 0.7rem; padding: 1rem; font-size: 0.85rem }
 label { display: grid; grid-template-columns: auto 1fr; align-items: center; gap: 1rem }
-input { width: 100% }
+label span { grid-area: 1 / 1 }
+input { grid-area: 1 / 2; width: 100% }
 figcaption { color: var(--muted-foreground); font-size: 0.8rem }
 
 .sample {

@@ -44,12 +44,14 @@ view Conversation(call: Call, drill: Drill) {
     </p>
     <div class="answers">
       <button
+        class="outlined"
         disabled={not drill.allows(:confirm_readback)}
         on.click={session.act(:confirm_readback)}
       >
         "That's correct"<KeyHint keys="y"/>
       </button>
       <button
+        class="outlined"
         disabled={not drill.allows(:correct_readback)}
         on.click={session.act(:correct_readback)}
       >

@@ -24,7 +24,7 @@ pub view Record(drill: Drill) {
         <button class="primary" on.click={session.start(exercise)}>
           <Icon name={icons.rotate_ccw}/>"Run it again"
         </button>
-        <button on.click={session.leave()}>"Back to the briefing"</button>
+        <button class="outlined" on.click={session.leave()}>"Back to the briefing"</button>
       </div>
     </header>
     <section><h2>"Where your seconds went"</h2><TimeSpent drill={drill}/></section>
@@ -61,9 +61,9 @@ view Results(drill: Drill) {
       note="cheapest in time: {dollars(plans.ideal(drill.incident).cost)}"
     />
     <Figure
-      label="Wrong readbacks"
-      value={if wrong == 0 { "None" } else { "{caught} of {wrong}" }}
-      note={if wrong == 0 { "among those you answered" } else { "caught" }}
+      label="Errors caught"
+      value={if wrong == 0 { "–" } else { "{caught} of {wrong}" }}
+      note={if wrong == 0 { "no wrong readback was answered" } else { "wrong readbacks" }}
     />
   </dl>
 }

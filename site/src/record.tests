@@ -33,7 +33,7 @@ test "the record of a clean run" {
   wait(10s)
   expect tab.is_focused(role(:heading, "Recovered in time"))
   expect tab.is_visible("The 480 MW loss was covered at 2:40.0, 20.0 s early.")
-  expect tab.texts(css(".results .figure")) == ["2:41.5", "14.5 s", "$15,600", "None"]
+  expect tab.texts(css(".results .figure")) == ["2:41.5", "14.5 s", "$15,600", "–"]
   expect tab.texts(css(".findings li")) == ["No recovery in time could have cost less."]
 }
 

@@ -21,6 +21,7 @@ pub view RecoveryStep(drill: Drill) {
     </button>
     if session.can_hurry {
       <button
+        class="outlined"
         aria-label="Fast-forward"
         aria-pressed={session.is_fast}
         on.click={session.toggle_speed()}
