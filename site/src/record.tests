@@ -117,3 +117,14 @@ test "a second run keeps nothing from one that ended in the middle of a call" {
   wait(1s)
   expect state_of(tab, "corran") == "0:54, left to call" and tab.value("Loss in MW") == ""
 }
+
+test "the ribbon marks the last calls that she let pass" {
+  tab = start()
+  enter_loss(tab, "480")
+  call_and_confirm(tab, "Brackwater")
+  wait(70s)
+  tab.click("End drill")
+  tab.click("End it")
+  expect tab.texts(css(".lapses .letter")) == ["A", "C"]
+  expect tab.attribute(css(".lapses .aldermoor"), "style") == "left: 40%;"
+}

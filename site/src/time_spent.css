@@ -6,7 +6,12 @@
 .repeating { --tone: light-dark(#5c636c, #a9b1bb) }
 .waiting { --tone: light-dark(#d3d5d6, #343c46) }
 
-.ribbon, .totals { print-color-adjust: exact }
+.lapses { position: relative }
+.lapses:has(.letter) { height: 1.75rem }
+.letter { position: absolute; width: 1.25rem; height: 1.25rem; font-size: 0.75rem; translate: -50% }
+.letter::after { content: ""; position: absolute; top: 100%; width: 2px; height: 0.5rem; background: var(--tone) }
+
+.lapses, .ribbon, .totals { print-color-adjust: exact }
 .ribbon { display: flex; height: 3rem; overflow: clip; border-radius: var(--radius) }
 .ribbon span, .bar, dt::before { background: var(--tone) }
 .ends { display: flex; justify-content: space-between; margin-top: 0.25rem; color: var(--muted-foreground); font-size: 0.75rem }
