@@ -8,7 +8,7 @@ pub table Exercise | title: Str         | deadline: Int | summary: Str {
   single_trip      | "Single trip"      | 180           | "One unit drops to zero."
   runback          | "Trip and runback" | 170           | "One unit trips, and drags its twin down."
   short_notice     | "Short notice"     | 140           | "The cheapest plants can only give part."
-  unannounced      | "Unannounced"      | 180           | "A different loss every time."
+  unannounced      | "Unannounced"      | 180           | "The loss is drawn at random."
 }
 
 // A generating unit's output in MW, before and after the trip.

@@ -6,7 +6,7 @@ h1.late { color: var(--alarm) }
 dd { color: var(--muted-foreground); font-size: 0.8rem }
 dd.figure { color: var(--foreground); font-size: 1.75rem; font-weight: 700; line-height: 1.3 }
 
-.power { display: grid; height: 16rem; padding: 1rem 1.5rem 0.5rem }
+.power { display: grid; height: 16rem; padding: 1rem min(1.5rem, 2vw) 0.5rem }
 
 .findings { display: grid; gap: 0.5rem; margin: 0; padding: 0 }
 .findings li { display: flex; gap: 0.6rem; margin: 0; color: var(--caution) }

@@ -24,7 +24,8 @@ pub view RuleSheet(deadline: Ticks) {
         <h3>"Call reserves"</h3>
         <p>
           "You have one line, so call one plant at a time, for its full amount. "
-          "The call is paid for at once, and begins the plant's start delay."
+          "The call is paid for at once, and begins the plant's start delay. "
+          "An expired plant can still be called, but gives less by the deadline."
         </p>
       </li>
       <li>
@@ -38,7 +39,8 @@ pub view RuleSheet(deadline: Ticks) {
         <h3>"Declare recovery"</h3>
         <p>
           "You can declare once delivered power covers the loss. "
-          "It's in time if the power got there by " <b>{clock(deadline)}</b> "."
+          "It's in time if the power got there by " <b>{clock(deadline)}</b> ". "
+          "A pause freezes everything, and no calls can be made during it."
         </p>
       </li>
     </ol>
