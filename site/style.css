@@ -25,8 +25,16 @@ h2 { font-family: var(--font-heading) }
 }
 
 .panel { border: 1px solid var(--border); border-radius: var(--radius); background: var(--card) }
-button:where(.outlined:enabled) { background: var(--card); box-shadow: inset 0 0 0 1px var(--tone, var(--input)) }
-button.outlined:enabled:hover { background: color-mix(in srgb, var(--tone, var(--input)) 12%, var(--card)) }
+
+button:where(.outlined:enabled) {
+  background: var(--card);
+  box-shadow: inset 0 0 0 1px var(--tone, var(--input));
+}
+
+button.outlined:enabled:hover {
+  background: color-mix(in srgb, var(--tone, var(--input)) 12%, var(--card));
+}
+
 button.large { min-height: 2.9rem; padding-inline: 1.4rem; font-size: 1rem }
 
 /* A screen that's read from top to bottom. */

@@ -14,7 +14,15 @@
 }
 
 .about .letter { grid-row: span 2 }
-h3 { display: flex; justify-content: space-between; align-items: baseline; gap: 0.5rem; font: 600 0.95rem var(--font-sans) }
+
+h3 {
+  display: flex;
+  justify-content: space-between;
+  align-items: baseline;
+  gap: 0.5rem;
+  font: 600 0.95rem var(--font-sans);
+}
+
 h3 span { font-size: 0.85rem; font-weight: 400 }
 .about p, .state span { color: var(--muted-foreground); font-size: 0.75rem }
 .about b { color: var(--foreground); font-size: 0.85rem }
@@ -39,9 +47,21 @@ h3 span { font-size: 0.85rem; font-weight: 400 }
 
 @media (width < 46rem) {
   .board { grid-template-columns: minmax(0, 1fr) }
-  .board > .overview { grid-template-columns: 1fr 1fr; order: 1; border-top: 1px solid var(--border) }
+
+  .board > .overview {
+    grid-template-columns: 1fr 1fr;
+    order: 1;
+    border-top: 1px solid var(--border);
+  }
+
   .overview > :global(.chart) { grid-area: 1 / 1 / 2 / -1 }
-  .board > .reserve { grid-template: auto 1.25rem / minmax(0, 1fr) auto; row-gap: 0.15rem; padding-top: 0.35rem }
+
+  .board > .reserve {
+    grid-template: auto 1.25rem / minmax(0, 1fr) auto;
+    row-gap: 0.15rem;
+    padding-top: 0.35rem;
+  }
+
   .overview + .reserve { border-top: 0 }
   .reserve > :global(.lane) { grid-area: 2 / 1 / 3 / -1; min-height: 0 }
   .about { grid-template-columns: 1fr; padding-inline: 0.6rem 0; white-space: normal }

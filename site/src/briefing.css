@@ -1,4 +1,9 @@
-header.opening { grid-template-columns: minmax(0, 1fr) minmax(0, 1fr); align-items: center; gap: 1.5rem 2.5rem }
+header.opening {
+  grid-template-columns: minmax(0, 1fr) minmax(0, 1fr);
+  align-items: center;
+  gap: 1.5rem 2.5rem;
+}
+
 .opening > div { display: grid; gap: 0.9rem }
 section.start { gap: 1.25rem }
 

@@ -41,7 +41,14 @@
 
 @media (width < 46rem) {
   .desk { gap: 0.5rem; padding-inline: 0.5rem }
-  .top-bar { grid-template-columns: auto 1fr; gap: 0.25rem; margin-inline: -0.5rem; padding-inline: 0.75rem 0.25rem }
+
+  .top-bar {
+    grid-template-columns: auto 1fr;
+    gap: 0.25rem;
+    margin-inline: -0.5rem;
+    padding-inline: 0.75rem 0.25rem;
+  }
+
   .name { position: absolute; width: 1px; height: 1px; overflow: clip }
   .clocks { gap: 0.75rem; text-align: start; white-space: nowrap }
   .clocks div, .pause { min-width: 0 }

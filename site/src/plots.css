@@ -16,11 +16,34 @@ line, polygon { vector-effect: non-scaling-stroke }
 
 .window, .last-call { position: absolute; top: 40%; background: var(--tone) }
 .window { height: 6px; translate: 0 -50% }
-.last-call { width: 11px; height: 11px; outline: 2px solid var(--card); translate: -50% -50%; rotate: 45deg }
 
-.tag { position: absolute; margin: 2px; padding: 0 0.25rem; background: var(--card); font-size: 0.75rem; font-weight: 600; white-space: nowrap }
+.last-call {
+  width: 11px;
+  height: 11px;
+  outline: 2px solid var(--card);
+  translate: -50% -50%;
+  rotate: 45deg;
+}
+
+.tag {
+  position: absolute;
+  margin: 2px;
+  padding: 0 0.25rem;
+  background: var(--card);
+  font-size: 0.75rem;
+  font-weight: 600;
+  white-space: nowrap;
+}
+
 .deadline-tag { top: 0; margin-left: -2px; color: var(--alarm); translate: -100% }
 .nothing { top: 55%; left: 50%; color: var(--muted-foreground); font-weight: 400; translate: -50% }
-.marks { position: relative; border-top: 1px solid var(--border); color: var(--muted-foreground); font-size: 0.7rem }
+
+.marks {
+  position: relative;
+  border-top: 1px solid var(--border);
+  color: var(--muted-foreground);
+  font-size: 0.7rem;
+}
+
 .marks span { position: absolute; top: 0.15rem; translate: -50% }
 .marks span:first-child { translate: 0.2rem }

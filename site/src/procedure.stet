@@ -4,7 +4,7 @@ import ./drill { Drill }
 import ./loss_step { LossStep }
 import ./readback_step { ReadbackStep }
 import ./recovery_step { RecoveryStep }
-import ./reserves
+import ./reserves { Reserve }
 
 table Step  | title: Str {
   loss      | "Confirm the loss"
@@ -67,7 +67,7 @@ fn calling_advice(drill: Drill) -> Text {
   missing = drill.incident.loss() - ordered
   if ordered == 0 {
     "Call {missing} MW from the board, one plant at a time."
-  } else if missing > 0 and drill.orders.size == reserves.Reserve.all.size {
+  } else if missing > 0 and drill.orders.size == Reserve.all.size {
     "All the reserves are confirmed, and they come to {missing} MW too little. End the drill."
   } else if missing > 0 {
     "{ordered} MW is confirmed. You need {missing} MW more to cover the loss."

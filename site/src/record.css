@@ -2,7 +2,14 @@ h1 { scroll-margin-top: 10rem }
 h1.in_time { color: var(--good) }
 h1.late { color: var(--alarm) }
 
-.results { display: grid; grid-template-columns: repeat(4, 1fr); gap: 1rem; margin-block: 0.5rem; padding: 1rem 1.25rem }
+.results {
+  display: grid;
+  grid-template-columns: repeat(4, 1fr);
+  gap: 1rem;
+  margin-block: 0.5rem;
+  padding: 1rem 1.25rem;
+}
+
 dd { color: var(--muted-foreground); font-size: 0.8rem }
 dd.figure { color: var(--foreground); font-size: 1.75rem; font-weight: 700; line-height: 1.3 }
 

@@ -9,15 +9,37 @@
 .lapses { position: relative }
 .lapses:has(.letter) { height: 1.75rem }
 .letter { position: absolute; width: 1.25rem; height: 1.25rem; font-size: 0.75rem; translate: -50% }
-.letter::after { content: ""; position: absolute; top: 100%; width: 2px; height: 0.5rem; background: var(--tone) }
+
+.letter::after {
+  content: "";
+  position: absolute;
+  top: 100%;
+  width: 2px;
+  height: 0.5rem;
+  background: var(--tone);
+}
 
 .lapses, .ribbon, .totals { print-color-adjust: exact }
 .ribbon { display: flex; height: 3rem; overflow: clip; border-radius: var(--radius) }
 .ribbon span, .bar, dt::before { background: var(--tone) }
-.ends { display: flex; justify-content: space-between; margin-top: 0.25rem; color: var(--muted-foreground); font-size: 0.75rem }
+
+.ends {
+  display: flex;
+  justify-content: space-between;
+  margin-top: 0.25rem;
+  color: var(--muted-foreground);
+  font-size: 0.75rem;
+}
 
 .totals { display: grid; grid-template-columns: auto auto 1fr; gap: 0.4rem 1rem }
-.totals div { display: grid; grid-column: 1 / -1; grid-template-columns: subgrid; align-items: center }
+
+.totals div {
+  display: grid;
+  grid-column: 1 / -1;
+  grid-template-columns: subgrid;
+  align-items: center;
+}
+
 dt { display: flex; align-items: center; gap: 0.6rem; color: var(--foreground); font-size: inherit }
 dt::before { content: ""; width: 0.8rem; height: 0.8rem; border-radius: 2px }
 dd.figure { font-weight: 700; text-align: end }
