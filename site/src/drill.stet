@@ -8,6 +8,9 @@ import ./units { Power, Ticks, megawatts, seconds }
 // How long a plant takes to read an order back.
 pub const readback_time = seconds(4)
 
+// Even a corrected readback fits in the start delay, so a plant's slip can't spoil a timely call.
+claim every reserve: Reserve { 2 * readback_time < seconds(reserve.delay) }
+
 // A call that's waiting to be confirmed. The plant reads back `amount` MW at `heard_at`.
 pub data Call {
   reserve: Reserve,
@@ -99,6 +102,10 @@ pub fn Drill.uncalled(self) -> List<Reserve> {
 pub fn Drill.has_readback(self) -> Bool { @stage is :on_line(call) and call.heard_at <= @now }
 
 pub fn Drill.allows(self, action: Action) -> Bool {
+  claim if action is :declare and not @is_closed() {
+    result == (@delivered(@now) >= megawatts(@incident.loss()))
+  }
+
   if @is_closed() { return false }
 
   match action {
@@ -181,12 +188,26 @@ pub fn Drill.act(edit self, action: Action) {
       or (action is :confirm_readback and is_confirmed_now(before, reserve, @orders.get(reserve)))
   }
 
+  // A call on a free line, and the confirmation of a readback, take effect at once.
+  claim if action is :call(reserve) and before.is_running() and before.stage is :line_free {
+    before.orders.has(reserve)
+      or (@stage is :on_line(call) and call.reserve == reserve and call.called_at == @now)
+  }
+
+  claim if action is :confirm_readback and before.is_running() and before.stage is :on_line(call) {
+    @orders.has(call.reserve) == (call.heard_at <= @now)
+  }
+
   // No action moves the clock, or makes a reserve's output jump.
   claim @now == before.now and identical(@incident, before.incident)
   claim every reserve: Reserve { @output(reserve, @now) == before.output(reserve, @now) }
   claim if before.is_closed() { identical(self, before) }
 
-  // A pause can't be used to get work done for free.
+  // She can always pause and resume, but can't use a pause to get work done for free.
+  claim if not before.is_closed() {
+    @is_paused == (action is :pause or (before.is_paused and action is not :resume))
+  }
+
   claim if before.is_paused and action is not :resume | :declare | :abandon {
     identical(self, before)
   }
