@@ -37,7 +37,7 @@ view Row(reserve: Reserve, drill: Drill) {
   >
     <div class="about">
       <span class="letter">{reserve.letter()}</span>
-      <h3>{reserve.title} <span class="figure">{dollars(reserve.cost)}</span></h3>
+      <h3>"{reserve.title} " <span class="figure">{dollars(reserve.cost)}</span></h3>
       <p><b>"{reserve.limit} MW"</b> " · {reserve.delay} s delay · {reserve.ramp} MW/s"</p>
     </div>
     <Lane

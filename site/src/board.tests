@@ -30,3 +30,8 @@ test "a call needs a confirmed loss, a running clock and a free line" {
   expect state_of(tab, "corran") == "0 MW, readback not confirmed"
   expect tab.is_disabled("Call Fennick")
 }
+
+test "a row gives its reserve's price and limits" {
+  expect start().texts(css(".reserve.dunmere .about > *"))
+    == ["D", "Dunmere $12,000", "150 MW · 55 s delay · 5 MW/s"]
+}

@@ -30,3 +30,13 @@ test "only the latest ten runs are kept" {
   tab.reload()
   expect tab.texts(css(".runs tbody tr > :first-child")).join(" ") == "11 10 9 8 7 6 5 4 3 2"
 }
+
+test "going back to the briefing shows the run, and keeps her choice of exercise" {
+  tab = start(exercise: "Unannounced")
+  tab.click("End drill")
+  tab.click("End it")
+  tab.click("Back to the briefing")
+  expect tab.texts(css(".runs tbody tr > *"))[1..3]
+    == ["Unannounced", "Ended without a declaration"]
+  expect tab.is_checked(role(:radio, "Unannounced"))
+}

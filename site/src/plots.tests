@@ -42,3 +42,14 @@ test "the chart stacks the confirmed reserves against the loss" {
   expect points(tab, ".layer.corran .due")
     == "800,0 900,200 1000,700 1350,3850 1500,4600 1600,4800 2000,4800 2000,0"
 }
+
+test "the scales, the labels and the start delay agree with the shapes" {
+  tab = start()
+  call_the_cheapest(tab)
+  expect tab.attribute(css(".chart svg"), "viewBox") == "0 -6000 2000 6000"
+  expect tab.attribute(css(".loss-tag"), "style") == "bottom: 80%;"
+  expect tab.texts(css(".chart .tag")) == ["Deadline 3:00", "Loss 480 MW"]
+  expect tab.attribute(css(".marks span", text: "1:30"), "style") == "left: 45%;"
+  expect tab.attribute(css(".reserve.corran .delay"), "x1") == "200"
+  expect tab.attribute(css(".reserve.corran .delay"), "x2") == "1000"
+}
