@@ -39,7 +39,6 @@ line, polygon { vector-effect: non-scaling-stroke }
 .nothing { top: 55%; left: 50%; color: var(--muted-foreground); font-weight: 400; translate: -50% }
 
 .marks {
-  container-type: inline-size;
   position: relative;
   border-top: 1px solid var(--border);
   color: var(--muted-foreground);
@@ -49,6 +48,6 @@ line, polygon { vector-effect: non-scaling-stroke }
 .marks span { position: absolute; top: 0.15rem; translate: -50% }
 .marks span:first-child { translate: 0.2rem }
 
-@container (width < 21rem) {
+@media (width < 76rem) {
   .marks span:first-child { visibility: hidden }
 }
