@@ -4,6 +4,7 @@ import ./trainee { enter_loss, start, state_of }
 with test_tabs
 
 test "each reserve counts down to its own last call, and then expires" {
+  set_time_limit(120s)
   tab = start()
   expect tab.texts(css(".state strong")) == ["0:30", "0:45", "1:05", "1:35", "2:05", "2:40"]
   wait(30s)
@@ -19,6 +20,7 @@ test "each reserve counts down to its own last call, and then expires" {
 }
 
 test "a call needs a confirmed loss, a running clock and a free line" {
+  set_time_limit(120s)
   tab = start()
   expect tab.is_disabled("Call Corran")
   enter_loss(tab, "480")

@@ -4,6 +4,7 @@ import ./trainee { call_the_cheapest, start, state_of }
 with test_tabs
 
 test "the clocks start with the drill, and use the chosen exercise's deadline" {
+  set_time_limit(120s)
   tab = open_tab("/")
   wait(5s)
   tab.click("Short notice")

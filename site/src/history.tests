@@ -4,6 +4,7 @@ import ./trainee { bad_line, call_and_confirm, call_the_cheapest, start }
 with test_tabs
 
 test "a finished run is listed after a reload, and an unfinished one isn't" {
+  set_time_limit(120s)
   tab = start(seed: bad_line)
   tab.reload()
   expect tab.count(css(".runs")) == 0

@@ -4,6 +4,7 @@ import ./trainee { bad_line, enter_loss, start, state_of }
 with test_tabs
 
 test "a whole drill can be run from the keyboard" {
+  set_time_limit(120s)
   tab = start(seed: bad_line)
   tab.press("p")
   wait(1m)

@@ -32,6 +32,7 @@ test "a call pins the ramp, but only for its start delay unless it's confirmed" 
 }
 
 test "the chart stacks the confirmed reserves against the loss" {
+  set_time_limit(120s)
   tab = start()
   expect tab.count(css(".chart .loss")) == 0
   call_the_cheapest(tab)

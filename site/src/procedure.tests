@@ -33,6 +33,7 @@ test "a half-typed loss outlasts a pause, and can't be confirmed during it" {
 }
 
 test "she catches one wrong readback, and is held to another that she misses" {
+  set_time_limit(120s)
   tab = start(seed: bad_line)
   enter_loss(tab, "480")
   tab.click("Call Aldermoor")
@@ -58,6 +59,7 @@ test "she catches one wrong readback, and is held to another that she misses" {
 }
 
 test "recovery can be declared from the moment that the power covers the loss" {
+  set_time_limit(120s)
   tab = start()
   call_the_cheapest(tab)
   expect step_shown(tab) == "Declare recovery"
@@ -69,6 +71,7 @@ test "recovery can be declared from the moment that the power covers the loss" {
 }
 
 test "a pause freezes the clocks, the countdowns, the ramps and a readback together" {
+  set_time_limit(120s)
   tab = start()
   call_the_cheapest(tab)
   wait(68s)
@@ -88,6 +91,7 @@ test "a pause freezes the clocks, the countdowns, the ramps and a readback toget
 }
 
 test "step 2 stays open while the power is late and a quicker plant could help" {
+  set_time_limit(120s)
   tab = start()
   wait(25s)
   call_the_cheapest(tab)

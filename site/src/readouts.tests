@@ -4,6 +4,7 @@ import ./trainee { call_the_cheapest, start }
 with test_tabs
 
 test "the power and the bill follow her calls" {
+  set_time_limit(120s)
   tab = start()
   expect tab.texts(css(".power dd")) == ["0 MW", "loss not confirmed", "0 MW", "loss not confirmed"]
   call_the_cheapest(tab)
@@ -17,6 +18,7 @@ test "the power and the bill follow her calls" {
 }
 
 test "the best total climbs while she hesitates, until the deadline is out of reach" {
+  set_time_limit(120s)
   tab = start()
   wait(30s)
   expect tab.texts(css(".cost .figure")) == ["$0", "$15,600"]

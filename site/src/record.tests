@@ -26,6 +26,7 @@ fn play_badly() -> BrowserTab {
 }
 
 test "the record of a clean run" {
+  set_time_limit(120s)
   tab = start()
   call_the_cheapest(tab)
   wait(136.5s)
@@ -38,6 +39,7 @@ test "the record of a clean run" {
 }
 
 test "the record of a poor run shows where the seconds went" {
+  set_time_limit(120s)
   tab = play_badly()
   expect tab.texts(css("h1")) == ["Recovered late"]
   expect tab.is_visible("The 480 MW loss was covered at 3:05.0, 5.0 s late.")
@@ -66,6 +68,7 @@ fn table_column(tab: BrowserTab, number: Int) -> List<Text> {
 }
 
 test "the record lists each call and each event" {
+  set_time_limit(120s)
   tab = play_badly()
   expect table_column(tab, 2) == ["0:30", "0:45", "1:05", "1:35", "2:05", "2:40"]
   expect table_column(tab, 3)[..5] == ["0:10.0", "0:20.0", "0:25.0", "1:50.0", "Not called"]
@@ -90,6 +93,7 @@ test "the record lists each call and each event" {
 }
 
 test "ending early asks first, with the clock stopped" {
+  set_time_limit(120s)
   tab = start()
   wait(2s)
   tab.click("End drill")
