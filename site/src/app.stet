@@ -2,6 +2,9 @@ import ./briefing { Briefing }
 import ./desk { Desk }
 import ./record { Record }
 import ./session
+import ./stopwatch { BrowserStopwatch, Stopwatch }
+
+with Stopwatch = BrowserStopwatch {}
 
 view Page() {
   match session.current {

@@ -3,6 +3,7 @@ import router
 import ./drill { Action, Drill }
 import ./history
 import ./incidents { Exercise }
+import ./stopwatch { Stopwatch }
 
 const tick_length = 100ms
 
@@ -57,10 +58,10 @@ task keep_time {
   run while @is_running
 
   // Each tick is due at a fixed moment, so that late timers don't add up to a slow clock.
-  var due = Clock.monotonic() + tick_length
+  var due = Stopwatch.now() + tick_length
   loop {
-    await sleep(due - Clock.monotonic())
-    now = Clock.monotonic()
+    await sleep(due - Stopwatch.now())
+    now = Stopwatch.now()
     if now - due > longest_gap { act(:pause) }
     while due <= now {
       advance()
