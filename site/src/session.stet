@@ -3,12 +3,8 @@ import router
 import ./drill { Action, Drill }
 import ./history
 import ./incidents { Exercise }
+import ./pace { Pace }
 import ./stopwatch { Stopwatch }
-
-const tick_length = 100ms
-
-// After a longer gap than this the computer was asleep, and the trainee shouldn't pay for that.
-const longest_gap = 3s
 
 pub const fast_speed = 10
 
@@ -54,19 +50,20 @@ fn advance() {
   }
 }
 
+fn catch_up(edit pace: Pace) {
+  match pace.wake(Stopwatch.now()) {
+    :ticks_due(count) => for _ in 0..count { advance() }
+    :stalled => act(:pause)
+  }
+}
+
 task keep_time {
   run while @is_running
 
-  // Each tick is due at a fixed moment, so that late timers don't add up to a slow clock.
-  var due = Stopwatch.now() + tick_length
+  var pace = Pace(Stopwatch.now())
   loop {
-    await sleep(due - Stopwatch.now())
-    now = Stopwatch.now()
-    if now - due > longest_gap { act(:pause) }
-    while due <= now {
-      advance()
-      due += tick_length
-    }
+    await sleep(pace.next_due - Stopwatch.now())
+    catch_up(edit pace)
   }
 }
 

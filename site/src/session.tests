@@ -9,7 +9,7 @@ port Hand {
 shared type FakeStopwatch { reading: Duration = 0s }
 
 FakeStopwatch is Stopwatch {
-  fn now(self) -> Duration { @reading }
+  fn now(self) -> stopwatch.Reading { @reading }
 }
 
 FakeStopwatch is Hand {
@@ -39,7 +39,7 @@ test "a short stall is made up for, and doesn't pause the drill" {
 test "a longer stall pauses the drill, and costs her no time" {
   tab = trainee.start()
   run_smoothly(21s)
-  stall(each(3101ms, 8h))
+  stall(each(3101ms, 8h, 10_000h))
   run_smoothly(1s)
   expect state_of(tab, "aldermoor") == "0:09.0, left to call"
   tab.click("Resume")
