@@ -40,13 +40,30 @@ pub type Drill {
   pub readonly orders: Map<Reserve, Order> = Map(),
   pub readonly journal: Journal = Journal(),
 }
+  claim @now >= 0
   // The record accounts for every tick, and for nothing else.
   claim @journal.spans.sum(span => span.length) == @now
   claim every reserve, order in @orders { order.reserve == reserve }
   claim if @stage is :on_line(call) { not @orders.has(call.reserve) }
+  claim if @stage is :confirming_loss { @orders.is_empty() }
+  // No order was confirmed before its readback could have been heard.
+  claim every _, order in @orders {
+    0 <= order.called_at and order.called_at + seconds(4) <= order.confirmed_at <= @now
+  }
+  // A readback is never more than 4 seconds away. Only a first one can be wrong, and only if the
+  // incident has that plant mishear.
+  claim if @stage is :on_line(call) {
+    0 <= call.called_at and call.called_at + seconds(4) <= call.heard_at <= @now + seconds(4)
+  }
+  claim if @stage is :on_line(call) {
+    slip = if call.is_repeat { none } else { @incident.slips.get(call.reserve) }
+    call.amount == (slip else call.reserve.limit)
+  }
 
 pub fn Drill.new(take incident: Incident) -> Drill {
   claim result.orders.is_empty()
+  claim result.now == 0 and result.stage is :confirming_loss and not result.is_paused
+  claim identical(result.incident, incident)
 
   Drill { incident }
 }
@@ -127,6 +144,8 @@ pub fn Drill.tick(edit self) {
     @now == old @now + 1
   }
 
+  // The loss and the deadline are the incident's, so time changes neither.
+  claim identical(@incident, old @incident) and @is_paused == old @is_paused
   claim identical(@orders, old @orders) and @stage == old @stage
   claim every reserve: Reserve {
     0 <= @output(reserve, @now) - (old self).output(reserve, old @now) <= reserve.ramp
@@ -188,6 +207,38 @@ pub fn Drill.act(edit self, action: Action) {
       or (action is :confirm_readback and is_confirmed_now(before, reserve, @orders.get(reserve)))
   }
 
+  // The right loss frees the line, and a wrong one doesn't.
+  claim if before.stage is :confirming_loss and not @is_closed() {
+    is_right = action == :confirm_loss(before.incident.loss()) and not before.is_paused
+    @stage == if is_right { :line_free } else { :confirming_loss }
+  }
+
+  // A plant comes on the line only when she calls it, and first reads back 4 seconds later.
+  claim if before.stage is :line_free and not @is_closed() {
+    if action is :call(reserve) and not before.is_paused and not before.orders.has(reserve) {
+      @stage is :on_line(call) and not call.is_repeat and call.heard_at == @now + seconds(4)
+    } else {
+      @stage is :line_free
+    }
+  }
+
+  // It stays there until she answers a readback that she's heard. A correction gets her the right
+  // amount 4 seconds later, and keeps the time of the call.
+  claim if before.stage is :on_line(call) and not @is_closed() {
+    can_answer = call.heard_at <= @now and not before.is_paused
+    match action {
+      :confirm_readback if can_answer => @stage is :line_free
+      :correct_readback if can_answer => @stage is :on_line(again) and repeats(again, call, @now)
+      else => @stage == before.stage
+    }
+  }
+
+  // The buttons and keys go by `allows`, so they offer just the actions that do something.
+  claim before.allows(action) != identical(self, before)
+
+  // The drill is ended early exactly when she asks.
+  claim if not before.is_closed() { (@stage is :abandoned) == (action is :abandon) }
+
   // A call on a free line, and the confirmation of a readback, take effect at once.
   claim if action is :call(reserve) and before.is_running() and before.stage is :line_free {
     before.orders.has(reserve)
@@ -234,6 +285,14 @@ spec fn is_confirmed_now(drill: Drill, reserve: Reserve, order: Order?) -> Bool 
       == Order { reserve, called_at: call.called_at, confirmed_at: drill.now, amount: call.amount }
 }
 
+spec fn repeats(again: Call, first: Call, now: Ticks) -> Bool {
+  again.is_repeat
+    and again.reserve == first.reserve
+    and again.called_at == first.called_at
+    and again.amount == first.reserve.limit
+    and again.heard_at == now + seconds(4)
+}
+
 fn Drill.confirm_loss(edit self, amount: Int) {
   if amount == @incident.loss() {
     @stage = :line_free
@@ -252,6 +311,8 @@ fn Drill.call(edit self, reserve: Reserve) {
 }
 
 fn Drill.confirm_readback(edit self) {
+  proved require @has_readback()
+
   :on_line(Call { reserve, called_at, amount, .. }) = @stage else return
   @stage = :line_free
   @orders[reserve] = Order { reserve, called_at, confirmed_at: @now, amount }
@@ -260,6 +321,8 @@ fn Drill.confirm_readback(edit self) {
 
 // The plant goes on starting up meanwhile, and gets it right the second time.
 fn Drill.correct_readback(edit self) {
+  proved require @has_readback()
+
   :on_line(call) = @stage else return
   heard_at = @now + readback_time
   @stage = :on_line(Call { ..call, amount: call.reserve.limit, heard_at, is_repeat: true })
