@@ -59,6 +59,33 @@ pub type Drill {
     slip = if call.is_repeat { none } else { @incident.slips.get(call.reserve) }
     call.amount == (slip else call.reserve.limit)
   }
+  // The journal has the loss as confirmed exactly when step 1 is over, and has no call before that.
+  claim every amount: Int {
+    if @journal.time_of(:loss_confirmed(amount)) is some(at) {
+      amount == @incident.loss() and at <= @now and @stage is not :confirming_loss
+    }
+  }
+  claim if @stage is :line_free | :on_line(_) {
+    @journal.time_of(:loss_confirmed(@incident.loss())) is not none
+  }
+  claim every reserve: Reserve {
+    if @journal.time_of(:called(reserve)) is some(called_at) {
+      @journal.time_of(:loss_confirmed(@incident.loss())) is some(known_at)
+        and known_at <= called_at
+    }
+  }
+  // It has each call at the time that the order or the line has. Any other call in it was cut off
+  // by the end of the drill.
+  claim every reserve: Reserve {
+    noted = @journal.time_of(:called(reserve))
+    if @orders.get(reserve) is some(order) {
+      noted == order.called_at
+    } else if @stage is :on_line(call) and call.reserve == reserve {
+      noted == call.called_at
+    } else {
+      noted is none or @stage is :declared | :abandoned
+    }
+  }
 
 pub fn Drill.new(take incident: Incident) -> Drill {
   claim result.orders.is_empty()
@@ -147,6 +174,8 @@ pub fn Drill.tick(edit self) {
   // The loss and the deadline are the incident's, so time changes neither.
   claim identical(@incident, old @incident) and @is_paused == old @is_paused
   claim identical(@orders, old @orders) and @stage == old @stage
+  claim @knows_loss() == old @knows_loss()
+  claim every reserve: Reserve { @called_at(reserve) == (old self).called_at(reserve) }
   claim every reserve: Reserve {
     0 <= @output(reserve, @now) - (old self).output(reserve, old @now) <= reserve.ramp
   }
@@ -249,6 +278,14 @@ pub fn Drill.act(edit self, action: Action) {
     @orders.has(call.reserve) == (call.heard_at <= @now)
   }
 
+  // Only confirming the loss, or making a call, changes what the journal says of those. That holds
+  // for the action that ends the drill too.
+  claim @knows_loss() == (before.knows_loss() or @stage is :line_free)
+  claim every reserve: Reserve {
+    is_called_now = action == :call(reserve) and before.allows(action)
+    @called_at(reserve) == if is_called_now { @now } else { before.called_at(reserve) }
+  }
+
   // No action moves the clock, or makes a reserve's output jump.
   claim @now == before.now and identical(@incident, before.incident)
   claim every reserve: Reserve { @output(reserve, @now) == before.output(reserve, @now) }
@@ -294,6 +331,8 @@ spec fn repeats(again: Call, first: Call, now: Ticks) -> Bool {
 }
 
 fn Drill.confirm_loss(edit self, amount: Int) {
+  proved require @stage is :confirming_loss
+
   if amount == @incident.loss() {
     @stage = :line_free
     @journal.note(@now, :loss_confirmed(amount))
@@ -303,7 +342,7 @@ fn Drill.confirm_loss(edit self, amount: Int) {
 }
 
 fn Drill.call(edit self, reserve: Reserve) {
-  require not @orders.has(reserve)
+  proved require @stage is :line_free and not @orders.has(reserve)
 
   amount = @incident.first_readback(reserve)
   @stage = :on_line(Call { reserve, called_at: @now, amount, heard_at: @now + readback_time })

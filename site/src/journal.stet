@@ -37,7 +37,15 @@ pub type Journal { pub readonly entries: List<Entry> = [], pub readonly spans: L
 
 pub fn Journal.new() -> Journal { Journal {} }
 
-pub fn Journal.note(edit self, at: Ticks, event: Event) { @entries.push(Entry { at, event }) }
+pub fn Journal.note(edit self, at: Ticks, event: Event) {
+  claim @entries == old @entries + [Entry { at, event }] and @spans == old @spans
+  claim every other: Event {
+    earlier = (old self).time_of(other)
+    @time_of(other) == if other == event and earlier is none { at } else { earlier }
+  }
+
+  @entries.push(Entry { at, event })
+}
 
 pub fn Journal.spend_tick(edit self, activity: Activity) {
   claim @spans.sum(span => span.length) == (old @spans).sum(span => span.length) + 1
@@ -55,5 +63,7 @@ pub fn Journal.spent_on(self, activity: Activity) -> Ticks {
 
 // When this first happened, if it has.
 pub fn Journal.time_of(self, event: Event) -> Ticks? {
+  claim (result is none) == every entry in @entries { entry.event != event }
+
   @entries.first_where(entry => entry.event == event)?.at
 }
