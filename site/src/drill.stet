@@ -95,7 +95,12 @@ pub fn Drill.new(take incident: Incident) -> Drill {
   Drill { incident }
 }
 
-pub fn Drill.is_closed(self) -> Bool { @stage is :declared | :abandoned }
+pub fn Drill.is_closed(self) -> Bool {
+  // Many claims let off a closed drill, so it mustn't close while she's still on a step.
+  claim result == (@stage is not :confirming_loss | :line_free | :on_line(_))
+
+  @stage is :declared | :abandoned
+}
 
 pub fn Drill.knows_loss(self) -> Bool {
   @journal.time_of(:loss_confirmed(@incident.loss())) is not none
@@ -106,6 +111,7 @@ pub fn Drill.is_running(self) -> Bool { not @is_paused and not @is_closed() }
 // What a reserve gives at a past or future moment, under the orders that are confirmed so far.
 pub fn Drill.output(self, reserve: Reserve, at: Ticks) -> Power {
   claim if not @orders.has(reserve) { result == 0 }
+  claim if @orders.get(reserve) is some(order) { result == order.output(at) }
   claim 0 <= result <= megawatts(reserve.limit)
 
   @orders.get(reserve)?.output(at) else 0
@@ -290,6 +296,11 @@ pub fn Drill.act(edit self, action: Action) {
   claim @now == before.now and identical(@incident, before.incident)
   claim every reserve: Reserve { @output(reserve, @now) == before.output(reserve, @now) }
   claim if before.is_closed() { identical(self, before) }
+
+  // Nor does one change what was given earlier, so a late call can't make up for a missed deadline.
+  claim every reserve: Reserve {
+    every at in 0..@now { @output(reserve, at) == before.output(reserve, at) }
+  }
 
   // She can always pause and resume, but can't use a pause to get work done for free.
   claim if not before.is_closed() {

@@ -22,7 +22,11 @@ pub data Incident {
 }
 
 // In MW.
-pub fn Incident.loss(self) -> Int { @meters.sum(meter => meter.before - meter.after) }
+pub fn Incident.loss(self) -> Int {
+  claim result == @meters.sum(meter => meter.before) - @meters.sum(meter => meter.after)
+
+  @meters.sum(meter => meter.before - meter.after)
+}
 
 pub fn Incident.deadline(self) -> Ticks { seconds(@exercise.deadline) }
 

@@ -27,6 +27,9 @@ pub data Order { reserve: Reserve, called_at: Ticks, confirmed_at: Ticks, amount
 
 // The order that a call at this moment leads to, if nothing holds it up and nothing is misheard.
 pub fn Reserve.order_at(self, called_at: Ticks) -> Order {
+  claim result.reserve == self and result.amount == @limit
+  claim result.called_at == called_at and result.confirmed_at == called_at
+
   Order { reserve: self, called_at, confirmed_at: called_at, amount: @limit }
 }
 
@@ -45,6 +48,12 @@ pub fn Order.output(self, at: Ticks) -> Power {
   claim if at <= @confirmed_at or at <= @called_at + seconds(@reserve.delay) { result == 0 }
   claim 0 <= result <= megawatts(@reserve.limit)
   claim result <= megawatts(@amount)
+
+  // Once it's both started up and confirmed, it climbs at its full rate until it's at one of those.
+  spec ramped_for = min(at - @confirmed_at, at - @called_at - 10 * @reserve.delay)
+  claim if ramped_for >= 0 {
+    result == min(ramped_for * @reserve.ramp, 10 * min(@amount, @reserve.limit))
+  }
 
   ((at - @ramps_from()) * @reserve.ramp).clamp(0, megawatts(@target()))
 }

@@ -25,9 +25,16 @@ pub fn countdown(time: Ticks) -> Text {
 pub fn seconds_text(time: Ticks) -> Text { "{time / 10}.{time % 10} s" }
 
 // This rounds down, so that a loss never looks covered before it is.
-pub fn whole_megawatts(power: Power) -> Int { power / 10 }
+pub fn whole_megawatts(power: Power) -> Int {
+  claim if power >= 0 { result * 10 <= power < (result + 1) * 10 }
+
+  power / 10
+}
 
 pub fn dollars(amount: Int) -> Text { "${amount.with_commas()}" }
+
+// The other modules' claims are written in these units.
+claim seconds(1) == 10 and megawatts(1) == 10
 
 expect [0, 599, 1254].map(exact_clock) == ["0:00.0", "0:59.9", "2:05.4"]
 expect [0, 99, 100, 101, 591].map(countdown) == ["0:00.0", "0:09.9", "0:10", "0:11", "1:00"]
