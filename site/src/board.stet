@@ -63,13 +63,14 @@ view Row(reserve: Reserve, drill: Drill) {
 }
 
 fn describe(state: Standing) -> (Text, Text) {
+  giving = "{whole_megawatts(state.power())} MW"
   match state {
     :open(time_left) => (countdown(time_left), "left to call")
     :expired(power) if whole_megawatts(power) == 0 => ("Expired", "nothing in time")
     :expired(power) => ("Expired", "{whole_megawatts(power)} MW in time")
-    :unconfirmed => ("0 MW", "readback not confirmed")
-    :starting(time_left) => ("0 MW", "ramps in {countdown(time_left)}")
-    :ramping(power) => ("{whole_megawatts(power)} MW", "ramping")
-    :steady(power) => ("{whole_megawatts(power)} MW", "steady")
+    :unconfirmed => (giving, "readback not confirmed")
+    :starting(time_left) => (giving, "ramps in {countdown(time_left)}")
+    :ramping(_) => (giving, "ramping")
+    :steady(_) => (giving, "steady")
   }
 }

@@ -1,7 +1,7 @@
 // Where each reserve stands at the moment, as the board reports it.
 import ./drill { Drill }
 import ./reserves { Reserve }
-import ./units { Power, Ticks, megawatts }
+import ./units { Power, Ticks, megawatts, seconds }
 
 pub type Standing =
   | open(time_left: Ticks)
@@ -11,9 +11,24 @@ pub type Standing =
   | ramping(output: Power)
   | steady(output: Power)
 
+// The power that the board shows a reserve as giving now.
+pub fn Standing.power(self) -> Power {
+  if self is :ramping(output) | :steady(output) { output } else { 0 }
+}
+
 pub fn of(drill: Drill, reserve: Reserve) -> Standing {
   spec deadline = drill.incident.deadline()
   spec full = megawatts(reserve.limit)
+
+  // A reserve is open or expired until she calls it, and unconfirmed from then until it's ordered.
+  claim (result is :open(_) | :expired(_)) == (drill.called_at(reserve) is none)
+  claim (result is :starting(_) | :ramping(_) | :steady(_)) == drill.orders.has(reserve)
+  claim if not drill.is_closed() {
+    (result is :unconfirmed) == (drill.stage is :on_line(call) and call.reserve == reserve)
+  }
+
+  // The power that a row shows is the power that counts toward recovery.
+  claim result.power() == drill.output(reserve, drill.now)
 
   // She can wait out the whole countdown and still get it all, but not one tick more.
   claim if result is :open(time_left) {
@@ -27,6 +42,18 @@ pub fn of(drill: Drill, reserve: Reserve) -> Standing {
     by_deadline == reserve.order_at(drill.now).output(deadline) and by_deadline < full
   }
 
+  // An ordered reserve counts down its start delay, is ramping only while its power is rising, and
+  // is steady only once all that she confirmed is there.
+  claim if drill.orders.get(reserve) is some(order) {
+    confirmed = min(megawatts(order.amount), full)
+    match result {
+      :starting(time_left) =>
+        time_left > 0 and drill.now + time_left == order.called_at + seconds(reserve.delay)
+      :ramping(output) => output < order.output(drill.now + 1)
+      else => result.power() == confirmed
+    }
+  }
+
   if drill.orders.get(reserve) is some(order) {
     if drill.now < order.ramps_from() { return :starting(order.ramps_from() - drill.now) }
     output = order.output(drill.now)
@@ -37,4 +64,9 @@ pub fn of(drill: Drill, reserve: Reserve) -> Standing {
   last_call = reserve.last_call(drill.incident.deadline())
   if drill.now <= last_call { return :open(last_call - drill.now) }
   :expired(reserve.reach(drill.incident.deadline() - drill.now))
+}
+
+// So the rows add up to the figure that decides whether she can declare.
+pub proof fn rows_add_up(drill: Drill) {
+  claim Reserve.all.sum(reserve => of(drill, reserve).power()) == drill.delivered(drill.now)
 }
