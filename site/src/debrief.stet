@@ -1,5 +1,5 @@
 // What the closing record concludes from a drill's journal.
-import ./drill { Drill }
+import ./drill { Drill, covers, supply_never_falls }
 import ./journal { Event }
 import ./plans
 import ./reserves { Order, Reserve }
@@ -13,7 +13,16 @@ pub table Outcome | title: Str {
 
 // The deadline is for the power and not the declaration, or a last call would be too late.
 pub fn outcome(drill: Drill) -> Outcome {
+  spec deadline = 10 * drill.incident.exercise.deadline
+  spec judged_at = min(drill.now, deadline)
+
+  // She's only credited with power that had really arrived, and not with what was still on its way.
+  claim (result is :ended) == (drill.stage is not :declared)
+  claim (result is :in_time)
+    == (drill.stage is :declared and covers(drill.orders, drill.incident, judged_at))
+
   if drill.stage is not :declared { return :ended }
+  proof supply_never_falls(drill.orders, judged_at, deadline)
   if drill.is_covered(drill.incident.deadline()) { :in_time } else { :late }
 }
 

@@ -1,8 +1,8 @@
 // One run of the procedure. It changes only by a tick of its clock or an action of the trainee's,
 // and every countdown and ramp is worked out from that one clock.
 import ./incidents { Incident }
-import ./journal { Activity, Event, Journal }
-import ./reserves { Order, Reserve }
+import ./journal { Activity, Event, Journal, total_for }
+import ./reserves { Order, Reserve, ramp_of }
 import ./units { Power, Ticks, megawatts, seconds }
 
 // How long a plant takes to read an order back.
@@ -46,6 +46,7 @@ pub type Drill {
   claim every reserve, order in @orders { order.reserve == reserve }
   claim if @stage is :on_line(call) { not @orders.has(call.reserve) }
   claim if @stage is :confirming_loss { @orders.is_empty() }
+  claim if @stage is :declared { covers(@orders, @incident, @now) }
   // No order was confirmed before its readback could have been heard.
   claim every _, order in @orders {
     0 <= order.called_at and order.called_at + seconds(4) <= order.confirmed_at <= @now
@@ -86,6 +87,14 @@ pub type Drill {
       noted is none or @stage is :declared | :abandoned
     }
   }
+  // Its confirmations are the orders, so the record faults her for just the amounts that she got.
+  claim every reserve: Reserve {
+    every amount: Int {
+      order = @orders.get(reserve)
+      @journal.time_of(:confirmed(reserve, amount))
+        == if order?.amount == amount { order?.confirmed_at } else { none }
+    }
+  }
 
 pub fn Drill.new(take incident: Incident) -> Drill {
   claim result.orders.is_empty()
@@ -111,17 +120,44 @@ pub fn Drill.is_running(self) -> Bool { not @is_paused and not @is_closed() }
 // What a reserve gives at a past or future moment, under the orders that are confirmed so far.
 pub fn Drill.output(self, reserve: Reserve, at: Ticks) -> Power {
   claim if not @orders.has(reserve) { result == 0 }
-  claim if @orders.get(reserve) is some(order) { result == order.output(at) }
+  claim result == share_of(reserve, @orders, at)
   claim 0 <= result <= megawatts(reserve.limit)
 
   @orders.get(reserve)?.output(at) else 0
 }
 
 pub fn Drill.delivered(self, at: Ticks) -> Power {
+  claim result == supply_from(@orders, at)
+
   Reserve.all.sum(reserve => @output(reserve, at))
 }
 
-pub fn Drill.is_covered(self, at: Ticks) -> Bool { @delivered(at) >= megawatts(@incident.loss()) }
+pub fn Drill.is_covered(self, at: Ticks) -> Bool {
+  claim result == covers(@orders, @incident, at)
+
+  @delivered(at) >= megawatts(@incident.loss())
+}
+
+// These three say the same for the claims, in numbers that can't overflow.
+pub spec fn share_of(reserve: Reserve, orders: Map<Reserve, Order>, at: Ticks) -> Power {
+  if orders.get(reserve) is some(order) { ramp_of(order, at) } else { 0 }
+}
+
+pub spec fn supply_from(orders: Map<Reserve, Order>, at: Ticks) -> Power {
+  Reserve.all.sum(reserve => share_of(reserve, orders, at))
+}
+
+pub spec fn covers(orders: Map<Reserve, Order>, incident: Incident, at: Ticks) -> Bool {
+  supply_from(orders, at) >= 10 * incident.meters.sum(meter => meter.before - meter.after)
+}
+
+// So a loss that's been covered stays covered.
+pub proof fn supply_never_falls(orders: Map<Reserve, Order>, earlier: Ticks, later: Ticks) {
+  require earlier <= later
+  claim supply_from(orders, earlier) <= supply_from(orders, later)
+
+  prove every it: Reserve { share_of(it, orders, earlier) <= share_of(it, orders, later) }
+}
 
 // The MW at which the confirmed reserves will level off.
 pub fn Drill.ordered(self) -> Int { @orders.values().sum(order => order.target()) }
@@ -183,7 +219,14 @@ pub fn Drill.tick(edit self) {
   claim @knows_loss() == old @knows_loss()
   claim every reserve: Reserve { @called_at(reserve) == (old self).called_at(reserve) }
   claim every reserve: Reserve {
-    0 <= @output(reserve, @now) - (old self).output(reserve, old @now) <= reserve.ramp
+    rise = share_of(reserve, @orders, @now) - share_of(reserve, old @orders, old @now)
+    0 <= rise <= reserve.ramp
+  }
+
+  // The tick goes to what she was doing as it began.
+  claim every other: Activity {
+    charge = if old @is_running() and other == old @activity() { 1 } else { 0 }
+    total_for(@journal.spans, other) == total_for(old @journal.spans, other) + charge
   }
 
   if not @is_running() { return }
@@ -294,12 +337,17 @@ pub fn Drill.act(edit self, action: Action) {
 
   // No action moves the clock, or makes a reserve's output jump.
   claim @now == before.now and identical(@incident, before.incident)
-  claim every reserve: Reserve { @output(reserve, @now) == before.output(reserve, @now) }
+  claim every it: Reserve {
+    share_of(it, @orders, @now) == share_of(it, before.orders, @now)
+  }
+
   claim if before.is_closed() { identical(self, before) }
 
   // Nor does one change what was given earlier, so a late call can't make up for a missed deadline.
   claim every reserve: Reserve {
-    every at in 0..@now { @output(reserve, at) == before.output(reserve, at) }
+    every at in 0..@now {
+      share_of(reserve, @orders, at) == share_of(reserve, before.orders, at)
+    }
   }
 
   // She can always pause and resume, but can't use a pause to get work done for free.
@@ -380,6 +428,8 @@ fn Drill.correct_readback(edit self) {
 }
 
 fn Drill.declare(edit self) {
+  proved require @is_covered(@now)
+
   @stage = :declared
   @journal.note(@now, :declared)
 }

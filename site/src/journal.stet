@@ -49,6 +49,9 @@ pub fn Journal.note(edit self, at: Ticks, event: Event) {
 
 pub fn Journal.spend_tick(edit self, activity: Activity) {
   claim @spans.sum(span => span.length) == (old @spans).sum(span => span.length) + 1
+  claim every other: Activity {
+    total_for(@spans, other) == total_for(old @spans, other) + if other == activity { 1 } else { 0 }
+  }
 
   if @spans.last()?.activity == activity {
     @spans[@spans.size - 1].length += 1
@@ -57,7 +60,20 @@ pub fn Journal.spend_tick(edit self, activity: Activity) {
   }
 }
 
+pub spec fn total_for(spans: [Span], activity: Activity) -> Ticks {
+  spans.sum(span => if span.activity == activity { span.length } else { 0 })
+}
+
+// Each stretch is in just one activity's total.
+pub proof fn totals_add_up(spans: [Span]) {
+  claim Activity.all.sum(activity => total_for(spans, activity)) == spans.sum(span => span.length)
+
+  if spans.size > 0 { totals_add_up(spans[..spans.size - 1]) }
+}
+
 pub fn Journal.spent_on(self, activity: Activity) -> Ticks {
+  claim result == total_for(@spans, activity)
+
   @spans.sum(span => if span.activity == activity { span.length } else { 0 })
 }
 

@@ -1,5 +1,5 @@
 // What a drill has cost, and the least that recovering by the deadline can still cost.
-import ./drill { Drill, readback_time }
+import ./drill { Action, Drill, readback_time }
 import ./incidents { Incident }
 import ./reserves { Order, Reserve }
 import ./units { Power, Ticks, megawatts }
@@ -9,7 +9,35 @@ pub data Plan { calls: List<Reserve>, cost: Int }
 
 // A reserve is paid for as soon as it's called.
 pub fn cost_so_far(drill: Drill) -> Int {
+  spec on_line = drill.call_on_line()?.reserve
+  spec owed = Reserve.all.sum(it => if drill.orders.has(it) or on_line == it { it.cost } else { 0 })
+
+  // She pays once for each order and for the plant on the line, and for nothing else.
+  claim if not drill.is_closed() { result == owed }
+  claim result == Reserve.all.sum(reserve => charge_for(reserve, drill))
+
   Reserve.all.sum(reserve => if drill.called_at(reserve) is none { 0 } else { reserve.cost })
+}
+
+spec fn charge_for(reserve: Reserve, drill: Drill) -> Int {
+  if drill.called_at(reserve) is none { 0 } else { reserve.cost }
+}
+
+// Only a call changes the bill, so ending the drill in the middle of one doesn't refund it.
+pub fn only_calls_cost(drill: Drill, action: Action) -> Bool {
+  claim result
+
+  price = if action is :call(reserve) and drill.allows(action) { reserve.cost } else { 0 }
+  var next = copy drill
+  next.act(action)
+  prove every it: Reserve {
+    is_new = action == :call(it) and drill.allows(action)
+    charge_for(it, next) == charge_for(it, drill) + if is_new { it.cost } else { 0 }
+  }
+
+  prove Reserve.all.sum(it => charge_for(it, next))
+    == Reserve.all.sum(it => charge_for(it, drill)) + price
+  cost_so_far(next) == cost_so_far(drill) + price
 }
 
 // This supposes that she wastes no time from now on, and that every readback is right. It's none

@@ -44,16 +44,18 @@ pub fn Order.target(self) -> Int { min(@amount, @reserve.limit) }
 
 pub fn Order.levels_at(self) -> Ticks { @ramps_from() + @reserve.ramp_time(@target()) }
 
+// Once a plant is both started up and confirmed, it climbs at its full rate as far as it may.
+pub spec fn ramp_of(order: Order, at: Ticks) -> Power {
+  ramped_for = min(at - order.confirmed_at, at - order.called_at - 10 * order.reserve.delay)
+  if ramped_for <= 0 { return 0 }
+  min(ramped_for * order.reserve.ramp, 10 * min(order.amount, order.reserve.limit))
+}
+
 pub fn Order.output(self, at: Ticks) -> Power {
   claim if at <= @confirmed_at or at <= @called_at + seconds(@reserve.delay) { result == 0 }
   claim 0 <= result <= megawatts(@reserve.limit)
   claim result <= megawatts(@amount)
-
-  // Once it's both started up and confirmed, it climbs at its full rate until it's at one of those.
-  spec ramped_for = min(at - @confirmed_at, at - @called_at - 10 * @reserve.delay)
-  claim if ramped_for >= 0 {
-    result == min(ramped_for * @reserve.ramp, 10 * min(@amount, @reserve.limit))
-  }
+  claim result == ramp_of(self, at)
 
   ((at - @ramps_from()) * @reserve.ramp).clamp(0, megawatts(@target()))
 }

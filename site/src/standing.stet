@@ -1,5 +1,5 @@
 // Where each reserve stands at the moment, as the board reports it.
-import ./drill { Drill }
+import ./drill { Drill, share_of }
 import ./reserves { Reserve }
 import ./units { Power, Ticks, megawatts, seconds }
 
@@ -28,7 +28,7 @@ pub fn of(drill: Drill, reserve: Reserve) -> Standing {
   }
 
   // The power that a row shows is the power that counts toward recovery.
-  claim result.power() == drill.output(reserve, drill.now)
+  claim result.power() == share_of(reserve, drill.orders, drill.now)
 
   // She can wait out the whole countdown and still get it all, but not one tick more.
   claim if result is :open(time_left) {
@@ -67,6 +67,15 @@ pub fn of(drill: Drill, reserve: Reserve) -> Standing {
 }
 
 // So the rows add up to the figure that decides whether she can declare.
-pub proof fn rows_add_up(drill: Drill) {
-  claim Reserve.all.sum(reserve => of(drill, reserve).power()) == drill.delivered(drill.now)
+pub fn rows_add_up(drill: Drill) -> Bool {
+  claim result
+
+  var shown = 0
+  for at, reserve in Reserve.all {
+    invariant shown == Reserve.all[..at].sum(it => share_of(it, drill.orders, drill.now))
+
+    shown += of(drill, reserve).power()
+  }
+
+  shown == drill.delivered(drill.now)
 }
