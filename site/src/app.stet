@@ -1,10 +1,15 @@
 import ./briefing { Briefing }
 import ./desk { Desk }
+import ./drill { Drill }
+import ./pace { Pace }
 import ./record { Record }
 import ./session
 import ./stopwatch { BrowserStopwatch, Stopwatch }
 
 with Stopwatch = BrowserStopwatch {}
+
+// No button or key moves the drill's clock by itself.
+claim never uses Drill.tick except [Pace.catch_up]
 
 view Page() {
   match session.current {

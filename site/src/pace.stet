@@ -1,4 +1,6 @@
 // How real time is turned into the drill's ticks.
+import ./drill { Drill }
+import ./journal { Activity, total_for }
 import ./stopwatch { Reading }
 
 const tick_length = 100ms
@@ -6,10 +8,12 @@ const tick_length = 100ms
 // After a longer gap than this the computer was asleep, and the trainee shouldn't pay for that.
 const longest_gap = 3s
 
+pub const fast_speed = 10
+
 // Each tick is due at a fixed moment, so that late timers don't add up to a slow clock.
 pub type Pace { pub readonly next_due: Duration }
 
-pub type Waking = ticks_due(Int) | stalled
+type Waking = ticks_due(Int) | stalled
 
 pub fn Pace.new(now: Reading) -> Pace {
   claim result.next_due == now + 100ms
@@ -18,7 +22,7 @@ pub fn Pace.new(now: Reading) -> Pace {
 }
 
 // What the timer has to do on waking at this moment.
-pub fn Pace.wake(edit self, now: Reading) -> Waking {
+fn Pace.wake(edit self, now: Reading) -> Waking {
   claim (result is :stalled) == (now - old @next_due > 3s)
 
   // She's charged a tick for each tenth of a second that has passed, and for none that hasn't.
@@ -37,4 +41,74 @@ pub fn Pace.wake(edit self, now: Reading) -> Waking {
   count = if lateness < 0s { 0 } else { lateness / tick_length + 1 }
   @next_due += count * tick_length
   :ticks_due(count)
+}
+
+// Brings the drill up to this moment.
+pub fn Pace.catch_up(edit self, edit drill: Drill, edit is_fast: Bool, now: Reading) {
+  spec before = old drill
+  spec has_stalled = now - old @next_due > 3s
+
+  // A stall pauses the drill where it stood, and the timer pauses it for nothing else.
+  claim if has_stalled {
+    drill.now == before.now and not drill.is_running() and not is_fast
+  }
+
+  claim if not has_stalled { drill.is_paused == before.is_paused }
+
+  // At the usual speed, the clock keeps step with real time.
+  claim if before.is_running() and not old is_fast {
+    @next_due == old @next_due + (drill.now - before.now) * 100ms
+  }
+
+  // Even in a fast-forward, only waiting for the plants goes faster than that.
+  claim charges_at_most((@next_due - old @next_due) / 100ms, before, drill)
+
+  match @wake(now) {
+    :ticks_due(count) => for done in 0..count {
+      invariant drill.is_paused == before.is_paused and drill.stage == before.stage
+      invariant if before.is_running() and not old is_fast {
+        not is_fast and drill.now == before.now + done
+      }
+
+      invariant charges_at_most(done, before, drill)
+
+      advance(edit drill, edit is_fast)
+    }
+    :stalled => {
+      drill.act(:pause)
+      is_fast = false
+    }
+  }
+}
+
+spec fn charges_at_most(ticks: Int, earlier: Drill, later: Drill) -> Bool {
+  every it: Activity {
+    it == :waiting
+      or total_for(later.journal.spans, it) <= total_for(earlier.journal.spans, it) + ticks
+  }
+}
+
+// Only time in which she has nothing to do can be hurried.
+pub fn can_hurry(drill: Drill) -> Bool { drill.is_running() and drill.activity() == :waiting }
+
+// Real time returns at the very tick that the loss is covered, so that her reaction is timed
+// fairly.
+fn advance(edit drill: Drill, edit is_fast: Bool) {
+  claim drill.is_paused == (old drill).is_paused and drill.stage == (old drill).stage
+  claim if (old drill).is_running() and not old is_fast {
+    not is_fast and drill.now == (old drill).now + 1
+  }
+
+  claim charges_at_most(1, old drill, drill)
+
+  for done in 0..fast_speed {
+    invariant drill.is_paused == (old drill).is_paused and drill.stage == (old drill).stage
+    invariant is_fast == old is_fast
+    invariant if done == 0 { identical(drill, old drill) } else { is_fast and can_hurry(drill) }
+    invariant charges_at_most(1, old drill, drill)
+
+    drill.tick()
+    if not can_hurry(drill) { is_fast = false }
+    if not is_fast { return }
+  }
 }

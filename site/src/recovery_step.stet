@@ -2,6 +2,7 @@
 import icons { Icon }
 import ./drill { Drill }
 import ./keyboard { KeyHint }
+import ./pace { fast_speed }
 import ./session
 
 pub view RecoveryStep(drill: Drill) {
@@ -27,7 +28,7 @@ pub view RecoveryStep(drill: Drill) {
         on.click={session.toggle_speed()}
       >
         <Icon name={icons.fast_forward}/>
-        if session.is_fast { "×{session.fast_speed} speed" } else { "Fast-forward" }
+        if session.is_fast { "×{fast_speed} speed" } else { "Fast-forward" }
       </button>
     }
   </div>

@@ -6,15 +6,12 @@ import ./incidents { Exercise }
 import ./pace { Pace }
 import ./stopwatch { Stopwatch }
 
-pub const fast_speed = 10
-
 // This is none during the briefing.
 pub var current: Drill? = none
 
 pub var is_fast = false
 
-// Only time in which she has nothing to do can be hurried.
-pub live can_hurry = @is_running and @current?.activity() == :waiting
+pub live can_hurry = @current is some(drill) and pace.can_hurry(drill)
 
 live is_running = @current?.is_running() else false
 
@@ -40,30 +37,14 @@ pub fn act(action: Action) {
 
 pub fn toggle_speed() { @is_fast = @can_hurry and not @is_fast }
 
-// Real time returns at the very tick that the loss is covered, so that her reaction is timed
-// fairly.
-fn advance() {
-  for _ in 0..fast_speed {
-    if edit @current is some(drill) { drill.tick() }
-    if not @can_hurry { @is_fast = false }
-    if not @is_fast { return }
-  }
-}
-
-fn catch_up(edit pace: Pace) {
-  match pace.wake(Stopwatch.now()) {
-    :ticks_due(count) => for _ in 0..count { advance() }
-    :stalled => act(:pause)
-  }
-}
-
 task keep_time {
   run while @is_running
 
-  var pace = Pace(Stopwatch.now())
+  var timer = Pace(Stopwatch.now())
   loop {
-    await sleep(pace.next_due - Stopwatch.now())
-    catch_up(edit pace)
+    await sleep(timer.next_due - Stopwatch.now())
+    now = Stopwatch.now()
+    if edit @current is some(drill) { timer.catch_up(edit drill, edit @is_fast, now) }
   }
 }
 
