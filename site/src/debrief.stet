@@ -15,13 +15,27 @@ pub table Outcome | title: Str {
 pub fn outcome(drill: Drill) -> Outcome {
   spec deadline = 10 * drill.incident.exercise.deadline
   spec judged_at = min(drill.now, deadline)
+  spec covered_at = drill.journal.time_of(:covered)
 
   // She's only credited with power that had really arrived, and not with what was still on its way.
   claim (result is :ended) == (drill.stage is not :declared)
   claim (result is :in_time)
     == (drill.stage is :declared and covers(drill.orders, drill.incident, judged_at))
 
+  // The verdict agrees with the time that the summary gives.
+  claim if drill.stage is :declared and covered_at is some(at) {
+    (result is :late) == (at > deadline)
+  }
+
   if drill.stage is not :declared { return :ended }
+  proof if covered_at is some(at) {
+    if at <= deadline {
+      supply_never_falls(drill.orders, at, deadline)
+    } else {
+      supply_never_falls(drill.orders, deadline, at - 1)
+    }
+  }
+
   proof supply_never_falls(drill.orders, judged_at, deadline)
   if drill.is_covered(drill.incident.deadline()) { :in_time } else { :late }
 }

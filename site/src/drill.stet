@@ -95,6 +95,12 @@ pub type Drill {
         == if order?.amount == amount { order?.confirmed_at } else { none }
     }
   }
+  // It has the loss as covered from the first moment that the power was there.
+  claim if @journal.time_of(:covered) is some(at) {
+    0 < at <= @now and covers(@orders, @incident, at) and not covers(@orders, @incident, at - 1)
+  } else {
+    not covers(@orders, @incident, @now) or covers(@orders, @incident, 0)
+  }
 
 pub fn Drill.new(take incident: Incident) -> Drill {
   claim result.orders.is_empty()
@@ -230,11 +236,13 @@ pub fn Drill.tick(edit self) {
   }
 
   if not @is_running() { return }
-  for event in @missed_moments() { @journal.note(@now, event) }
+  missed = @missed_moments()
+  @journal.note_all(@now, missed)
   activity = @activity()
+  arrivals = @arrivals(@now + 1)
   @journal.spend_tick(activity)
   @now += 1
-  for event in @arrivals() { @journal.note(@now, event) }
+  @journal.note_all(@now, arrivals)
 }
 
 pub fn Drill.activity(self) -> Activity {
@@ -250,6 +258,8 @@ pub fn Drill.activity(self) -> Activity {
 
 // The chances that are lost by letting this moment pass.
 fn Drill.missed_moments(self) -> List<Event> {
+  claim every event in result { event is :expired(_) | :deadline_missed }
+
   deadline = @incident.deadline()
   var events = @uncalled()
     .filter(reserve => reserve.last_call(deadline) == @now)
@@ -258,14 +268,18 @@ fn Drill.missed_moments(self) -> List<Event> {
   events
 }
 
-// What has come about at this very moment.
-fn Drill.arrivals(self) -> List<Event> {
+// What comes about at this very moment.
+fn Drill.arrivals(self, at: Ticks) -> List<Event> {
+  claim every event in result { event is :read_back(_, _) | :covered }
+  claim result.has(:covered)
+    == (covers(@orders, @incident, at) and not covers(@orders, @incident, at - 1))
+
   var events = List<Event>()
-  if @stage is :on_line(call) and call.heard_at == @now {
+  if @stage is :on_line(call) and call.heard_at == at {
     events.push(:read_back(call.reserve, call.amount))
   }
 
-  if @is_covered(@now) and not @is_covered(@now - 1) { events.push(:covered) }
+  if @is_covered(at) and not @is_covered(at - 1) { events.push(:covered) }
   events
 }
 
@@ -414,6 +428,10 @@ fn Drill.confirm_readback(edit self) {
   :on_line(Call { reserve, called_at, amount, .. }) = @stage else return
   @stage = :line_free
   @orders[reserve] = Order { reserve, called_at, confirmed_at: @now, amount }
+  prove every at in 0..=@now { supply_from(@orders, at) == supply_from(old @orders, at) } by {
+    sum_same(Reserve.all, it => share_of(it, @orders, at), it => share_of(it, old @orders, at))
+  }
+
   @journal.note(@now, :confirmed(reserve, amount))
 }
 

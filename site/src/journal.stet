@@ -47,6 +47,24 @@ pub fn Journal.note(edit self, at: Ticks, event: Event) {
   @entries.push(Entry { at, event })
 }
 
+pub fn Journal.note_all(edit self, at: Ticks, events: [Event]) {
+  claim @spans == old @spans
+  claim every other: Event {
+    earlier = (old self).time_of(other)
+    @time_of(other) == if events.has(other) and earlier is none { at } else { earlier }
+  }
+
+  for done, event in events {
+    invariant @spans == old @spans
+    invariant every other: Event {
+      earlier = (old self).time_of(other)
+      @time_of(other) == if events[..done].has(other) and earlier is none { at } else { earlier }
+    }
+
+    @note(at, event)
+  }
+}
+
 pub fn Journal.spend_tick(edit self, activity: Activity) {
   claim @spans.sum(span => span.length) == (old @spans).sum(span => span.length) + 1
   claim every other: Activity {
