@@ -1,0 +1,224 @@
+// A slow model of the drill, written from README.md. Where the drill works everything out from one
+// clock, the model keeps a counter for each thing and steps them all. It calls none of the rules.
+import random
+import ./debrief { Outcome }
+import ./drill { Action, Drill }
+import ./incidents { Exercise, Incident }
+import ./journal { Activity, Entry, Event }
+import ./plans
+import ./reserves { Reserve }
+import ./standing { Standing }
+
+// Times and power are in tenths, and `confirmed` is in MW.
+data Plant {
+  reserve: Reserve,
+  delay_left: Int,
+  is_called: Bool = false,
+  confirmed: Int? = none,
+  output: Int = 0,
+}
+
+fn Plant.step(edit self) {
+  if not @is_called { return }
+  if @delay_left > 0 {
+    @delay_left -= 1
+  } else if @confirmed is some(amount) {
+    @output = min(@output + @reserve.ramp, amount * 10)
+  }
+}
+
+// What it would give this much later, if it were heading for this many MW.
+fn Plant.forecast(self, time: Int, amount: Int) -> Int {
+  min(@output + max(time - @delay_left, 0) * @reserve.ramp, amount * 10)
+}
+
+fn Plant.standing(self, time_left: Int) -> Standing {
+  if not @is_called {
+    spare = time_left - @delay_left - (@reserve.limit * 10).ceil_div(@reserve.ramp)
+    return if spare >= 0 { :open(spare) } else { :expired(@forecast(time_left, @reserve.limit)) }
+  }
+
+  amount = @confirmed else return :unconfirmed
+  if @delay_left > 0 { return :starting(@delay_left) }
+  if @output < amount * 10 { :ramping(@output) } else { :steady(@output) }
+}
+
+data Line { reserve: Reserve, amount: Int, wait_left: Int = 40, is_repeat: Bool = false }
+
+data Model {
+  loss: Int,
+  slips: Map<Reserve, Size>,
+  time_left: Int,
+  plants: List<Plant>,
+  line: Line? = none,
+  knows_loss: Bool = false,
+  is_paused: Bool = false,
+  is_overdue: Bool = false,
+  caught: Int = 0,
+  missed: Int = 0,
+  bill: Int = 0,
+  outcome: Outcome? = none,
+  log: List<Entry> = [],
+  ticks: List<Activity> = [],
+}
+
+fn Model.new(incident: Incident) -> Model {
+  Model {
+    loss: incident.meters.sum(meter => meter.before - meter.after),
+    slips: incident.slips,
+    time_left: incident.exercise.deadline * 10,
+    plants: Reserve.all.map(reserve => Plant { reserve, delay_left: reserve.delay * 10 }),
+  }
+}
+
+fn Model.note(edit self, event: Event) { @log.push(Entry { at: @ticks.size, event }) }
+
+fn Model.is_covered(self) -> Bool { @plants.sum(plant => plant.output) >= @loss * 10 }
+
+fn Model.activity(self) -> Activity {
+  if @is_covered() { return :declaring }
+  if not @knows_loss { return :confirming }
+  if @line is some(line) {
+    if line.wait_left == 0 { return :checking }
+    return if line.is_repeat { :repeating } else { :listening }
+  }
+
+  is_too_little = @plants.sum(it => it.confirmed else 0) < @loss
+  is_late = @plants.sum(it => it.forecast(@time_left, it.confirmed else 0)) < @loss * 10
+  can_help = @plants.any(it => not it.is_called and it.delay_left < @time_left)
+  if is_too_little or (is_late and can_help) { :choosing } else { :waiting }
+}
+
+fn Model.tick(edit self) {
+  if @is_paused or @outcome is not none { return }
+  for plant in copy @plants {
+    if plant.standing(@time_left) == :open(0) { @note(:expired(plant.reserve)) }
+  }
+
+  if @time_left == 0 and not @is_covered() {
+    @is_overdue = true
+    @note(:deadline_missed)
+  }
+
+  was_covered = @is_covered()
+  @ticks.push(@activity())
+  @time_left -= 1
+  for edit plant in @plants { plant.step() }
+  if @line is some(line) and line.wait_left > 0 {
+    if line.wait_left == 1 { @note(:read_back(line.reserve, line.amount)) }
+    @line = Line { ..line, wait_left: line.wait_left - 1 }
+  }
+
+  if @is_covered() and not was_covered { @note(:covered) }
+}
+
+fn Model.act(edit self, action: Action) {
+  if @outcome is not none { return }
+  match action {
+    :declare if @is_covered() => {
+      @outcome = if @is_overdue { :late } else { :in_time }
+      @note(:declared)
+    }
+    :abandon => {
+      @outcome = :ended
+      @note(:abandoned)
+    }
+    :resume => @is_paused = false
+    _ if @is_paused => {}
+    :pause => {
+      @is_paused = true
+      @note(:paused)
+    }
+    :confirm_loss(amount) if not @knows_loss => {
+      @knows_loss = amount == @loss
+      @note(if @knows_loss { :loss_confirmed(amount) } else { :wrong_loss(amount) })
+    }
+    :call(reserve) if @knows_loss and @line is none and not @plants[Int(reserve)].is_called => {
+      @plants[Int(reserve)].is_called = true
+      @line = Line { reserve, amount: @slips.get(reserve) else reserve.limit }
+      @bill += reserve.cost
+      @note(:called(reserve))
+    }
+    :confirm_readback if @line is some(Line { reserve, amount, wait_left: 0, .. }) => {
+      @plants[Int(reserve)].confirmed = amount
+      if amount != reserve.limit { @missed += 1 }
+      @note(:confirmed(reserve, amount))
+      @line = none
+    }
+    :correct_readback if @line is some(Line { reserve, amount, wait_left: 0, .. }) => {
+      if amount != reserve.limit { @caught += 1 }
+      @note(:corrected(reserve, amount))
+      @line = Line { reserve, amount: reserve.limit, is_repeat: true }
+    }
+    else => {}
+  }
+}
+
+// She pays no heed to what's allowed, but the odds usually take her to the end of the procedure.
+fn careless_action(edit rng: random.Rng, loss: Int) -> Action {
+  if rng.below(1000) == 0 { return :abandon }
+  match rng.below(200) {
+    0..=10 => :pause
+    11..=40 => :resume
+    41..=50 => :confirm_loss(loss + rng.below(3) - 1)
+    51..=80 => :confirm_loss(loss)
+    81..=140 => :call(Reserve.all[rng.below(Reserve.all.size)])
+    141..=175 => :confirm_readback
+    176..=187 => :correct_readback
+    else => :declare
+  }
+}
+
+fn expect_same_board(drill: Drill, model: Model) {
+  expect drill.is_paused == model.is_paused and drill.knows_loss() == model.knows_loss
+  expect drill.delivered(drill.now) == model.plants.sum(plant => plant.output)
+  expect plans.cost_so_far(drill) == model.bill
+  for plant in model.plants {
+    expect standing.of(drill, plant.reserve) == plant.standing(model.time_left)
+  }
+}
+
+fn expect_same_record(drill: Drill, model: Model) {
+  expect drill.journal.entries == model.log
+  expect drill.journal.spans.flat_map(it => List.filled(it.length, it.activity)) == model.ticks
+  expect debrief.own_time(drill)
+    == model.ticks.count(it => it is not :listening | :repeating | :waiting)
+  expect debrief.catches(drill) == (model.caught, model.caught + model.missed)
+  expect debrief.outcome(drill) == (model.outcome else Outcome.ended)
+}
+
+// Plays one drill on both, and goes on acting after it's over.
+fn play(exercise: Exercise, seed: Int) -> Model {
+  incident = incidents.draw(exercise, seed)
+  var drill = Drill(incident), model = Model(incident), rng = random.stream(seed, 1)
+  for _ in 0..400 {
+    action = careless_action(edit rng, model.loss)
+    drill.act(action)
+    model.act(action)
+    expect_same_board(drill, model)
+
+    // These often end just before a readback, or right on it.
+    waits = [0, 0, 1, 1, 39, 40]
+    for _ in 0..waits[rng.below(waits.size)] {
+      drill.tick()
+      model.tick()
+    }
+  }
+
+  expect_same_record(drill, model)
+  model
+}
+
+test "any drill agrees with the model" (exercise: Exercise, seed: Int) {
+  set_time_limit(120s)
+  _ = play(exercise, seed)
+}
+
+test "the careless trainee comes to every ending, activity and kind of readback" {
+  set_time_limit(120s)
+  played = List.filled_by(40, seed => play(Exercise.all[seed % Exercise.all.size], seed))
+  for outcome in Outcome.all { expect played.any(model => model.outcome == outcome) }
+  for activity in Activity.all { expect played.any(model => model.ticks.has(activity)) }
+  expect played.any(model => model.caught > 0) and played.any(model => model.missed > 0)
+  expect played.any(model => model.outcome is not none and model.line is not none)
+}
