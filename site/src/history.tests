@@ -41,3 +41,19 @@ test "going back to the briefing shows the run, and keeps her choice of exercise
     == ["Unannounced", "Ended without a declaration"]
   expect tab.is_checked(role(:radio, "Unannounced"))
 }
+
+test "two tabs that run at the same time both keep their runs" {
+  tabs = [start(), start(exercise: "Short notice")]
+  for tab in tabs { tab.click("End drill") }
+  for tab in tabs { tab.click("End it") }
+  tabs[0].reload()
+  expect tabs[0].texts(css(".runs tbody tr > :nth-child(2)")) == ["Short notice", "Single trip"]
+}
+
+test "she still gets her record if the browser's storage is full" {
+  tab = start()
+  tab.set_storage_full(true)
+  tab.click("End drill")
+  tab.click("End it")
+  expect tab.texts(css("h1")) == ["Ended without a declaration"]
+}

@@ -72,3 +72,28 @@ test "a person who takes 12 seconds over the loss and 7 over each call can match
 
   expect drill.is_covered(drill.incident.deadline())
 }
+
+// The desk and the record both ask for the ideal plan, which panics if there's none.
+test "every loss that can be drawn can be recovered from in time" {
+  var seen = Set<List<Int>>()
+  for seed in 0..400 {
+    incident = incidents.draw(:unannounced, seed)
+    seen.add(incident.meters.map(meter => meter.after))
+    expect cheapest(Drill(incident)) is not none
+  }
+
+  // Any of the four units trips, and its twin loses one of eight amounts.
+  expect seen.size == 32
+}
+
+test "the plan is still the cheapest with one plant ordered and another on the line" {
+  var drill = after_hesitating(:single_trip, each(260, 600))
+  order_at_once(edit drill, each(Reserve.aldermoor, Reserve.dunmere))
+  drill.act(:call(each(Reserve.corran, Reserve.fennick)))
+  run(edit drill, each(0, 39, 500))
+  plan = cheapest(drill)
+
+  while not drill.has_readback() { drill.tick() }
+  drill.act(:confirm_readback)
+  expect plan?.cost == least_cost_by_playing(drill).map(rest => cost_so_far(drill) + rest)
+}

@@ -132,3 +132,23 @@ test "the ribbon marks the last calls that she let pass" {
   expect tab.texts(css(".lapses .letter")) == ["A", "C"]
   expect tab.attribute(css(".lapses .aldermoor"), "style") == "left: 40%;"
 }
+
+test "a call that the end cuts off is paid for, and gives nothing" {
+  tab = start(exercise: "Short notice")
+  enter_loss(tab, "54")
+  enter_loss(tab, "540")
+  wait(2s)
+  tab.click("Call Aldermoor")
+  tab.click("End drill")
+  tab.click("End it")
+  expect tab.texts(css(".results .figure")) == ["0:02.0", "2.0 s", "$3,200", "–"]
+  expect tab.texts(css(".calls tbody tr:first-child > *"))[1..]
+    == ["Too slow", "0:02.0", "–", "0 of 160 MW", "$3,200"]
+  expect tab.texts(css(".log li")) == [
+    "0:00.0 Loss misread as 54 MW",
+    "0:00.0 Loss confirmed as 540 MW",
+    "0:02.0 Aldermoor called for 160 MW",
+    "0:02.0 Drill paused",
+    "0:02.0 Drill ended",
+  ]
+}

@@ -1,5 +1,5 @@
-import test_tabs { wait }
-import ./trainee { state_of }
+import test_tabs { css, wait }
+import ./trainee { enter_loss, state_of }
 
 port Hand {
   move_on(time: Duration)
@@ -51,4 +51,22 @@ test "timers that are always a little late neither slow the clock nor add up to 
   tab = trainee.start()
   for _ in 0..150 { stall(170ms) }
   expect state_of(tab, "aldermoor") == "0:04.5, left to call" and tab.is_visible("Pause")
+}
+
+test "a stall in a fast-forward costs her no time either, and ends it" {
+  set_time_limit(120s)
+  tab = trainee.start()
+  enter_loss(tab, "480")
+  for plant in ["Aldermoor", "Brackwater", "Corran"] {
+    tab.click("Call {plant}")
+    run_smoothly(4s)
+    tab.click("That's correct")
+  }
+
+  tab.click("Fast-forward")
+  run_smoothly(1s)
+  stall(1m)
+  tab.click("Resume")
+  run_smoothly(1s)
+  expect tab.texts(css(".clocks dd")) == ["0:23", "2:37"]
 }
