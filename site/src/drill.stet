@@ -118,10 +118,16 @@ pub fn Drill.is_closed(self) -> Bool {
 }
 
 pub fn Drill.knows_loss(self) -> Bool {
+  claim if not @is_closed() { result == (@stage is not :confirming_loss) }
+
   @journal.time_of(:loss_confirmed(@incident.loss())) is not none
 }
 
-pub fn Drill.is_running(self) -> Bool { not @is_paused and not @is_closed() }
+pub fn Drill.is_running(self) -> Bool {
+  claim result == (not @is_paused and @stage is :confirming_loss | :line_free | :on_line(_))
+
+  not @is_paused and not @is_closed()
+}
 
 // What a reserve gives at a past or future moment, under the orders that are confirmed so far.
 pub fn Drill.output(self, reserve: Reserve, at: Ticks) -> Power {
@@ -184,7 +190,14 @@ pub fn Drill.call_on_line(self) -> Call? {
   if @stage is :on_line(call) { call } else { none }
 }
 
-pub fn Drill.called_at(self, reserve: Reserve) -> Ticks? { @journal.time_of(:called(reserve)) }
+pub fn Drill.called_at(self, reserve: Reserve) -> Ticks? {
+  spec is_on_line = @stage is :on_line(call) and call.reserve == reserve
+  claim if not @is_closed() { (result is not none) == (@orders.has(reserve) or is_on_line) }
+  claim if @orders.get(reserve) is some(order) { result == order.called_at }
+  claim if is_on_line and @stage is :on_line(call) { result == call.called_at }
+
+  @journal.time_of(:called(reserve))
+}
 
 pub fn Drill.uncalled(self) -> List<Reserve> {
   Reserve.all.filter(reserve => @called_at(reserve) is none)
@@ -246,6 +259,11 @@ pub fn Drill.tick(edit self) {
 }
 
 pub fn Drill.activity(self) -> Activity {
+  // Waiting can be fast-forwarded, so it mustn't hide a readback or a chance to declare.
+  claim if result is :waiting and @is_running() {
+    @stage is :line_free and not covers(@orders, @incident, @now)
+  }
+
   if @is_covered(@now) { return :declaring }
 
   match @stage {
@@ -328,8 +346,9 @@ pub fn Drill.act(edit self, action: Action) {
   // The buttons and keys go by `allows`, so they offer just the actions that do something.
   claim before.allows(action) != identical(self, before)
 
-  // The drill is ended early exactly when she asks.
+  // The drill is ended early exactly when she asks, and once it's over nothing changes it.
   claim if not before.is_closed() { (@stage is :abandoned) == (action is :abandon) }
+  claim if before.is_closed() { identical(self, before) }
 
   // A call on a free line, and the confirmation of a readback, take effect at once.
   claim if action is :call(reserve) and before.is_running() and before.stage is :line_free {
@@ -354,8 +373,6 @@ pub fn Drill.act(edit self, action: Action) {
   claim every it: Reserve {
     share_of(it, @orders, @now) == share_of(it, before.orders, @now)
   }
-
-  claim if before.is_closed() { identical(self, before) }
 
   // Nor does one change what was given earlier, so a late call can't make up for a missed deadline.
   claim every reserve: Reserve {

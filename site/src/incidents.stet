@@ -28,7 +28,11 @@ pub fn Incident.loss(self) -> Int {
   @meters.sum(meter => meter.before - meter.after)
 }
 
-pub fn Incident.deadline(self) -> Ticks { seconds(@exercise.deadline) }
+pub fn Incident.deadline(self) -> Ticks {
+  claim result == 10 * @exercise.deadline
+
+  seconds(@exercise.deadline)
+}
 
 pub fn Incident.first_readback(self, reserve: Reserve) -> Size {
   @slips.get(reserve) else reserve.limit

@@ -9,8 +9,10 @@ pub data Plan { calls: List<Reserve>, cost: Int }
 
 // A reserve is paid for as soon as it's called.
 pub fn cost_so_far(drill: Drill) -> Int {
-  spec on_line = drill.call_on_line()?.reserve
-  spec owed = Reserve.all.sum(it => if drill.orders.has(it) or on_line == it { it.cost } else { 0 })
+  spec owed = Reserve.all.sum(reserve => {
+    is_on_line = drill.stage is :on_line(call) and call.reserve == reserve
+    if drill.orders.has(reserve) or is_on_line { reserve.cost } else { 0 }
+  })
 
   // She pays once for each order and for the plant on the line, and for nothing else.
   claim if not drill.is_closed() { result == owed }
