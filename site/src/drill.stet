@@ -167,8 +167,6 @@ pub spec fn covers(orders: Map<Reserve, Order>, incident: Incident, at: Ticks) -
 pub proof fn supply_never_falls(orders: Map<Reserve, Order>, earlier: Ticks, later: Ticks) {
   require earlier <= later
   claim supply_from(orders, earlier) <= supply_from(orders, later)
-
-  prove every it: Reserve { share_of(it, orders, earlier) <= share_of(it, orders, later) }
 }
 
 // The MW at which the confirmed reserves will level off.

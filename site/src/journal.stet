@@ -54,15 +54,7 @@ pub fn Journal.note_all(edit self, at: Ticks, events: [Event]) {
     @time_of(other) == if events.has(other) and earlier is none { at } else { earlier }
   }
 
-  for done, event in events {
-    invariant @spans == old @spans
-    invariant every other: Event {
-      earlier = (old self).time_of(other)
-      @time_of(other) == if events[..done].has(other) and earlier is none { at } else { earlier }
-    }
-
-    @note(at, event)
-  }
+  for event in events { @note(at, event) }
 }
 
 pub fn Journal.spend_tick(edit self, activity: Activity) {

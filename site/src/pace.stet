@@ -65,7 +65,6 @@ pub fn Pace.catch_up(edit self, edit drill: Drill, edit is_fast: Bool, now: Read
 
   match @wake(now) {
     :ticks_due(count) => for done in 0..count {
-      invariant drill.is_paused == before.is_paused and drill.stage == before.stage
       invariant if before.is_running() and not old is_fast {
         not is_fast and drill.now == before.now + done
       }
@@ -102,7 +101,6 @@ fn advance(edit drill: Drill, edit is_fast: Bool) {
   claim charges_at_most(1, old drill, drill)
 
   for done in 0..fast_speed {
-    invariant drill.is_paused == (old drill).is_paused and drill.stage == (old drill).stage
     invariant is_fast == old is_fast
     invariant if done == 0 { identical(drill, old drill) } else { is_fast and can_hurry(drill) }
     invariant charges_at_most(1, old drill, drill)
