@@ -38,37 +38,85 @@ The plants, prices and deadlines are invented. Where the brief was silent, these
 - The deadline is for the power, and not the declaration. The drill runs on past it, and a recovery
   after it is recorded as late.
 - During a pause you can't work on steps 1 to 3. You can still declare, if the loss is covered.
+- If the browser stalls, the clock catches up. But if a tick comes over 3 seconds late, the drill
+  pauses where it stood.
 
 ## What's proved
 
-These are claims in site/src/reserves.stet, drill.stet and standing.stet. They hold for any order of
-actions, short of times so large that the arithmetic overflows.
+The claims hold for any order of actions and ticks, short of times so large that the arithmetic
+overflows. Each group names its files in site/src.
+
+**Power** (`reserves`, `drill`)
 
 - A reserve gives nothing until its readback has been heard and confirmed, or during its start delay.
-- It never ramps faster than its rate, or higher than its limit or the confirmed amount, and no
-  action makes its output jump.
-- Until the drill is over, recovery can be declared exactly when delivered power covers the loss.
-- A pause always takes effect, and a tick of the clock then changes nothing in the drill.
+- It then ramps at exactly its rate, up to its limit or the confirmed amount. No action makes its
+  output jump, or changes what it gave earlier.
+- Until the drill is over, recovery can be declared exactly when delivered power covers the loss,
+  which is the total drop on the meters.
+
+**The procedure** (`drill`)
+
+- The right loss frees the line, and nobody can be called before that. On a free line, any plant
+  that hasn't been called can be, unless the drill is paused.
+- A readback comes 4 seconds after the call. It's the plant's full amount, unless a wrong amount was
+  drawn for that plant, and then it's that.
+- A correction gets the full amount read back 4 seconds later, and doesn't restart the start delay.
+- A pause always takes effect, and a tick of the clock then changes nothing in the drill. A running
+  tick leaves the loss, the deadline, the pause, the call on the line and the orders as they were.
+- Once the drill is over, nothing changes it.
+
+**The board** (`standing`)
+
+- A reserve is open or expired exactly until it's called, and is then unconfirmed until its readback
+  is confirmed. After that it counts down its start delay, is ramping while its power rises, and is
+  steady once all that was confirmed is there.
 - The time left to call is exact. A call at its last tenth of a second delivers in full by the
   deadline, given a prompt and right confirmation, and any later call doesn't.
-- The stretches of time in the record add up to the time on the clock.
+- Each reserve's present power is what counts toward recovery, and the six add up to the total.
+
+**The record** (`drill`, `journal`, `plans`, `debrief`)
+
+- The journal has the loss confirmed, a plant called, an amount confirmed or the loss covered just
+  if that has happened, and its first entry for each has the right time.
+- The bill is the price of each plant that was called, once, even if the drill ends in mid-call.
+- A declared recovery is in time exactly if the power had arrived by the deadline.
+- The stretches of time add up to the time on the clock, and so do the activities' totals.
+
+**The timer** (`pace`)
+
+- A tick that's over 3 seconds late pauses the drill, and costs no time. The timer pauses it for
+  nothing else.
+- Otherwise, at the usual speed, the clock gets one tick for each tenth of a second that has passed.
+- Fast-forward hurries only the wait for the plants, when the line is free and the loss uncovered.
+- The compiler checks that the page ticks the drill only through these rules.
 
 ## What's only tested
 
-- Working out the loss from the meters, and drawing the wrong readbacks.
-- The cheapest recovery that's still open, which is compared with playing every sequence of calls.
-- Which activity each second is charged to, and the record's totals, verdict, findings and log.
-- Everything on the screen: its figures and drawings, the buttons and keys, the timer that drives
-  the clock, fast-forward, the saved runs and the fit on a phone.
+The proofs stop at the values that the rules work out. None says what a view draws.
 
-The drill also pauses if the browser stalls for over 3 seconds. That was only tried by hand.
+- Drawing the incident: what the meters show, and which readbacks are wrong.
+- The cheapest recovery that's still open, which is compared with playing every sequence of calls.
+- Which activity each second is charged to, whether another call could still help, your own time,
+  the count of errors caught, and the rest of the log, with its order and its lack of repeats.
+  model.tests compares these, the board and the verdict with a slow model, over random drills.
+- The record's findings, and the wording of its summary.
+- That the page wakes the timer and gives it the real time, and that leaving the tab pauses. The
+  tests of stalls use a fake stopwatch, and a real stall was tried by hand.
+- Everything on the screen: its figures and drawings, the buttons and keys, the speed of
+  fast-forward, the saved runs and the fit on a phone.
+
+## What's checked at run time
+
+- Arithmetic and indexes that the compiler couldn't prove safe.
+- That the drawn incident can be recovered from in time. Tests try every loss that can be drawn.
 
 ## The code
 
 It's all in site/src. The rules have no vars or views, and are in `units`, `reserves`, `incidents`,
-`drill`, `journal`, `standing`, `plans`, `debrief` and `shapes`. `session` holds the running drill
-and its timer, and `history` the saved runs. The other files draw the three screens, which are
-`briefing`, `desk` and `record`.
+`drill`, `journal`, `standing`, `plans`, `debrief`, `pace` and `shapes`. `session` holds the running
+drill and its timer, which reads `stopwatch`, and `history` holds the saved runs. The other files
+draw the three screens, which are `briefing`, `desk` and `record`. proofs/found has the proofs that
+took a long search, and `stet prove` keeps it up to date.
 
 The page uses Stet's look, icons, data_table, dialog and shortcuts. It leaves out toasts, since a
 missed readback should stay in view, and tooltips, since there's no time to hover. It leaves out tabs
