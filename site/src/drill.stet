@@ -202,7 +202,11 @@ pub fn Drill.uncalled(self) -> List<Reserve> {
 }
 
 // Whether a readback has been heard, and is waiting for an answer.
-pub fn Drill.has_readback(self) -> Bool { @stage is :on_line(call) and call.heard_at <= @now }
+pub fn Drill.has_readback(self) -> Bool {
+  claim result == if @stage is :on_line(call) { @now >= call.heard_at } else { false }
+
+  @stage is :on_line(call) and call.heard_at <= @now
+}
 
 pub fn Drill.allows(self, action: Action) -> Bool {
   claim if action is :declare and not @is_closed() {

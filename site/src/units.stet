@@ -7,9 +7,18 @@ pub type Ticks = Int
 // Tenths of a megawatt.
 pub type Power = Int
 
-pub fn seconds(count: Int) -> Ticks { count * 10 }
+// Other claims are written with these two, so a slip here would otherwise change them unnoticed.
+pub fn seconds(count: Int) -> Ticks {
+  claim result == 10 * count
 
-pub fn megawatts(count: Int) -> Power { count * 10 }
+  count * 10
+}
+
+pub fn megawatts(count: Int) -> Power {
+  claim result == 10 * count
+
+  count * 10
+}
 
 // As in "2:05", rounded down.
 pub fn clock(time: Ticks) -> Text { "{time / 600}:{(time / 10 % 60).zero_pad(2)}" }
@@ -32,9 +41,6 @@ pub fn whole_megawatts(power: Power) -> Int {
 }
 
 pub fn dollars(amount: Int) -> Text { "${amount.with_commas()}" }
-
-// The other modules' claims are written in these units.
-claim seconds(1) == 10 and megawatts(1) == 10
 
 expect [0, 599, 1254].map(exact_clock) == ["0:00.0", "0:59.9", "2:05.4"]
 expect [0, 99, 100, 101, 591].map(countdown) == ["0:00.0", "0:09.9", "0:10", "0:11", "1:00"]
