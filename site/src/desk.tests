@@ -53,3 +53,14 @@ test "a pause ends the fast-forward" {
   wait(1s)
   expect tab.texts(css(".clocks dd")) == ["0:36", "2:24"]
 }
+
+test "a pause keeps the part of a tick that had already run" {
+  tab = start()
+  for _ in 0..20 {
+    wait(60ms)
+    tab.click("Pause")
+    tab.click("Resume")
+  }
+
+  expect tab.texts(css(".clocks dd")) == ["0:01", "2:59"]
+}
