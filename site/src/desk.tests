@@ -1,4 +1,4 @@
-import test_tabs { css, open_tab, wait }
+import test_tabs { BrowserTab, css, open_tab, wait }
 import ./trainee { call_the_cheapest, start, state_of }
 
 with test_tabs
@@ -63,4 +63,35 @@ test "a pause keeps the part of a tick that had already run" {
   }
 
   expect tab.texts(css(".clocks dd")) == ["0:01", "2:59"]
+}
+
+type Interruption = button | key | other_tab | question
+data Spell { running_ms: u8, interruption: Interruption, paused_ms: u16 }
+type Spells = List<Spell> where it.size <= 12
+
+fn interrupt(tab: BrowserTab, interruption: Interruption, time: Duration) {
+  match interruption {
+    :button => tab.click("Pause")
+    :key => tab.press("p")
+    :other_tab => tab.hide()
+    :question => tab.click("End drill")
+  }
+
+  wait(time)
+  if interruption == :other_tab { tab.show() }
+  tab.click(if interruption == :question { "Carry on" } else { "Resume" })
+}
+
+test "the record has just the time that the drill ran, however it was paused" (spells: Spells) {
+  set_time_limit(120s)
+  tab = start()
+  for spell in spells {
+    wait(Duration.from_ms(spell.running_ms))
+    interrupt(tab, spell.interruption, Duration.from_ms(spell.paused_ms))
+  }
+
+  tab.click("End drill")
+  tab.click("End it")
+  tenths = spells.sum(spell => Int(spell.running_ms)) / 100
+  expect tab.texts(css(".results .figure"))[0] == "0:0{tenths / 10}.{tenths % 10}"
 }
