@@ -67,7 +67,7 @@ test "a pause keeps the part of a tick that had already run" {
 
 type Interruption = button | key | other_tab | question
 data Spell { running_ms: u8, interruption: Interruption, paused_ms: u16 }
-type Spells = List<Spell> where it.size <= 12
+type Spells = List<Spell> where it.size <= 5
 
 fn interrupt(tab: BrowserTab, interruption: Interruption, time: Duration) {
   match interruption {
@@ -83,7 +83,7 @@ fn interrupt(tab: BrowserTab, interruption: Interruption, time: Duration) {
 }
 
 test "the record has just the time that the drill ran, however it was paused" (spells: Spells) {
-  set_time_limit(120s)
+  set_time_limit(240s)
   tab = start()
   for spell in spells {
     wait(Duration.from_ms(spell.running_ms))

@@ -1,5 +1,5 @@
 // How real time is turned into the drill's ticks.
-import ./drill { Drill }
+import ./drill { Action, Drill }
 import ./journal { Activity, total_for }
 import ./stopwatch { Reading }
 
@@ -11,7 +11,11 @@ const longest_gap = 3s
 pub const fast_speed = 10
 
 // Each tick is due at a fixed moment, so that late timers don't add up to a slow clock.
-pub type Pace { pub readonly next_due: Duration }
+pub type Pace {
+  pub readonly next_due: Duration,
+  // What the last pause left to run of the tick that it interrupted.
+  rest_of_tick: Duration = tick_length,
+}
 
 type Waking = ticks_due(Int) | stalled
 
@@ -41,6 +45,26 @@ fn Pace.wake(edit self, now: Reading) -> Waking {
   count = if lateness < 0s { 0 } else { lateness / tick_length + 1 }
   @next_due += count * tick_length
   :ticks_due(count)
+}
+
+// Carries out her action at this moment, and stops or starts the timer with the drill.
+pub fn Pace.act(edit self, edit drill: Drill, action: Action, now: Reading) {
+  // A pause holds a tick where it stood, and the resume goes on from there.
+  claim match ((old drill).is_running(), drill.is_running()) {
+    (true, false) => if now <= old @next_due { @rest_of_tick == old @next_due - now }
+    (false, true) => @next_due == now + old @rest_of_tick
+    else => identical(self, old self)
+  }
+
+  was_running = drill.is_running()
+  drill.act(action)
+  if drill.is_running() == was_running { return }
+  if was_running { @stop(now) } else { @next_due = now + @rest_of_tick }
+}
+
+// An overdue tick comes as soon as she resumes, unless a stall made it late.
+fn Pace.stop(edit self, now: Reading) {
+  @rest_of_tick = if now - @next_due > longest_gap { tick_length } else { max(@next_due - now, 0s) }
 }
 
 // Brings the drill up to this moment.
@@ -75,6 +99,7 @@ pub fn Pace.catch_up(edit self, edit drill: Drill, edit is_fast: Bool, now: Read
     }
     :stalled => {
       drill.act(:pause)
+      @stop(now)
       is_fast = false
     }
   }

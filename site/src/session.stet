@@ -11,6 +11,8 @@ pub var current: Drill? = none
 
 pub var is_fast = false
 
+var timer = Pace(Stopwatch.now())
+
 pub live can_hurry = @current is some(drill) and pace.can_hurry(drill)
 
 live is_running = @current?.is_running() else false
@@ -19,6 +21,7 @@ live is_running = @current?.is_running() else false
 pub fn start(exercise: Exercise) {
   seed = router.query("seed")?.to_int() else Random.below(1_000_000_000)
   @current = Drill(incidents.draw(exercise, seed))
+  @timer = Pace(Stopwatch.now())
   Window.scroll("html", 0, 0)
 }
 
@@ -30,7 +33,8 @@ pub fn leave() {
 pub fn act(action: Action) {
   if @current?.allows(action) != true { return }
 
-  if edit @current is some(drill) { drill.act(action) }
+  now = Stopwatch.now()
+  if edit @current is some(drill) { @timer.act(edit drill, action, now) }
   if @current is some(drill) and drill.is_closed() { history.add(drill) }
   if not @can_hurry { @is_fast = false }
 }
@@ -40,11 +44,10 @@ pub fn toggle_speed() { @is_fast = @can_hurry and not @is_fast }
 task keep_time {
   run while @is_running
 
-  var timer = Pace(Stopwatch.now())
   loop {
-    await sleep(timer.next_due - Stopwatch.now())
+    await sleep(@timer.next_due - Stopwatch.now())
     now = Stopwatch.now()
-    if edit @current is some(drill) { timer.catch_up(edit drill, edit @is_fast, now) }
+    if edit @current is some(drill) { @timer.catch_up(edit drill, edit @is_fast, now) }
   }
 }
 

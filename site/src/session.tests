@@ -47,6 +47,17 @@ test "a longer stall pauses the drill, and costs her no time" {
   expect state_of(tab, "aldermoor") == "0:08.0, left to call"
 }
 
+test "a pause that gets in ahead of a late timer costs her a tick at most, and isn't repeated" {
+  (delay, time_left) = each((150ms, "0:07.9"), (2s, "0:07.9"), (8h, "0:08.0"))
+  tab = trainee.start()
+  run_smoothly(21s)
+  Hand.move_on(delay)
+  tab.click("Pause")
+  tab.click("Resume")
+  run_smoothly(1s)
+  expect state_of(tab, "aldermoor") == "{time_left}, left to call"
+}
+
 test "timers that are always a little late neither slow the clock nor add up to a stall" {
   tab = trainee.start()
   for _ in 0..150 { stall(170ms) }
