@@ -1,4 +1,6 @@
-import test_tabs { css, wait }
+import random
+import test_tabs { BrowserTab, css, open_tab, role, wait }
+import ./incidents { Exercise }
 import ./trainee { bad_line, enter_loss, start }
 
 with test_tabs
@@ -27,4 +29,43 @@ test "a reload keeps the closing record until she leaves it, and lists the run o
   tab.click("Back to the briefing")
   tab.reload()
   expect tab.count(css(".runs tbody tr")) == 1
+}
+
+fn expect_same_after_reload(tab: BrowserTab) {
+  shown = tab.screen()
+  tab.reload()
+  wait(1s)
+  expect tab.screen() == shown
+}
+
+test "wherever she has got to, a reload changes nothing that she can see" {
+  set_time_limit(120s)
+  exercise = each(Exercise.all)
+  var rng = random.new(Int(exercise))
+  tab = open_tab("/")
+  tab.click(role(:radio, exercise.title))
+  tab.click("Start the drill")
+  enter_loss(tab, "1")
+  enter_loss(tab, "{tab.texts(css(".meters .figure")).sum(drop_in)}")
+  for _ in 0..8 {
+    for _ in 0..4 {
+      keys = ["a", "b", "c", "d", "e", "f", "n", "y", "y", "y"]
+      tab.press(keys[rng.below(keys.size)])
+      wait(rng.below(60) * 100ms)
+    }
+
+    tab.click("Pause")
+    expect_same_after_reload(tab)
+    tab.click("Resume")
+  }
+
+  tab.click("End drill")
+  tab.click("End it")
+  expect_same_after_reload(tab)
+}
+
+// A reading looks like "460 → 270 MW".
+fn drop_in(reading: Text) -> Int {
+  numbers = reading.words().list().filter_map(word => word.to_int())
+  numbers[0] - numbers[1]
 }
