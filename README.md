@@ -21,9 +21,10 @@ Choose one of the four exercises, start the drill, and follow the steps.
 3. **Check each readback.** Y confirms it, and N corrects it. About one in four is wrong.
 4. **Declare recovery** (R) once the power is there. You can fast-forward while you wait for it.
 
-P pauses and resumes, and leaving the tab pauses too. The browser keeps your ten latest runs, but a
-reload drops a drill that's under way. With `?seed=7` in the address, or any other number, everyone
-gets the same loss and the same wrong readbacks.
+P pauses and resumes, and leaving the tab pauses too. A reload brings back the record, or the drill
+as it stood, paused. Those last until you move on or close the tab, and after that the browser keeps
+a line for each of your ten latest runs. With `?seed=7` in the address, or any other whole number of
+up to 18 digits, everyone gets the same loss and the same wrong readbacks.
 
 ## The drill's own rules
 

@@ -5,11 +5,12 @@ import ./pace { Pace }
 import ./record { Record }
 import ./session
 import ./stopwatch { BrowserStopwatch, Stopwatch }
+import ./transcript { Transcript }
 
 with Stopwatch = BrowserStopwatch {}
 
 // No button or key moves the drill's clock by itself.
-claim never uses Drill.tick except [Pace.catch_up]
+claim never uses Drill.tick except [Pace.catch_up, Transcript.replay]
 
 view Page() {
   match session.current {

@@ -1,4 +1,4 @@
-import test_tabs { css, role, wait }
+import test_tabs { css, open_tab, role, wait }
 import ./trainee { bad_line, call_and_confirm, call_the_cheapest, start }
 
 with test_tabs
@@ -7,12 +7,13 @@ test "a finished run is listed after a reload, and an unfinished one isn't" {
   set_time_limit(120s)
   tab = start(seed: bad_line)
   tab.reload()
-  expect tab.count(css(".runs")) == 0
-  tab.click("Start the drill")
+  expect open_tab("/").count(css(".runs")) == 0
+  tab.click("Resume")
   call_the_cheapest(tab)
   call_and_confirm(tab, "Eastgate")
   wait(110s)
   tab.click(role(:button, "Declare recovery"))
+  tab.click("Back to the briefing")
   tab.reload()
 
   // Corran brings the total to 480 MW at about 2:11.7, which is 8.3 s before she declares.
@@ -28,8 +29,8 @@ test "only the latest ten runs are kept" {
     tab.click("Run it again")
   }
 
-  tab.reload()
-  expect tab.texts(css(".runs tbody tr > :first-child")).join(" ") == "11 10 9 8 7 6 5 4 3 2"
+  numbers = open_tab("/").texts(css(".runs tbody tr > :first-child"))
+  expect numbers.join(" ") == "11 10 9 8 7 6 5 4 3 2"
 }
 
 test "going back to the briefing shows the run, and keeps her choice of exercise" {
@@ -46,6 +47,7 @@ test "two tabs that run at the same time both keep their runs" {
   tabs = [start(), start(exercise: "Short notice")]
   for tab in tabs { tab.click("End drill") }
   for tab in tabs { tab.click("End it") }
+  tabs[0].click("Back to the briefing")
   tabs[0].reload()
   expect tabs[0].texts(css(".runs tbody tr > :nth-child(2)")) == ["Short notice", "Single trip"]
 }

@@ -16,6 +16,7 @@ pub data Meter { key unit: Text, before: Int, after: Int }
 
 pub data Incident {
   exercise: Exercise,
+  seed: Int,
   meters: List<Meter>,
   // The wrong amounts, in MW, that these plants will read back the first time.
   slips: Map<Reserve, Size> = Map(),
@@ -47,7 +48,7 @@ pub fn draw(exercise: Exercise, seed: Int) -> Incident {
     Meter { unit, before, after: before - drops[i] }
   })
 
-  Incident { exercise, meters, slips: draw_slips(edit rng) }
+  Incident { exercise, seed, meters, slips: draw_slips(edit rng) }
 }
 
 const generators = [("Harrow 1", 540), ("Harrow 2", 480), ("Selwick 1", 420), ("Selwick 2", 460)]

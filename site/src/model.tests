@@ -1,5 +1,6 @@
 // A slow model of the drill, written from README.md. Where the drill works everything out from one
 // clock, the model keeps a counter for each thing and steps them all. It calls none of the rules.
+import json
 import random
 import ./debrief { Outcome }
 import ./drill { Action, Drill }
@@ -8,6 +9,7 @@ import ./journal { Activity, Entry, Event }
 import ./plans
 import ./reserves { Reserve }
 import ./standing { Standing }
+import ./transcript { Transcript }
 
 // Times and power are in tenths, and `confirmed` is in MW.
 data Plant {
@@ -206,6 +208,12 @@ fn play(exercise: Exercise, seed: Int) -> Model {
   }
 
   expect_same_record(drill, model)
+
+  // It's the same drill after a reload, which pauses it.
+  restored = json.decode<Transcript>(json.encode(Transcript(drill))).replay()
+  model.act(:pause)
+  expect_same_record(restored, model)
+  expect restored.stage == drill.stage and restored.orders == drill.orders
   model
 }
 

@@ -69,3 +69,37 @@ fn drop_in(reading: Text) -> Int {
   numbers = reading.words().list().filter_map(word => word.to_int())
   numbers[0] - numbers[1]
 }
+
+test "two tabs that run at the same time each get their own drill back" {
+  tabs = [start(), start(exercise: "Short notice")]
+  wait(1s)
+  for tab in tabs { tab.reload() }
+  expect tabs.flat_map(tab => tab.texts(css("h1"))) == ["Single trip", "Short notice"]
+}
+
+test "a link with another seed opens the briefing, and her drill is there if she goes back" {
+  tab = start(seed: 1)
+  wait(1s)
+  tab.visit("/?seed=2")
+  expect tab.is_visible("Start the drill")
+  tab.visit("/?seed=1")
+  expect tab.texts(css(".clocks dd")) == ["0:01", "2:59"]
+}
+
+test "a reload asks first, just if the drill couldn't be saved" {
+  is_full = each(false, true)
+  tab = start()
+  tab.set_storage_full(is_full)
+  enter_loss(tab, "480")
+  tab.reload()
+  expect tab.browser_messages().has("Leave site?") == is_full
+}
+
+test "a saved drill that can't be read gives way to the briefing" {
+  tab = open_tab("/")
+  tab.store(:session, "drill", `{"exercise":"flood"}`)
+  tab.reload()
+  tab.click("Start the drill")
+  tab.reload()
+  expect tab.is_visible("Resume")
+}

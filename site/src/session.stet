@@ -1,13 +1,20 @@
 // The drill that's on the screen, and the one task that moves its clock.
 import router
+import storage
 import ./drill { Action, Drill }
 import ./history
 import ./incidents { Exercise }
 import ./pace { Pace }
 import ./stopwatch { Stopwatch }
+import ./transcript { Transcript }
+
+const nothing_saved: Transcript? = none
+
+// Each tab keeps its own drill, for after a reload.
+live saved = storage.slot("drill", nothing_saved, area: :session, shows_notice: false)
 
 // This is none during the briefing.
-pub var current: Drill? = none
+pub var current: Drill? = restored()
 
 pub var is_fast = false
 
@@ -18,8 +25,16 @@ pub live can_hurry = @current is some(drill) and pace.can_hurry(drill)
 live is_running = @current?.is_running() else false
 
 // With "?seed=7" in the address, everyone gets the same incident.
+fn shared_seed() -> Int? { router.query("seed")?.to_int() }
+
+// A link with another seed is for a new drill.
+fn restored() -> Drill? {
+  kept = try @saved.value
+  if shared_seed() is some(seed) and seed != kept.seed { none } else { kept.replay() }
+}
+
 pub fn start(exercise: Exercise) {
-  seed = router.query("seed")?.to_int() else Random.below(1_000_000_000)
+  seed = shared_seed() else Random.below(1_000_000_000)
   @current = Drill(incidents.draw(exercise, seed))
   @timer = Pace(Stopwatch.now())
   Window.scroll("html", 0, 0)
@@ -27,6 +42,7 @@ pub fn start(exercise: Exercise) {
 
 pub fn leave() {
   @current = none
+  @saved.set(none)
   Window.scroll("html", 0, 0)
 }
 
@@ -49,6 +65,18 @@ task keep_time {
     now = Stopwatch.now()
     if edit @current is some(drill) { @timer.catch_up(edit drill, edit @is_fast, now) }
   }
+}
+
+task save {
+  restart on @current
+
+  if @current is some(drill) { @saved.set(Transcript(drill)) }
+}
+
+task warn_if_unsaved {
+  run while @saved.has_failed and @current is not none
+
+  await router.ask_before_leaving("This browser couldn't save the drill. Leave anyway?")
 }
 
 task pause_when_hidden {
