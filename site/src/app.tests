@@ -38,3 +38,14 @@ test "random clicks in the middle of a drill break nothing" {
   wait(4s)
   tab.run_random_steps(60)
 }
+
+test "Tab doesn't leave a call button hidden behind the pinned step" {
+  set_time_limit(120s)
+  tab = start()
+  tab.resize(1024, 600)
+  enter_loss(tab, "480")
+  tab.focus("End drill")
+  for _ in 0..6 { tab.press("tab") }
+  expect tab.is_focused("Call Fennick")
+  expect not tab.bounding_box("Call Fennick").overlaps(tab.bounding_box(css(".procedure")))
+}
