@@ -49,3 +49,21 @@ test "Tab doesn't leave a call button hidden behind the pinned step" {
   expect tab.is_focused("Call Fennick")
   expect not tab.bounding_box("Call Fennick").overlaps(tab.bounding_box(css(".procedure")))
 }
+
+test "in any window, the focused call button is clear of the top bar and the procedure" {
+  set_time_limit(120s)
+  tab = start(seed: bad_line)
+  enter_loss(tab, "480")
+
+  // Missed readbacks make the pinned step taller.
+  for plant in ["Aldermoor", "Brackwater"] { call_and_confirm(tab, plant) }
+  for (width, height) in [(1280, 300), (1024, 600), (844, 390), (683, 384), (360, 500)] {
+    tab.resize(width, height)
+    tab.focus("End drill")
+    for key in ["tab", "tab", "tab", "tab", "shift+tab", "shift+tab", "shift+tab"] {
+      tab.press(key)
+      focused = tab.bounding_box(css(".board :focus"))
+      expect not tab.bounding_boxes(css(".top-bar, .procedure")).any(box => box.overlaps(focused))
+    }
+  }
+}
