@@ -45,6 +45,13 @@ h3 span { font-size: 0.85rem; font-weight: 400 }
 .expired .about b { color: inherit; text-decoration: line-through }
 .expired .state strong { color: var(--alarm); font-size: 1rem }
 
+/* Tab scrolls a button clear of the top bar, and of the pinned step at its tallest. */
+.side button { scroll-margin-top: 5rem }
+
+@media (width < 68rem) {
+  .side button { scroll-margin-bottom: 60dvh }
+}
+
 @media (width < 46rem) {
   .board { grid-template-columns: minmax(0, 1fr) }
 
