@@ -67,3 +67,12 @@ test "in any window, the focused call button is clear of the top bar and the pro
     }
   }
 }
+
+test "a phone on its side shows why a loss was refused" {
+  set_time_limit(120s)
+  tab = start()
+  tab.resize(667, 375)
+  enter_loss(tab, "1")
+  problem = tab.bounding_box(css(".problem"))
+  expect problem.y + problem.height <= 375.0
+}
