@@ -1,4 +1,4 @@
-import test_tabs { css, open_tab, wait }
+import test_tabs { BrowserTab, css, open_tab, wait }
 import ./trainee { bad_line, call_and_confirm, enter_loss, start }
 
 with test_tabs
@@ -75,4 +75,26 @@ test "a phone on its side shows why a loss was refused" {
   enter_loss(tab, "1")
   problem = tab.bounding_box(css(".problem"))
   expect problem.y + problem.height <= 375.0
+}
+
+fn shows_in_procedure(tab: BrowserTab, target: Str) -> Bool {
+  (box, panel) = (tab.bounding_box(target), tab.bounding_box(css(".procedure")))
+  panel.y <= box.y and box.y + box.height <= panel.y + panel.height
+}
+
+test "in a short window, each kind of mistake is reported where she can see it" {
+  set_time_limit(120s)
+  (width, height) = each((667, 375), (844, 300), (360, 400))
+  tab = start(seed: bad_line)
+  tab.resize(width, height)
+  for typed in ["", "1", "lots", "2"] {
+    enter_loss(tab, typed)
+    expect shows_in_procedure(tab, css(".problem")) and shows_in_procedure(tab, "Loss in MW")
+  }
+
+  enter_loss(tab, "480")
+  for plant in ["Aldermoor", "Brackwater"] {
+    call_and_confirm(tab, plant)
+    expect shows_in_procedure(tab, css(".missed:last-child"))
+  }
 }
