@@ -23,3 +23,4 @@
 }
 
 form { display: grid; grid-template-columns: minmax(0, 1fr) auto; gap: 0.5rem }
+.problem { scroll-margin-bottom: 0.8rem }

@@ -31,16 +31,22 @@ view LossForm(drill: Drill) {
   var typed = ""
   var problem = ""
 
+  // In a short window, the message would otherwise be below the bottom of the step.
+  fn refuse(reason: Str) {
+    @problem = reason
+    Window.scroll_into_view("loss-problem")
+  }
+
   fn submit() {
     amount = @typed.lower_ascii().replace("mw", "").trim().to_int() else {
-      @problem = "Enter the loss as a whole number of MW."
+      refuse("Enter the loss as a whole number of MW.")
       return
     }
 
     session.act(:confirm_loss(amount))
     if amount == drill.incident.loss() { return }
 
-    @problem = "The meters don't show {amount} MW lost. Add up every drop."
+    refuse("The meters don't show {amount} MW lost. Add up every drop.")
     @typed = ""
     Window.focus("loss")
   }
@@ -68,5 +74,5 @@ view LossForm(drill: Drill) {
     />
     <button class="primary" disabled={drill.is_paused}>"Confirm loss"</button>
   </form>
-  if not @problem.is_empty() { <p class="problem" role="alert">{@problem}</p> }
+  if not @problem.is_empty() { <p id="loss-problem" class="problem" role="alert">{@problem}</p> }
 }
