@@ -112,3 +112,16 @@ test "she's told when missed readbacks have left too little to recover with" {
 
   expect tab.has_text(css(".procedure"), "they come to 80 MW too little. End the drill.")
 }
+
+test "she isn't sent after a quicker plant when the slowest would save the deadline" {
+  set_time_limit(120s)
+  tab = start(exercise: "Trip and runback")
+  enter_loss(tab, "610")
+  wait(68s)
+  for plant in ["Brackwater", "Corran", "Dunmere", "Eastgate", "Fennick"] {
+    call_and_confirm(tab, plant)
+  }
+
+  expect tab.is_visible("11 MW short") and state_of(tab, "aldermoor") == "Expired, 14 MW in time"
+  expect tab.has_text(css(".procedure"), "Call another plant.")
+}
