@@ -2,6 +2,7 @@ import test_tabs { css, role, wait }
 import ./trainee {
   bad_line, call_and_confirm, call_the_cheapest, enter_loss, start, state_of, step_shown,
 }
+import ./rehearsal
 
 with test_tabs
 
@@ -124,4 +125,25 @@ test "she isn't sent after a quicker plant when the slowest would save the deadl
 
   expect tab.is_visible("11 MW short") and state_of(tab, "aldermoor") == "Expired, 14 MW in time"
   expect tab.has_text(css(".procedure"), "Call another plant.")
+}
+
+fn adds_power_in_time(drill: Drill, reserve: Reserve) -> Bool {
+  var next = copy drill
+  rehearsal.order(edit next, reserve)
+  deadline = drill.incident.deadline()
+  next.delivered(deadline) > drill.delivered(deadline)
+}
+
+test "whichever plants are late, she's told to call another just if one would add power in time" {
+  set_time_limit(120s)
+  var drill = rehearsal.begin(:runback)
+  drill.act(:confirm_loss(610))
+  rehearsal.run(edit drill, each(400, 680, 1100))
+  for reserve in Reserve.all {
+    if each(false, true) { rehearsal.order(edit drill, reserve) }
+  }
+
+  if drill.ordered() < 610 or drill.is_covered(drill.incident.deadline()) { return }
+  expect calling_advice(drill).ends_with("Call another plant.")
+    == Reserve.all.any(reserve => adds_power_in_time(drill, reserve))
 }
