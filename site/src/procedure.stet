@@ -74,7 +74,7 @@ fn calling_advice(drill: Drill) -> Text {
   } else if drill.is_covered(drill.incident.deadline()) {
     "{ordered} MW is confirmed, which covers the loss in time."
   } else if drill.needs_calls() {
-    "{ordered} MW is confirmed, but too little of it comes by the deadline. Call a quicker plant."
+    "{ordered} MW is confirmed, but too little of it comes by the deadline. Call another plant."
   } else {
     "{ordered} MW is confirmed, which covers the loss, but after the deadline."
   }

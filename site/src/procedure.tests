@@ -97,7 +97,7 @@ test "step 2 stays open while the power is late and a quicker plant could help" 
   wait(25s)
   call_the_cheapest(tab)
   expect step_shown(tab) == "Call reserves" and not tab.is_visible("Fast-forward")
-  expect tab.has_text(css(".procedure"), "Call a quicker plant.")
+  expect tab.has_text(css(".procedure"), "Call another plant.")
   wait(115s)
   expect step_shown(tab) == "Declare recovery" and tab.is_visible("Fast-forward")
   expect tab.is_visible("480 MW is confirmed, which covers the loss, but after the deadline.")
