@@ -74,5 +74,7 @@ view LossForm(drill: Drill) {
     />
     <button class="primary" disabled={drill.is_paused}>"Confirm loss"</button>
   </form>
-  if not @problem.is_empty() { <p id="loss-problem" class="problem" role="alert">{@problem}</p> }
+  if not @problem.is_empty() {
+    <p id="loss-problem" class="problem" role="alert">{@problem}</p>
+  }
 }
