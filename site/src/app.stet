@@ -12,6 +12,9 @@ with Stopwatch = BrowserStopwatch {}
 // No button or key moves the drill's clock by itself.
 claim never uses Drill.tick except [Pace.catch_up, Transcript.replay]
 
+// Nor can one pause or resume it behind the timer's back.
+claim never uses Drill.act except [Pace.act, Pace.catch_up, Transcript.replay]
+
 view Page() {
   match session.current {
     none => <Briefing/>

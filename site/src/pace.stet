@@ -79,6 +79,14 @@ pub fn Pace.catch_up(edit self, edit drill: Drill, edit is_fast: Bool, now: Read
 
   claim if not has_stalled { drill.is_paused == before.is_paused }
 
+  // It never ends the drill, or takes a step for her.
+  claim drill.stage == before.stage and drill.orders == before.orders
+
+  // It leaves no tick overdue, and takes none early.
+  claim if not has_stalled {
+    now < @next_due and (@next_due == old @next_due or @next_due - 100ms <= now)
+  }
+
   // At the usual speed, the clock keeps step with real time.
   claim if before.is_running() and not old is_fast {
     @next_due == old @next_due + (drill.now - before.now) * 100ms
