@@ -238,6 +238,10 @@ pub fn Drill.tick(edit self) {
   claim identical(@incident, old @incident) and @is_paused == old @is_paused
   claim identical(@orders, old @orders) and @stage == old @stage
   claim @knows_loss() == old @knows_loss()
+  claim every amount: Int {
+    @journal.time_of(:loss_confirmed(amount)) == (old @journal).time_of(:loss_confirmed(amount))
+  }
+
   claim every reserve: Reserve { @called_at(reserve) == (old self).called_at(reserve) }
   claim every reserve: Reserve {
     rise = share_of(reserve, @orders, @now) - share_of(reserve, old @orders, old @now)
@@ -365,6 +369,13 @@ pub fn Drill.act(edit self, action: Action) {
   // Only confirming the loss, or making a call, changes what the journal says of those. That holds
   // for the action that ends the drill too.
   claim @knows_loss() == (before.knows_loss() or @stage is :line_free)
+  claim every amount: Int {
+    is_new =
+      amount == @incident.loss() and before.stage is :confirming_loss and @stage is :line_free
+    @journal.time_of(:loss_confirmed(amount))
+      == if is_new { @now } else { before.journal.time_of(:loss_confirmed(amount)) }
+  }
+
   claim every reserve: Reserve {
     is_called_now = action == :call(reserve) and before.allows(action)
     @called_at(reserve) == if is_called_now { @now } else { before.called_at(reserve) }
