@@ -270,6 +270,14 @@ pub fn Drill.activity(self) -> Activity {
     @stage is :line_free and not covers(@orders, @incident, @now)
   }
 
+  // She's never charged for a plant's time on the line, or let off her own.
+  spec is_short = not covers(@orders, @incident, @now)
+  claim (result is :declaring) == not is_short
+  claim (result is :confirming) == (is_short and @stage is :confirming_loss)
+  claim if is_short and @stage is :on_line(call) {
+    (result is :checking) == (call.heard_at <= @now) and result.is_own == (result is :checking)
+  }
+
   if @is_covered(@now) { return :declaring }
 
   match @stage {
@@ -394,7 +402,7 @@ pub fn Drill.act(edit self, action: Action) {
     }
   }
 
-  // She can always pause and resume, but can't use a pause to get work done for free.
+  // She can always pause and resume, but can't work on steps 1 to 3 during a pause.
   claim if not before.is_closed() {
     @is_paused == (action is :pause or (before.is_paused and action is not :resume))
   }
@@ -455,7 +463,7 @@ fn Drill.call(edit self, reserve: Reserve) {
 fn Drill.confirm_readback(edit self) {
   proved require @has_readback()
 
-  :on_line(Call { reserve, called_at, amount, .. }) = @stage else return
+  :on_line(Call { reserve, called_at, amount, .. }) = @stage else panic("no plant is on the line")
   @stage = :line_free
   @orders[reserve] = Order { reserve, called_at, confirmed_at: @now, amount }
   prove every at in 0..=@now { supply_from(@orders, at) == supply_from(old @orders, at) } by {
@@ -469,7 +477,7 @@ fn Drill.confirm_readback(edit self) {
 fn Drill.correct_readback(edit self) {
   proved require @has_readback()
 
-  :on_line(call) = @stage else return
+  :on_line(call) = @stage else panic("no plant is on the line")
   heard_at = @now + readback_time
   @stage = :on_line(Call { ..call, amount: call.reserve.limit, heard_at, is_repeat: true })
   @journal.note(@now, :corrected(call.reserve, call.amount))
