@@ -12,6 +12,27 @@ been tried only in Chromium.
     stet prove --thorough           # proves the claims
     stet test --thorough --scripts  # runs the tests, a few of which need Chromium
 
+## Open questions for the owner
+
+The brief doesn't settle these. Each gives what the page does today, and then the alternative.
+
+1. **Should a pause hide the desk?** The meters, a readback and the board stay in view, so a trainee
+   can think for free, and the list of runs doesn't show her pauses. It could be covered.
+2. **Should the deadline judge the declaration too?** Power that's there by the deadline is
+   "Recovered in time", however late she declares. That could count as late.
+3. **Should step 2 close once the deadline is out of reach?** It asks for another call while any plant
+   could add some power in time. Until then there's no fast-forward, and the seconds count as her own,
+   which can be most of a minute. They could count as waiting.
+4. **Should she be able to call a plant again?** A missed readback is final, and several can leave too
+   little to recover with, which step 2 says only once she has paid for all six. A second call could
+   mend one.
+5. **Should a short stall cost her time?** A frozen browser costs up to 3.1 seconds, in which a last
+   call can pass. A lower limit would pause more often on a slow machine.
+6. **Is the question "End the drill?" a pause?** It stops the clock, so the record counts it as one,
+   even if she never pressed Pause. It could be left out.
+7. **Should whole records be kept?** A drill or its record goes, unasked, when she closes the tab or
+   leaves the record. The list of runs could open each one again.
+
 ## Using it
 
 Choose one of the four exercises, start the drill, and follow the steps.
@@ -81,15 +102,20 @@ overflows. Each group names its files in site/src.
   if that has happened, and its first entry for each has the right time.
 - The bill is the price of each plant that was called, once, even if the drill ends in mid-call.
 - A declared recovery is in time exactly if the power had arrived by the deadline.
+- Once the loss is covered, time goes to declaring. Before that, step 1's time goes to confirming the
+  loss, and time on the line is your own just while a readback is waiting for your answer.
 - The stretches of time add up to the time on the clock, and so do the activities' totals.
 
-**The timer** (`pace`)
+**The timer** (`pace`, `transcript`)
 
 - A tick that's over 3 seconds late pauses the drill, and costs no time. The timer pauses it for
-  nothing else.
+  nothing else, and never ends it or takes a step for you.
 - Otherwise, at the usual speed, the clock gets one tick for each tenth of a second that has passed.
+- A pause between two ticks keeps what's left of that tenth, and the resume goes on from there.
 - Fast-forward hurries only the wait for the plants, when the line is free and the loss uncovered.
-- The compiler checks that the page ticks the drill only through these rules.
+- A drill that's replayed after a reload comes back with its clock stopped.
+- The compiler checks that the page ticks the drill, and acts on it, only through the timer or that
+  replay.
 
 ## What's only tested
 
@@ -97,12 +123,15 @@ The proofs stop at the values that the rules work out. None says what a view dra
 
 - Drawing the incident: what the meters show, and which readbacks are wrong.
 - The cheapest recovery that's still open, which is compared with playing every sequence of calls.
-- Which activity each second is charged to, whether another call could still help, your own time,
-  the count of errors caught, and the rest of the log, with its order and its lack of repeats.
+- Whether time on a free line goes to choosing or waiting, which turns on whether another call could
+  still help, and whether a wait on the line is for a first readback or a repeat. Likewise the total
+  of your own time, the errors caught, and the rest of the log, with its order and lack of repeats.
   model.tests compares these, the board and the verdict with a slow model, over random drills.
+- That the drill is saved, and that a reload brings back the same one.
 - The record's findings, and the wording of its summary.
-- That the page wakes the timer and gives it the real time, and that leaving the tab pauses. The
-  tests of stalls use a fake stopwatch, and a real stall was tried by hand.
+- That the page wakes the timer and gives it the real time, that the timer passes your actions on,
+  what a pause costs when a tick is overdue, and that leaving the tab pauses. The tests of stalls use
+  a fake stopwatch, and a real stall was tried by hand.
 - Everything on the screen: its figures and drawings, the buttons and keys, the speed of
   fast-forward, the saved runs and the fit on a phone.
 
@@ -114,10 +143,10 @@ The proofs stop at the values that the rules work out. None says what a view dra
 ## The code
 
 It's all in site/src. The rules have no vars or views, and are in `units`, `reserves`, `incidents`,
-`drill`, `journal`, `standing`, `plans`, `debrief`, `pace` and `shapes`. `session` holds the running
-drill and its timer, which reads `stopwatch`, and `history` holds the saved runs. The other files
-draw the three screens, which are `briefing`, `desk` and `record`. proofs/found has the proofs that
-took a long search, and `stet prove` keeps it up to date.
+`drill`, `journal`, `standing`, `plans`, `debrief`, `pace`, `transcript` and `shapes`. `session` holds
+and saves the running drill, and has its timer, which reads `stopwatch`. `history` holds the saved
+runs. The other files draw the three screens, which are `briefing`, `desk` and `record`. proofs/found
+has the proofs that took a long search, and `stet prove` keeps it up to date.
 
 The page uses Stet's look, icons, data_table, dialog and shortcuts. It leaves out toasts, since a
 missed readback should stay in view, and tooltips, since there's no time to hover. It leaves out tabs
