@@ -255,9 +255,9 @@ pub fn Drill.tick(edit self) {
   }
 
   if not @is_running() { return }
+  activity = @activity()
   missed = @missed_moments()
   @journal.note_all(@now, missed)
-  activity = @activity()
   arrivals = @arrivals(@now + 1)
   @journal.spend_tick(activity)
   @now += 1
