@@ -12,27 +12,6 @@ been tried only in Chromium.
     stet prove --thorough           # proves the claims
     stet test --thorough --scripts  # runs the tests, a few of which need Chromium
 
-## Open questions for the owner
-
-The brief doesn't settle these. Each gives what the page does today, and then the alternative.
-
-1. **Should a pause hide the desk?** The meters, a readback and the board stay in view, so a trainee
-   can think for free, and the list of runs doesn't show her pauses. It could be covered.
-2. **Should the deadline judge the declaration too?** Power that's there by the deadline is
-   "Recovered in time", however late she declares. That could count as late.
-3. **Should step 2 close once the deadline is out of reach?** It asks for another call while any plant
-   could add some power in time. Until then there's no fast-forward, and the seconds count as her own,
-   which can be most of a minute. They could count as waiting.
-4. **Should she be able to call a plant again?** A missed readback is final, and several can leave too
-   little to recover with, which step 2 says only once she has paid for all six. A second call could
-   mend one.
-5. **Should a short stall cost her time?** A frozen browser costs up to 3.1 seconds, in which a last
-   call can pass. A lower limit would pause more often on a slow machine.
-6. **Is the question "End the drill?" a pause?** It stops the clock, so the record counts it as one,
-   even if she never pressed Pause. It could be left out.
-7. **Should whole records be kept?** A drill or its record goes, unasked, when she closes the tab or
-   leaves the record. The list of runs could open each one again.
-
 ## Using it
 
 Choose one of the four exercises, start the drill, and follow the steps.
@@ -51,17 +30,31 @@ up to 18 digits, everyone gets the same loss and the same wrong readbacks.
 
 The plants, prices and deadlines are invented. Where the brief was silent, these were chosen:
 
+- The loss is entered as a whole number, which "MW", in any case, may follow once.
 - There's one line, so one call at a time. A call is for the plant's full amount, and is paid for
   at once. A readback takes 4 seconds, and a repeated one is always right.
 - The start delay runs from the call, and the ramp begins once that's over and the readback is
   confirmed. So a countdown supposes that you confirm the right amount within the start delay.
-- A wrong amount that you confirm is all that the plant will give.
+- A plant that you confirmed at a wrong amount can be called back, whenever the line is free and the
+  drill is running. No other plant can be called twice. A call back costs nothing, and its readback
+  counts as a repeated one.
+- The plant keeps to the wrong amount until you confirm the call back. It then heads for its full
+  amount from where it stands, and its start delay is neither restarted nor cut short. The record
+  still counts the readback as missed, and "Called at" stays the first call.
 - An expired reserve can still be called, and gives what it can.
-- The deadline is for the power, and not the declaration. The drill runs on past it, and a recovery
-  after it is recorded as late.
-- During a pause you can't work on steps 1 to 3. You can still declare, if the loss is covered.
-- If the browser stalls, the clock catches up. But if a tick comes over 3 seconds late, the drill
-  pauses where it stood.
+- Step 2 is open while too little is confirmed. With enough confirmed, it asks for more just while
+  the power will be late and the board still shows a way to meet the deadline. Once it's done, time
+  on a free line counts as waiting and can be fast-forwarded. You may still call, or call back.
+- The deadline is for the power, and not the declaration. Power that's there by the deadline is in
+  time, however late you declare. The drill runs on past it, and later power is recorded as late.
+- A pause leaves the desk in view, but you can't work on steps 1 to 3. You can still declare, if the
+  loss is covered.
+- The question "End the drill?" stops the clock. It counts as a pause if you carry on, or reload
+  while it's open, and as none if you end the drill. A pause that you began counts once either way.
+- If the browser stalls, the clock catches up, which can cost you 3.1 seconds. But if a tick comes
+  over 3 seconds late, the drill pauses where it stood.
+- Whole records aren't kept. A drill or its record goes, unasked, when you close the tab or leave the
+  record, and only a finished drill's line in the list of runs stays.
 
 ## What's proved
 
