@@ -24,6 +24,21 @@ test "the loss has to match the meters" {
   expect step_shown(tab) == "Call reserves"
 }
 
+test "the loss may have MW after it" {
+  tab = start()
+  enter_loss(tab, each("480", "480 MW", "480mw"))
+  expect tab.is_visible("480 MW lost, confirmed at 0:00.")
+}
+
+test "a loss with a misplaced MW is refused, and isn't logged" {
+  tab = start()
+  enter_loss(tab, each("4mw80", "mw480", "480mwmw"))
+  expect tab.is_visible("Enter the loss as a whole number of MW.")
+  tab.click("End drill")
+  tab.click("End it")
+  expect not tab.has_text(css(".log"), "Loss")
+}
+
 test "a half-typed loss outlasts a pause, and can't be confirmed during it" {
   tab = start()
   tab.type("Loss in MW", "48")
