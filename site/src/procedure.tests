@@ -39,6 +39,25 @@ test "a loss with a misplaced MW is refused, and isn't logged" {
   expect not tab.has_text(css(".log"), "Loss")
 }
 
+test "of any digits, spaces and units, only a number with at most one MW after it is read" {
+  set_time_limit(120s)
+  var well_formed = Map<Text, Int>()
+  for number in [7, 77, 777] {
+    for unit in ["", "mw", "Mw", " mw", " Mw"] { well_formed["{number}{unit}"] = number }
+  }
+
+  tab = start()
+  pieces = ["7", " ", "mw", "Mw", "w"]
+  for typed in pieces.flat_map(a => pieces.flat_map(b => pieces.map(c => "{a}{b}{c}"))) {
+    enter_loss(tab, typed)
+    if well_formed.get(typed.trim()) is some(number) {
+      expect tab.is_visible("The meters don't show {number} MW lost. Add up every drop.")
+    } else {
+      expect tab.is_visible("Enter the loss as a whole number of MW.")
+    }
+  }
+}
+
 test "a half-typed loss outlasts a pause, and can't be confirmed during it" {
   tab = start()
   tab.type("Loss in MW", "48")
