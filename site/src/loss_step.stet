@@ -27,6 +27,11 @@ view Reading(meter: Meter) {
   </li>
 }
 
+fn parse_megawatts(typed: Str) -> Int? {
+  text = typed.trim().lower_ascii()
+  (text.strip_suffix("mw") else text).trim().to_int()
+}
+
 view LossForm(drill: Drill) {
   var typed = ""
   var problem = ""
@@ -38,7 +43,7 @@ view LossForm(drill: Drill) {
   }
 
   fn submit() {
-    amount = @typed.lower_ascii().replace("mw", "").trim().to_int() else {
+    amount = parse_megawatts(@typed) else {
       refuse("Enter the loss as a whole number of MW.")
       return
     }
