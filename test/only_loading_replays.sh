@@ -1,0 +1,29 @@
+#!/bin/sh
+# Plants a replay in a copy of the page, at each place where one mustn't be, and expects the claims
+# in app.stet to refuse it.
+set -eu
+
+scratch=$(mktemp -d)
+trap 'rm -rf "$scratch"' EXIT
+mkdir "$scratch/site"
+cp -R package.stet saved "$scratch"
+cp -R site/src site/index.html site/style.css "$scratch/site"
+
+# Adds the code $3 to the file $1, below the line that has $2.
+expect_refused() {
+  file=site/src/$1
+  {
+    grep -q '^import ./transcript' "$file" || echo 'import ./transcript { Transcript }'
+    awk -v above="$2" -v code="$3" '{ print } index($0, above) { print code }' "$file"
+  } > "$scratch/$file"
+
+  report=$(cd "$scratch" && stet check 2>&1) || true
+  case $report in
+    *'breaks a `claim never uses'*) cp "$file" "$scratch/$file" ;;
+    *) printf 'No claim refused a replay in %s, below "%s":\n%s\n' "$1" "$2" "$report"; exit 1 ;;
+  esac
+}
+
+swap='@current = @current.map(it => Transcript(it).replay())'
+
+expect_refused session.stet 'pub fn act(' "  if action is :resume { $swap }"
