@@ -27,3 +27,8 @@ expect_refused() {
 swap='@current = @current.map(it => Transcript(it).replay())'
 
 expect_refused session.stet 'pub fn act(' "  if action is :resume { $swap }"
+
+# Nor may a task, a view's handler or the timer itself have one.
+expect_refused session.stet 'await Window.wait_for(' "    $swap"
+expect_refused desk.stet 'fn press(' '    if Transcript(drill).replay().is_closed() { return }'
+expect_refused pace.stet ':stalled => {' '      drill = Transcript(drill).replay()'
