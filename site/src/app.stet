@@ -1,6 +1,7 @@
 import ./briefing { Briefing }
 import ./desk { Desk }
 import ./drill { Drill }
+import ./loading
 import ./pace { Pace }
 import ./record { Record }
 import ./session
@@ -14,6 +15,9 @@ claim never uses Drill.tick except [Pace.catch_up, Transcript.replay]
 
 // Nor can one pause or resume it behind the timer's back.
 claim never uses Drill.act except [Pace.act, Pace.catch_up, Transcript.replay]
+
+// A replay does both, so only the page's loading may have one.
+claim never uses Transcript.replay except [loading.restored]
 
 view Page() {
   match session.current {

@@ -1,20 +1,15 @@
 // The drill that's on the screen, and the one task that moves its clock.
 import router
-import storage
 import ./drill { Action, Drill }
 import ./history
 import ./incidents { Exercise }
+import ./loading
 import ./pace { Pace }
 import ./stopwatch { Stopwatch }
 import ./transcript { Transcript }
 
-const nothing_saved: Transcript? = none
-
-// Each tab keeps its own drill, for after a reload.
-live saved = storage.slot("drill", nothing_saved, area: :session, shows_notice: false)
-
 // This is none during the briefing.
-pub var current: Drill? = restored()
+pub var current: Drill? = loading.first_drill
 
 pub var is_fast = false
 
@@ -24,17 +19,8 @@ pub live can_hurry = @current is some(drill) and pace.can_hurry(drill)
 
 live is_running = @current?.is_running() else false
 
-// With "?seed=7" in the address, everyone gets the same incident.
-fn shared_seed() -> Int? { router.query("seed")?.to_int() }
-
-// A link with another seed is for a new drill.
-fn restored() -> Drill? {
-  kept = try @saved.value
-  if shared_seed() is some(seed) and seed != kept.seed { none } else { kept.replay() }
-}
-
 pub fn start(exercise: Exercise) {
-  seed = shared_seed() else Random.below(1_000_000_000)
+  seed = loading.shared_seed() else Random.below(1_000_000_000)
   @current = Drill(incidents.draw(exercise, seed))
   @timer = Pace(Stopwatch.now())
   Window.scroll("html", 0, 0)
@@ -42,7 +28,7 @@ pub fn start(exercise: Exercise) {
 
 pub fn leave() {
   @current = none
-  @saved.set(none)
+  loading.saved.set(none)
   Window.scroll("html", 0, 0)
 }
 
@@ -70,11 +56,11 @@ task keep_time {
 task save {
   restart on @current
 
-  if @current is some(drill) { @saved.set(Transcript(drill)) }
+  if @current is some(drill) { loading.saved.set(Transcript(drill)) }
 }
 
 task warn_if_unsaved {
-  run while @saved.has_failed and @current is not none
+  run while loading.saved.has_failed and @current is not none
 
   await router.ask_before_leaving("This browser couldn't save the drill. Leave anyway?")
 }
