@@ -111,6 +111,24 @@ test "ending early asks first, with the clock stopped" {
   expect tab.is_visible("with 2 pauses")
 }
 
+test "ending the drill is no pause, also after a reload" {
+  tab = start()
+  wait(2s)
+  tab.click("End drill")
+  wait(1m)
+  tab.click("End it")
+  if each(false, true) { tab.reload() }
+  expect tab.is_visible("without a pause") and tab.texts(css(".log li")) == ["0:02.0 Drill ended"]
+}
+
+test "carrying on, or a pause of her own, counts once before the end" {
+  tab = start()
+  for button in each("End drill,Carry on", "Pause").split(',') { tab.click(button) }
+  tab.click("End drill")
+  tab.click("End it")
+  expect tab.is_visible("with 1 pause")
+}
+
 test "a second run keeps nothing from one that ended in the middle of a call" {
   tab = start(exercise: "Trip and runback")
   enter_loss(tab, "610")
