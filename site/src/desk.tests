@@ -95,3 +95,26 @@ test "the record has just the time that the drill ran, however it was paused" (s
   tenths = spells.sum(spell => Int(spell.running_ms)) / 100
   expect tab.texts(css(".results .figure"))[0] == "0:0{tenths / 10}.{tenths % 10}"
 }
+
+test "the record counts each stop that she began or came back from, and no other" {
+  set_time_limit(120s)
+  tab = start()
+  var pauses = 0
+  if each(false, true) {
+    interrupt(tab, each(Interruption.all), 1s)
+    pauses += 1
+  }
+
+  wait(each(0s, 200ms))
+  if each(false, true) {
+    tab.click("Pause")
+    pauses += 1
+    if each(false, true) { interrupt(tab, :question, 1s) }
+  }
+
+  tab.click("End drill")
+  tab.click("End it")
+  if each(false, true) { tab.reload() }
+  expect tab.texts(css(".log li")).count(line => line.ends_with("Drill paused")) == pauses
+  expect tab.is_visible(["without a pause", "with 1 pause", "with 2 pauses"][pauses])
+}
