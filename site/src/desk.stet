@@ -30,7 +30,7 @@ pub view Desk(drill: Drill) {
 action ask_to_end(was_paused: Bool) {
   skip if running
 
-  session.act(:pause)
+  session.act(:ask_to_end)
   detail = "The record will show that recovery wasn't declared."
   if await dialog.confirm("End the drill?", detail: detail, accept: "End it", decline: "Carry on") {
     session.act(:abandon)

@@ -114,7 +114,9 @@ test "the record counts each stop that she began or came back from, and no other
 
   tab.click("End drill")
   tab.click("End it")
-  if each(false, true) { tab.reload() }
+  record = tab.screen()
+  tab.reload()
+  expect tab.screen() == record
   expect tab.texts(css(".log li")).count(line => line.ends_with("Drill paused")) == pauses
   expect tab.is_visible(["without a pause", "with 1 pause", "with 2 pauses"][pauses])
 }

@@ -31,16 +31,20 @@ pub type Action =
   | abandon
   | pause
   | resume
+  | ask_to_end
 
 pub type Drill {
   pub readonly incident: Incident,
   pub readonly now: Ticks = 0,
   pub readonly is_paused: Bool = false,
+  // Whether it's the question about ending that has stopped the clock.
+  is_asking: Bool = false,
   pub readonly stage: Stage = :confirming_loss,
   pub readonly orders: Map<Reserve, Order> = Map(),
   pub readonly journal: Journal = Journal(),
 }
   claim @now >= 0
+  claim if @is_asking { @is_paused }
   // The record accounts for every tick, and for nothing else.
   claim @journal.spans.sum(span => span.length) == @now
   claim every reserve, order in @orders { order.reserve == reserve }
@@ -221,7 +225,7 @@ pub fn Drill.allows(self, action: Action) -> Bool {
     :confirm_readback | :correct_readback => not @is_paused and @has_readback()
     :declare => @is_covered(@now)
     :abandon => true
-    :pause => not @is_paused
+    :pause | :ask_to_end => not @is_paused
     :resume => @is_paused
   }
 }
@@ -404,7 +408,7 @@ pub fn Drill.act(edit self, action: Action) {
 
   // She can always pause and resume, but can't work on steps 1 to 3 during a pause.
   claim if not before.is_closed() {
-    @is_paused == (action is :pause or (before.is_paused and action is not :resume))
+    @is_paused == (action is :pause | :ask_to_end or (before.is_paused and action is not :resume))
   }
 
   claim if before.is_paused and action is not :resume | :declare | :abandon {
@@ -420,7 +424,8 @@ pub fn Drill.act(edit self, action: Action) {
     :declare => @declare()
     :abandon => @abandon()
     :pause => @pause()
-    :resume => @is_paused = false
+    :resume => @resume()
+    :ask_to_end => @ask_to_end()
   }
 }
 
@@ -486,6 +491,7 @@ fn Drill.correct_readback(edit self) {
 fn Drill.declare(edit self) {
   proved require @is_covered(@now)
 
+  @carry_on()
   @stage = :declared
   @journal.note(@now, :declared)
 }
@@ -498,4 +504,20 @@ fn Drill.abandon(edit self) {
 fn Drill.pause(edit self) {
   @is_paused = true
   @journal.note(@now, :paused)
+}
+
+fn Drill.resume(edit self) {
+  @carry_on()
+  @is_paused = false
+}
+
+fn Drill.ask_to_end(edit self) {
+  @is_paused = true
+  @is_asking = true
+}
+
+// The question goes down as a pause only once she's chosen not to end the drill.
+fn Drill.carry_on(edit self) {
+  if @is_asking { @journal.note(@now, :paused) }
+  @is_asking = false
 }

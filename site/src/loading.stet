@@ -1,5 +1,5 @@
-// What the page finds as it loads. Only `restored` may replay a drill, so it's private to this file,
-// whose one use of it runs once.
+// What the page finds as it loads. Only `restored` may replay a drill, so it's private to this
+// file, whose one use of it runs once.
 import router
 import storage
 import ./drill { Drill }

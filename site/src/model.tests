@@ -55,6 +55,7 @@ data Model {
   line: Line? = none,
   knows_loss: Bool = false,
   is_paused: Bool = false,
+  is_asking: Bool = false,
   is_overdue: Bool = false,
   caught: Int = 0,
   missed: Int = 0,
@@ -116,6 +117,11 @@ fn Model.tick(edit self) {
 
 fn Model.act(edit self, action: Action) {
   if @outcome is not none { return }
+  if @is_asking and (action is :resume or (action is :declare and @is_covered())) {
+    @is_asking = false
+    @note(:paused)
+  }
+
   match action {
     :declare if @is_covered() => {
       @outcome = if @is_overdue { :late } else { :in_time }
@@ -130,6 +136,10 @@ fn Model.act(edit self, action: Action) {
     :pause => {
       @is_paused = true
       @note(:paused)
+    }
+    :ask_to_end => {
+      @is_paused = true
+      @is_asking = true
     }
     :confirm_loss(amount) if not @knows_loss => {
       @knows_loss = amount == @loss
@@ -160,7 +170,8 @@ fn Model.act(edit self, action: Action) {
 fn careless_action(edit rng: random.Rng, loss: Int) -> Action {
   if rng.below(1000) == 0 { return :abandon }
   match rng.below(200) {
-    0..=10 => :pause
+    0..=6 => :pause
+    7..=10 => :ask_to_end
     11..=40 => :resume
     41..=50 => :confirm_loss(loss + rng.below(3) - 1)
     51..=80 => :confirm_loss(loss)
@@ -209,8 +220,9 @@ fn play(exercise: Exercise, seed: Int) -> Model {
 
   expect_same_record(drill, model)
 
-  // It's the same drill after a reload, which pauses it.
+  // It's the same drill after a reload, which pauses it in place of any question about ending.
   restored = json.decode<Transcript>(json.encode(Transcript(drill))).replay()
+  if model.is_asking { model.act(:resume) }
   model.act(:pause)
   expect_same_record(restored, model)
   expect restored.stage == drill.stage and restored.orders == drill.orders

@@ -166,7 +166,6 @@ test "a call that the end cuts off is paid for, and gives nothing" {
     "0:00.0 Loss misread as 54 MW",
     "0:00.0 Loss confirmed as 540 MW",
     "0:02.0 Aldermoor called for 160 MW",
-    "0:02.0 Drill paused",
     "0:02.0 Drill ended",
   ]
 }

@@ -31,6 +31,17 @@ test "a reload keeps the closing record until she leaves it, and lists the run o
   expect tab.count(css(".runs tbody tr")) == 1
 }
 
+test "a reload during the question about ending leaves one pause" {
+  tab = start()
+  wait(2s)
+  tab.click("End drill")
+  tab.reload()
+  tab.click("Resume")
+  tab.click("End drill")
+  tab.click("End it")
+  expect tab.is_visible("with 1 pause")
+}
+
 fn expect_same_after_reload(tab: BrowserTab) {
   shown = tab.screen()
   tab.reload()
