@@ -23,7 +23,17 @@ pub fn Reserve.last_call(self, deadline: Ticks) -> Ticks {
 }
 
 // A call whose readback was confirmed. `amount` is the MW that was read back, right or wrong.
-pub data Order { reserve: Reserve, called_at: Ticks, confirmed_at: Ticks, amount: Size }
+pub data Order {
+  reserve: Reserve,
+  called_at: Ticks,
+  confirmed_at: Ticks,
+  amount: Size,
+  // When a call back was confirmed, which is always for the full amount.
+  put_right_at: Ticks? = none,
+}
+
+// Whether the plant is still keeping to a wrong amount.
+pub fn Order.is_misheard(self) -> Bool { @amount != @reserve.limit and @put_right_at is none }
 
 // The order that a call at this moment leads to, if nothing holds it up and nothing is misheard.
 pub fn Reserve.order_at(self, called_at: Ticks) -> Order {
@@ -39,25 +49,58 @@ pub fn Reserve.reach(self, time: Ticks) -> Power { @order_at(0).output(time) }
 // A plant starts up as soon as it's called, but then holds at zero until it's confirmed.
 pub fn Order.ramps_from(self) -> Ticks { max(@called_at + seconds(@reserve.delay), @confirmed_at) }
 
-// The MW at which the plant levels off.
-pub fn Order.target(self) -> Int { min(@amount, @reserve.limit) }
+// The MW at which the plant levels off, unless it's put right.
+fn Order.first_target(self) -> Int { min(@amount, @reserve.limit) }
 
-pub fn Order.levels_at(self) -> Ticks { @ramps_from() + @reserve.ramp_time(@target()) }
+// The MW at which it levels off in the end.
+pub fn Order.target(self) -> Int {
+  if @put_right_at is none { @first_target() } else { @reserve.limit }
+}
+
+pub fn Order.levels_at(self) -> Ticks {
+  unbroken = @ramps_from() + @reserve.ramp_time(@target())
+  put_right_at = @put_right_at else return unbroken
+  max(unbroken, put_right_at + @reserve.ramp_time(@reserve.limit - @first_target()))
+}
+
+// The moments at which its output starts or stops rising.
+pub fn Order.bends(self) -> List<Ticks> {
+  held_from = @ramps_from() + @reserve.ramp_time(@first_target())
+  if @put_right_at is some(held_until) and held_from < held_until {
+    [@ramps_from(), held_from, held_until, @levels_at()]
+  } else {
+    [@ramps_from(), @levels_at()]
+  }
+}
 
 // Once a plant is both started up and confirmed, it climbs at its full rate as far as it may.
-pub spec fn ramp_of(order: Order, at: Ticks) -> Power {
+pub spec fn first_ramp_of(order: Order, at: Ticks) -> Power {
   ramped_for = min(at - order.confirmed_at, at - order.called_at - 10 * order.reserve.delay)
   if ramped_for <= 0 { return 0 }
   min(ramped_for * order.reserve.ramp, 10 * min(order.amount, order.reserve.limit))
 }
 
+// Once it's both started up and put right, it climbs on from where it stands.
+pub spec fn ramp_of(order: Order, at: Ticks) -> Power {
+  put_right_at = order.put_right_at else return first_ramp_of(order, at)
+  from = max(put_right_at, max(order.confirmed_at, order.called_at + 10 * order.reserve.delay))
+  if at <= from { return first_ramp_of(order, at) }
+  min(first_ramp_of(order, from) + (at - from) * order.reserve.ramp, 10 * order.reserve.limit)
+}
+
 pub fn Order.output(self, at: Ticks) -> Power {
   claim if at <= @confirmed_at or at <= @called_at + seconds(@reserve.delay) { result == 0 }
   claim 0 <= result <= megawatts(@reserve.limit)
-  claim result <= megawatts(@amount)
+  claim result <= megawatts(@amount) or (@put_right_at is some(put_right_at) and put_right_at < at)
   claim result == ramp_of(self, at)
 
-  ((at - @ramps_from()) * @reserve.ramp).clamp(0, megawatts(@target()))
+  ((at - @ramps_from()) * @reserve.ramp).clamp(0, @ceiling(at))
+}
+
+// A call back lifts this at the plant's own rate, so a plant that's held at it doesn't jump.
+fn Order.ceiling(self, at: Ticks) -> Power {
+  lifted_for = if @put_right_at is some(put_right_at) { max(at - put_right_at, 0) } else { 0 }
+  min(megawatts(@first_target()) + lifted_for * @reserve.ramp, megawatts(@reserve.limit))
 }
 
 pub proof fn never_ramps_too_fast(order: Order, earlier: Ticks, later: Ticks) {

@@ -19,3 +19,18 @@ test "a plant stops at the amount that was confirmed, or else at its limit" {
   expect Order { ..order, amount: 113 }.levels_at() == 194
   expect Order { ..order, amount: 310 }.output(9000) == 1300
 }
+
+const misheard = Order { reserve: :aldermoor, called_at: 50, confirmed_at: 90, amount: 106 }
+
+test "a plant that's put right before it levels off ramps as if nothing was wrong" {
+  order = Order { ..misheard, put_right_at: each(130, 750, 1000, 1280) }
+  expect [750, 751, 1281, 1549, 9000].map(at => order.output(at)) == [0, 2, 1062, 1598, 1600]
+  expect order.bends() == [750, 1550]
+}
+
+test "a plant that's put right later climbs on from the wrong amount" {
+  order = Order { ..misheard, put_right_at: 1500 }
+  expect [1280, 1500, 1501, 1550, 9000].map(at => order.output(at))
+    == [1060, 1060, 1062, 1160, 1600]
+  expect order.bends() == [750, 1280, 1500, 1770]
+}

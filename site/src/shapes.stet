@@ -29,7 +29,7 @@ pub fn Axis.marks(self) -> List<Ticks> {
 
 // The points of a polygon whose top edge is these orders' total output, from the trip to `until`.
 pub fn area(orders: [Order], until: Ticks) -> Text {
-  bends = orders.flat_map(order => [order.ramps_from(), order.levels_at()])
+  bends = orders.flat_map(order => order.bends())
   times = bends.filter(time => time < until).sorted() + [until]
   edge = times.map(time => "{time},{orders.sum(order => order.output(time))}")
   "{edge.join(" ")} {until},0"
