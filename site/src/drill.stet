@@ -11,7 +11,9 @@ pub const readback_time = seconds(4)
 // Even a corrected readback fits in the start delay, so a plant's slip can't spoil a timely call.
 claim every reserve: Reserve { 2 * readback_time < seconds(reserve.delay) }
 
-// A call that's waiting to be confirmed. The plant reads back `amount` MW at `heard_at`.
+// A call that's waiting to be confirmed. The plant reads back `amount` MW at `heard_at`. A
+// call back is a repeat for a plant that already has an order, and keeps the time of the first
+// call.
 pub data Call {
   reserve: Reserve,
   called_at: Ticks,
@@ -48,12 +50,24 @@ pub type Drill {
   // The record accounts for every tick, and for nothing else.
   claim @journal.spans.sum(span => span.length) == @now
   claim every reserve, order in @orders { order.reserve == reserve }
-  claim if @stage is :on_line(call) { not @orders.has(call.reserve) }
+  // A plant with an order is on the line again only to put a wrong amount right.
+  claim if @stage is :on_line(call) and @orders.get(call.reserve) is some(order) {
+    order.is_misheard()
+      and call.is_repeat
+      and call.called_at == order.called_at
+      and order.confirmed_at + seconds(4) <= call.heard_at
+  }
   claim if @stage is :confirming_loss { @orders.is_empty() }
   claim if @stage is :declared { covers(@orders, @incident, @now) }
   // No order was confirmed before its readback could have been heard.
   claim every _, order in @orders {
     0 <= order.called_at and order.called_at + seconds(4) <= order.confirmed_at <= @now
+  }
+  // Nor was one put right before a second readback, or if it was right already.
+  claim every _, order in @orders {
+    if order.put_right_at is some(at) {
+      order.amount != order.reserve.limit and order.confirmed_at + seconds(4) <= at <= @now
+    }
   }
   // A readback is never more than 4 seconds away. Only a first one can be wrong, and only if the
   // incident has that plant mishear.
@@ -95,8 +109,9 @@ pub type Drill {
   claim every reserve: Reserve {
     every amount: Int {
       order = @orders.get(reserve)
+      put_right_at = if amount == reserve.limit { order?.put_right_at } else { none }
       @journal.time_of(:confirmed(reserve, amount))
-        == if order?.amount == amount { order?.confirmed_at } else { none }
+        == if order?.amount == amount { order?.confirmed_at } else { put_right_at }
     }
   }
   // It has the loss as covered from the first moment that the power was there.
@@ -185,7 +200,14 @@ pub fn Drill.needs_calls(self) -> Bool {
 }
 
 pub fn Drill.misheard_orders(self) -> List<Order> {
-  @orders.values().filter(order => order.amount != order.reserve.limit)
+  @orders.values().filter(order => order.is_misheard())
+}
+
+// Whether the plant is confirmed at its full amount, so that there's nothing left to call it for.
+pub fn Drill.is_settled(self, reserve: Reserve) -> Bool {
+  claim result == (@journal.time_of(:confirmed(reserve, reserve.limit)) is not none)
+
+  @orders.get(reserve) is some(order) and not order.is_misheard()
 }
 
 pub fn Drill.call_on_line(self) -> Call? {
@@ -221,7 +243,7 @@ pub fn Drill.allows(self, action: Action) -> Bool {
 
   match action {
     :confirm_loss(_) => not @is_paused and @stage is :confirming_loss
-    :call(reserve) => not @is_paused and @stage is :line_free and not @orders.has(reserve)
+    :call(reserve) => not @is_paused and @stage is :line_free and not @is_settled(reserve)
     :confirm_readback | :correct_readback => not @is_paused and @has_readback()
     :declare => @is_covered(@now)
     :abandon => true
@@ -329,7 +351,7 @@ pub fn Drill.act(edit self, action: Action) {
     (@stage is :declared) == (action is :declare and delivered >= megawatts(before.incident.loss()))
   }
 
-  // An order comes only from confirming a readback that has been heard, and never changes.
+  // An order comes only from confirming a readback that has been heard, and so does its one change.
   claim every reserve: Reserve {
     @orders.get(reserve) == before.orders.get(reserve)
       or (action is :confirm_readback and is_confirmed_now(before, reserve, @orders.get(reserve)))
@@ -341,10 +363,13 @@ pub fn Drill.act(edit self, action: Action) {
     @stage == if is_right { :line_free } else { :confirming_loss }
   }
 
-  // A plant comes on the line only when she calls it, and first reads back 4 seconds later.
+  // A plant comes on the line only when she calls it, and reads back 4 seconds later. That's a
+  // repeat just if she's calling it back.
   claim if before.stage is :line_free and not @is_closed() {
-    if action is :call(reserve) and not before.is_paused and not before.orders.has(reserve) {
-      @stage is :on_line(call) and not call.is_repeat and call.heard_at == @now + seconds(4)
+    if action is :call(reserve) and not before.is_paused and not before.is_settled(reserve) {
+      @stage is :on_line(call)
+        and call.is_repeat == before.orders.has(reserve)
+        and call.heard_at == @now + seconds(4)
     } else {
       @stage is :line_free
     }
@@ -370,16 +395,16 @@ pub fn Drill.act(edit self, action: Action) {
 
   // A call on a free line, and the confirmation of a readback, take effect at once.
   claim if action is :call(reserve) and before.is_running() and before.stage is :line_free {
-    before.orders.has(reserve)
+    before.is_settled(reserve)
       or (@stage is :on_line(call) and call.reserve == reserve and call.called_at == @now)
   }
 
   claim if action is :confirm_readback and before.is_running() and before.stage is :on_line(call) {
-    @orders.has(call.reserve) == (call.heard_at <= @now)
+    is_confirmed_now(before, call.reserve, @orders.get(call.reserve)) == (call.heard_at <= @now)
   }
 
-  // Only confirming the loss, or making a call, changes what the journal says of those. That holds
-  // for the action that ends the drill too.
+  // Only confirming the loss, or making a first call, changes what the journal says of those. That
+  // holds for the action that ends the drill too.
   claim @knows_loss() == (before.knows_loss() or @stage is :line_free)
   claim every amount: Int {
     is_new =
@@ -389,7 +414,8 @@ pub fn Drill.act(edit self, action: Action) {
   }
 
   claim every reserve: Reserve {
-    is_called_now = action == :call(reserve) and before.allows(action)
+    is_called_now =
+      action == :call(reserve) and before.allows(action) and not before.orders.has(reserve)
     @called_at(reserve) == if is_called_now { @now } else { before.called_at(reserve) }
   }
 
@@ -418,7 +444,7 @@ pub fn Drill.act(edit self, action: Action) {
   if not @allows(action) { return }
   match action {
     :confirm_loss(amount) => @confirm_loss(amount)
-    :call(reserve) => @call(reserve)
+    :call(reserve) => if @orders.has(reserve) { @call_back(reserve) } else { @call(reserve) }
     :confirm_readback => @confirm_readback()
     :correct_readback => @correct_readback()
     :declare => @declare()
@@ -431,11 +457,13 @@ pub fn Drill.act(edit self, action: Action) {
 
 spec fn is_confirmed_now(drill: Drill, reserve: Reserve, order: Order?) -> Bool {
   :on_line(call) = drill.stage else return false
-  call.reserve == reserve
-    and call.heard_at <= drill.now
-    and not drill.orders.has(reserve)
-    and order
+  if call.reserve != reserve or call.heard_at > drill.now { return false }
+  if drill.orders.get(reserve) is some(first) {
+    first.is_misheard() and order == Order { ..first, put_right_at: drill.now }
+  } else {
+    order
       == Order { reserve, called_at: call.called_at, confirmed_at: drill.now, amount: call.amount }
+  }
 }
 
 spec fn repeats(again: Call, first: Call, now: Ticks) -> Bool {
@@ -465,12 +493,26 @@ fn Drill.call(edit self, reserve: Reserve) {
   @journal.note(@now, :called(reserve))
 }
 
+fn Drill.call_back(edit self, reserve: Reserve) {
+  proved require @stage is :line_free
+    and @orders.get(reserve) is some(order)
+    and order.is_misheard()
+
+  (called_at, heard_at) = (@orders[reserve].called_at, @now + readback_time)
+  @stage = :on_line(Call { reserve, called_at, amount: reserve.limit, heard_at, is_repeat: true })
+  @journal.note(@now, :called_back(reserve))
+}
+
 fn Drill.confirm_readback(edit self) {
   proved require @has_readback()
 
   :on_line(Call { reserve, called_at, amount, .. }) = @stage else panic("no plant is on the line")
   @stage = :line_free
-  @orders[reserve] = Order { reserve, called_at, confirmed_at: @now, amount }
+  @orders[reserve] = match @orders.get(reserve) {
+    some(first) => Order { ..first, put_right_at: @now }
+    none => Order { reserve, called_at, confirmed_at: @now, amount }
+  }
+
   prove every at in 0..=@now { supply_from(@orders, at) == supply_from(old @orders, at) } by {
     sum_same(Reserve.all, it => share_of(it, @orders, at), it => share_of(it, old @orders, at))
   }

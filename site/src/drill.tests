@@ -40,6 +40,35 @@ test "a wrong amount is delivered unless it's corrected" (is_corrected: Bool) {
   expect drill.delivered(1800) == if is_corrected { 1500 } else { 1150 }
 }
 
+test "only a plant that's still wrong can be called back, and only on a free, running line" {
+  var drill = begin(:single_trip, slips: [(:fennick, 30)])
+  drill.act(:confirm_loss(480))
+  order(edit drill, :fennick)
+  drill.act(:call(:corran))
+  expect not drill.allows(:call(:fennick))
+  run(edit drill, 400)
+  drill.act(:confirm_readback)
+  drill.act(:pause)
+  expect not drill.allows(:call(:fennick))
+  drill.act(:resume)
+  expect drill.allows(:call(:fennick)) and not drill.allows(:call(:corran))
+  order(edit drill, :fennick)
+  expect not drill.allows(:call(:fennick))
+}
+
+test "a call back can be corrected like any other, and changes nothing until it's confirmed" {
+  var drill = begin(:single_trip, slips: [(:fennick, 30)])
+  drill.act(:confirm_loss(480))
+  order(edit drill, :fennick)
+  drill.act(:call(:fennick))
+  run(edit drill, 40)
+  drill.act(:correct_readback)
+  run(edit drill, 410)
+  expect drill.delivered(9000) == 300 and drill.journal.spent_on(:repeating) == 80
+  drill.act(:confirm_readback)
+  expect [500, 501, 9000].map(at => drill.delivered(at)) == [300, 326, 1300]
+}
+
 test "recovery can be declared from the very tick that the loss is covered" {
   var drill = begin(:single_trip)
   run(edit drill, 300)

@@ -18,6 +18,7 @@ fn describe(event: Event) -> Text {
     :wrong_loss(amount) => "Loss misread as {amount} MW"
     :loss_confirmed(amount) => "Loss confirmed as {amount} MW"
     :called(reserve) => "{reserve.title} called for {reserve.limit} MW"
+    :called_back(reserve) => "{reserve.title} called back for {reserve.limit} MW"
     :read_back(reserve, amount) => "{reserve.title} read back {amount} MW"
     :confirmed(reserve, amount) => "{reserve.title} confirmed at {amount} MW"
     :corrected(reserve, _) => "Order repeated to {reserve.title}"

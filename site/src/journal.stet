@@ -18,6 +18,7 @@ pub type Event =
   | wrong_loss(amount: Int)
   | loss_confirmed(amount: Int)
   | called(reserve: Reserve)
+  | called_back(reserve: Reserve)
   | read_back(reserve: Reserve, amount: Int)
   | confirmed(reserve: Reserve, amount: Int)
   | corrected(reserve: Reserve, amount: Int)

@@ -29,6 +29,8 @@ fn Plant.step(edit self) {
   }
 }
 
+fn Plant.is_wrong(self) -> Bool { @confirmed is some(amount) and amount != @reserve.limit }
+
 // What it would give this much later, if it were heading for this many MW.
 fn Plant.forecast(self, time: Int, amount: Int) -> Int {
   min(@output + max(time - @delay_left, 0) * @reserve.ramp, amount * 10)
@@ -151,6 +153,10 @@ fn Model.act(edit self, action: Action) {
       @bill += reserve.cost
       @note(:called(reserve))
     }
+    :call(reserve) if @line is none and @plants[Int(reserve)].is_wrong() => {
+      @line = Line { reserve, amount: reserve.limit, is_repeat: true }
+      @note(:called_back(reserve))
+    }
     :confirm_readback if @line is some(Line { reserve, amount, wait_left: 0, .. }) => {
       @plants[Int(reserve)].confirmed = amount
       if amount != reserve.limit { @missed += 1 }
@@ -240,5 +246,6 @@ test "the careless trainee comes to every ending, activity and kind of readback"
   for outcome in Outcome.all { expect played.any(model => model.outcome == outcome) }
   for activity in Activity.all { expect played.any(model => model.ticks.has(activity)) }
   expect played.any(model => model.caught > 0) and played.any(model => model.missed > 0)
+  expect played.any(model => model.log.any(entry => entry.event is :called_back(_)))
   expect played.any(model => model.outcome is not none and model.line is not none)
 }

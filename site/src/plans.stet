@@ -25,15 +25,19 @@ spec fn charge_for(reserve: Reserve, drill: Drill) -> Int {
   if drill.called_at(reserve) is none { 0 } else { reserve.cost }
 }
 
-// Only a call changes the bill, so ending the drill in the middle of one doesn't refund it.
+// Only a first call changes the bill, so ending the drill in the middle of one doesn't refund it.
 pub fn only_calls_cost(drill: Drill, action: Action) -> Bool {
   claim result
 
-  price = if action is :call(reserve) and drill.allows(action) { reserve.cost } else { 0 }
+  price = match action {
+    :call(reserve) if drill.allows(action) and not drill.orders.has(reserve) => reserve.cost
+    else => 0
+  }
+
   var next = copy drill
   next.act(action)
   prove every it: Reserve {
-    is_new = action == :call(it) and drill.allows(action)
+    is_new = action == :call(it) and drill.allows(action) and not drill.orders.has(it)
     charge_for(it, next) == charge_for(it, drill) + if is_new { it.cost } else { 0 }
   }
 

@@ -24,7 +24,8 @@ pub fn of(drill: Drill, reserve: Reserve) -> Standing {
   claim (result is :open(_) | :expired(_)) == (drill.called_at(reserve) is none)
   claim (result is :starting(_) | :ramping(_) | :steady(_)) == drill.orders.has(reserve)
   claim if not drill.is_closed() {
-    (result is :unconfirmed) == (drill.stage is :on_line(call) and call.reserve == reserve)
+    is_on_line = drill.stage is :on_line(call) and call.reserve == reserve
+    (result is :unconfirmed) == (is_on_line and not drill.orders.has(reserve))
   }
 
   // The power that a row shows is the power that counts toward recovery.
@@ -45,7 +46,7 @@ pub fn of(drill: Drill, reserve: Reserve) -> Standing {
   // An ordered reserve counts down its start delay, is ramping only while its power is rising, and
   // is steady only once all that she confirmed is there.
   claim if drill.orders.get(reserve) is some(order) {
-    confirmed = min(megawatts(order.amount), full)
+    confirmed = if order.put_right_at is none { min(megawatts(order.amount), full) } else { full }
     match result {
       :starting(time_left) =>
         time_left > 0 and drill.now + time_left == order.called_at + seconds(reserve.delay)

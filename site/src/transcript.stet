@@ -20,7 +20,7 @@ pub fn Transcript.new(drill: Drill) -> Transcript {
 fn cause_of(event: Event) -> Action? {
   match event {
     :wrong_loss(amount) | :loss_confirmed(amount) => :confirm_loss(amount)
-    :called(reserve) => :call(reserve)
+    :called(reserve) | :called_back(reserve) => :call(reserve)
     :confirmed(_, _) => :confirm_readback
     :corrected(_, _) => :correct_readback
     :paused => :pause
