@@ -4,7 +4,7 @@ import ./incidents { Incident }
 import ./reserves { Order, Reserve }
 import ./units { Power, Ticks, megawatts }
 
-// The reserves that are still to be called, in order, and the whole bill in dollars.
+// The reserves that are still to be called or called back, in order, and the whole bill in dollars.
 pub data Plan { calls: List<Reserve>, cost: Int }
 
 // A reserve is paid for as soon as it's called.
@@ -51,19 +51,29 @@ pub fn only_calls_cost(drill: Drill, action: Action) -> Bool {
 pub fn cheapest(drill: Drill) -> Plan? {
   deadline = drill.incident.deadline()
   var missing = megawatts(drill.incident.loss()) - drill.delivered(deadline)
+  var callable = drill.misheard_orders().map(order => order.reserve) + drill.uncalled()
   var free_at = drill.now
 
   // The amount that was read back is ignored, or the price would give a wrong one away.
   if drill.call_on_line() is some(call) {
     free_at = max(drill.now, call.heard_at)
-    order = Order { ..call.reserve.order_at(call.called_at), confirmed_at: free_at }
-    missing -= order.output(deadline)
+    missing -= gain(drill, call.reserve, call.called_at, free_at)
+    callable.retain(reserve => reserve != call.reserve)
   }
 
-  so_far = Plan { calls: [], cost: cost_so_far(drill) }
   var best: Plan? = none
-  search(so_far, drill.uncalled(), missing, deadline - free_at, edit best)
+  search(drill, Plan { calls: [], cost: cost_so_far(drill) }, callable, missing, free_at, edit best)
   best
+}
+
+// What a call or a call back adds by the deadline, if she confirms the full amount.
+fn gain(drill: Drill, reserve: Reserve, called_at: Ticks, confirmed_at: Ticks) -> Power {
+  deadline = drill.incident.deadline()
+  if drill.orders.get(reserve) is some(order) {
+    Order { ..order, put_right_at: confirmed_at }.output(deadline) - order.output(deadline)
+  } else {
+    Order { ..reserve.order_at(called_at), confirmed_at }.output(deadline)
+  }
 }
 
 // The cheapest plan at the moment of the trip.
@@ -72,17 +82,28 @@ pub fn ideal(incident: Incident) -> Plan {
 }
 
 // Tries every way to carry on from `plan`. Their order matters, since each call takes up the line.
-fn search(plan: Plan, uncalled: [Reserve], missing: Power, time_left: Ticks, edit best: Plan?) {
+fn search(
+  drill: Drill,
+  plan: Plan,
+  callable: [Reserve],
+  missing: Power,
+  free_at: Ticks,
+  edit best: Plan?,
+) {
   if best is some(found) and found.cost <= plan.cost { return }
   if missing <= 0 {
     best = plan
     return
   }
 
-  if uncalled.sum(reserve => reserve.reach(time_left)) < missing { return }
-  for reserve in uncalled {
-    longer = Plan { calls: copy plan.calls + [reserve], cost: plan.cost + reserve.cost }
-    others = uncalled.filter(other => other != reserve)
-    search(longer, others, missing - reserve.reach(time_left), time_left - readback_time, edit best)
+  heard_at = free_at + readback_time
+  gains = callable.map(reserve => gain(drill, reserve, free_at, heard_at))
+  if gains.sum() < missing { return }
+  for i, reserve in callable {
+    if gains[i] == 0 { continue }
+    price = if drill.orders.has(reserve) { 0 } else { reserve.cost }
+    longer = Plan { calls: copy plan.calls + [reserve], cost: plan.cost + price }
+    others = callable.filter(other => other != reserve)
+    search(drill, longer, others, missing - gains[i], heard_at, edit best)
   }
 }

@@ -23,7 +23,8 @@ fn least_cost_by_playing(drill: Drill) -> Int? {
     if not drill.allows(:call(reserve)) { continue }
     var next = copy drill
     order_at_once(edit next, reserve)
-    if least_cost_by_playing(next) is some(rest) { costs.push(reserve.cost + rest) }
+    price = if drill.called_at(reserve) is none { reserve.cost } else { 0 }
+    if least_cost_by_playing(next) is some(rest) { costs.push(price + rest) }
   }
 
   costs.min()
@@ -37,14 +38,21 @@ test "the price rises the moment that the cheapest reserve expires" {
   expect cheapest(after_hesitating(:single_trip, 1000)) is none
 }
 
-test "a wrong readback changes the price only once it's confirmed" {
+test "a wrong readback changes the price only once it's too late to put right" {
   var drill = begin(:single_trip, slips: [(:aldermoor, 60)])
   drill.act(:confirm_loss(480))
   drill.act(:call(:aldermoor))
   run(edit drill, 50)
   expect cheapest(drill)?.cost == 15_600
   drill.act(:confirm_readback)
-  expect cheapest(drill)?.cost == 27_600
+  expect cheapest(drill)?.cost == 15_600
+  for reserve in [Reserve.brackwater, :corran] { order_at_once(edit drill, reserve) }
+
+  // The missing 100 MW take 50 seconds, after a readback of 4.
+  run(edit drill, 1260 - drill.now)
+  expect cheapest(drill) == Plan { calls: [:aldermoor], cost: 15_600 }
+  drill.tick()
+  expect cheapest(drill) == Plan { calls: [:aldermoor, :eastgate], cost: 36_000 }
 }
 
 test "the plan works, and no sequence of calls is cheaper" {
@@ -96,4 +104,25 @@ test "the plan is still the cheapest with one plant ordered and another on the l
   while not drill.has_readback() { drill.tick() }
   drill.act(:confirm_readback)
   expect plan?.cost == least_cost_by_playing(drill).map(rest => cost_so_far(drill) + rest)
+}
+
+test "the plan is still the cheapest with plants to call back, or with one on the line again" {
+  set_time_limit(120s)
+  slips: List<(Reserve, Size)> = [(:aldermoor, 60), (:brackwater, 108), (:dunmere, 140)]
+  var drill = begin(each(Exercise.single_trip, Exercise.runback), slips: slips)
+  drill.act(:confirm_loss(drill.incident.loss()))
+  for (reserve, _) in slips { order_at_once(edit drill, reserve) }
+  run(edit drill, each(0, 500, 1000, 1040, 1100, 1141, 1400))
+  if each(false, true) {
+    drill.act(:call(:brackwater))
+    run(edit drill, each(10, 90))
+  }
+
+  plan = cheapest(drill)
+  while drill.call_on_line() is not none and not drill.has_readback() { drill.tick() }
+  drill.act(:confirm_readback)
+  expect plan?.cost == least_cost_by_playing(drill).map(rest => cost_so_far(drill) + rest)
+
+  for reserve in plan?.calls else [] { order_at_once(edit drill, reserve) }
+  expect drill.is_covered(drill.incident.deadline()) == (plan is not none)
 }
