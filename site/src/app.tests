@@ -60,7 +60,7 @@ test "in any window, the focused call button is clear of the top bar and the pro
   for (width, height) in [(1280, 300), (1024, 600), (844, 390), (683, 384), (360, 500)] {
     tab.resize(width, height)
     tab.focus("End drill")
-    for key in ["tab", "tab", "tab", "tab", "shift+tab", "shift+tab", "shift+tab"] {
+    for key in List.filled(6, "tab") + List.filled(5, "shift+tab") {
       tab.press(key)
       focused = tab.bounding_box(css(".board :focus"))
       expect not tab.bounding_boxes(css(".top-bar, .procedure")).any(box => box.overlaps(focused))

@@ -39,6 +39,7 @@ h3 span { font-size: 0.85rem; font-weight: 400 }
 .state { display: grid; line-height: 1.25; white-space: nowrap }
 .state strong { font-size: 1.25rem }
 .called .state strong { color: var(--tone) }
+.called button { padding-inline: 0.45rem }
 .urgent { background: color-mix(in srgb, var(--caution) 13%, var(--card)) }
 .urgent .state strong { color: var(--caution) }
 .reserve.expired { --tone: var(--muted-foreground); color: var(--muted-foreground) }
@@ -65,7 +66,7 @@ h3 span { font-size: 0.85rem; font-weight: 400 }
 
   .board > .reserve {
     grid-template: auto 1.25rem / minmax(0, 1fr) auto;
-    row-gap: 0.15rem;
+    gap: 0.15rem 0.3rem;
     padding-top: 0.35rem;
   }
 

@@ -45,17 +45,19 @@ view Row(reserve: Reserve, drill: Drill) {
       axis={Axis(drill)}
       called_at={called_at}
       order={drill.orders.get(reserve)}
+      if_called_back={standing.if_called_back(drill, reserve)}
     />
     <div class="side">
       <p class="state"><strong class="figure">{headline}</strong><span>{detail}</span></p>
-      if called_at is none {
+      if state is not :unconfirmed and not drill.is_settled(reserve) {
+        verb = if called_at is none { "Call" } else { "Call back" }
         <button
           class="outlined"
-          aria-label="Call {reserve.title}"
+          aria-label="{verb} {reserve.title}"
           disabled={not drill.allows(:call(reserve))}
           on.click={session.act(:call(reserve))}
         >
-          "Call"<KeyHint keys={keyboard.call_key(reserve)}/>
+          {verb}<KeyHint keys={keyboard.call_key(reserve)}/>
         </button>
       }
     </div>

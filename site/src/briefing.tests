@@ -14,6 +14,10 @@ test "the rules and the last calls follow the chosen exercise" {
     == ["Too slow", "0:05", "0:25", "0:55", "1:25", "2:00"]
 }
 
+test "the rules mention calling back" {
+  expect open_tab("/").has_text(css(".rules"), "you can call the plant back at no cost.")
+}
+
 test "the slider shows the cheap reserves expiring first" {
   tab = open_tab("/")
   expect tab.texts(css(".sample strong")) == ["0:20", "0:55", "1:55"]

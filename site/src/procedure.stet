@@ -68,7 +68,7 @@ fn calling_advice(drill: Drill) -> Text {
   if ordered == 0 {
     "Call {missing} MW from the board, one plant at a time."
   } else if missing > 0 and drill.orders.size == Reserve.all.size {
-    "All the reserves are confirmed, and they come to {missing} MW too little. End the drill."
+    "All the reserves are confirmed, and they come to {missing} MW too little. Call a plant back."
   } else if missing > 0 {
     "{ordered} MW is confirmed. You need {missing} MW more to cover the loss."
   } else if drill.is_covered(drill.incident.deadline()) {

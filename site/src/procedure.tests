@@ -85,7 +85,7 @@ test "she catches one wrong readback, and is held to another that she misses" {
   tab.click("That's correct")
   call_and_confirm(tab, "Brackwater")
   expect tab.texts(css(".missed"))
-    == ["You confirmed 80 MW from Brackwater, but had asked for 180."]
+    == ["You confirmed 80 MW from Brackwater, but had asked for 180. Call it back, at no cost."]
   expect tab.is_visible("240 MW is confirmed. You need 240 MW more to cover the loss.")
 
   wait(3m)
@@ -137,7 +137,7 @@ test "step 2 stays open while the power is late and a quicker plant could help" 
   expect tab.is_visible("480 MW is confirmed, which covers the loss, but after the deadline.")
 }
 
-test "she's told when missed readbacks have left too little to recover with" {
+test "she's told to call back when missed readbacks have left too little to recover with" {
   // With this seed, four plants each read back 100 MW too little, which leaves 530.
   tab = start(exercise: "Trip and runback", seed: 2)
   enter_loss(tab, "610")
@@ -145,7 +145,11 @@ test "she's told when missed readbacks have left too little to recover with" {
     call_and_confirm(tab, plant)
   }
 
-  expect tab.has_text(css(".procedure"), "they come to 80 MW too little. End the drill.")
+  expect tab.has_text(css(".procedure"), "they come to 80 MW too little. Call a plant back.")
+  tab.click("Call back Aldermoor")
+  wait(4s)
+  tab.click("That's correct")
+  expect tab.is_visible("630 MW is confirmed, which covers the loss in time.")
 }
 
 test "she isn't sent after a quicker plant when the slowest would save the deadline" {

@@ -14,6 +14,7 @@ pub view ReadbackStep(drill: Drill) {
     <p class="missed" role="alert">
       "You confirmed {order.amount} MW from {order.reserve.title}, "
       "but had asked for {order.reserve.limit}."
+      if drill.call_on_line()?.reserve != order.reserve { " Call it back, at no cost." }
     </p>
   }
 }
@@ -21,7 +22,13 @@ pub view ReadbackStep(drill: Drill) {
 // A wrong readback has to look just like a right one, apart from its number.
 view Conversation(call: Call, drill: Drill) {
   plant = call.reserve.title
-  order = if call.is_repeat { "Negative. I say again," } else { "{plant}, raise to" }
+  order = if drill.orders.has(call.reserve) {
+    "{plant}, I say again, raise to"
+  } else if call.is_repeat {
+    "Negative. I say again,"
+  } else {
+    "{plant}, raise to"
+  }
 
   <div
     class="conversation {call.reserve.name}"

@@ -32,7 +32,8 @@ pub view RuleSheet(deadline: Ticks) {
         <h3>"Check each readback"</h3>
         <p>
           "It takes {readback_time / seconds(1)} seconds, and about one in {slip_odds} is wrong. "
-          "You get only what you confirm. Confirm within the start delay, or the ramp waits for you."
+          "You get only what you confirm. Confirm within the start delay, or the ramp waits for you. "
+          "If you confirm a wrong amount, you can call the plant back at no cost."
         </p>
       </li>
       <li>

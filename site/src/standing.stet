@@ -1,6 +1,6 @@
 // Where each reserve stands at the moment, as the board reports it.
-import ./drill { Drill, share_of }
-import ./reserves { Reserve }
+import ./drill { Drill, readback_time, share_of }
+import ./reserves { Order, Reserve }
 import ./units { Power, Ticks, megawatts, seconds }
 
 pub type Standing =
@@ -65,6 +65,18 @@ pub fn of(drill: Drill, reserve: Reserve) -> Standing {
   last_call = reserve.last_call(drill.incident.deadline())
   if drill.now <= last_call { return :open(last_call - drill.now) }
   :expired(reserve.reach(drill.incident.deadline() - drill.now))
+}
+
+// What a misheard order becomes if she puts it right as soon as its readback allows.
+pub fn if_called_back(drill: Drill, reserve: Reserve) -> Order? {
+  order = try drill.orders.get(reserve)
+  if not order.is_misheard() { return none }
+  put_right_at = match drill.stage {
+    :on_line(call) if call.reserve == reserve => max(drill.now, call.heard_at)
+    else => drill.now + readback_time
+  }
+
+  Order { ..order, put_right_at }
 }
 
 // So the rows add up to the figure that decides whether she can declare.
