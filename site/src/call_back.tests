@@ -91,3 +91,54 @@ test "the lane outlines what a call back would give, and the chart has it once i
   expect points(tab, ".layer .due") == put_right and points(tab, ".reserve .due") == put_right
   expect tab.count(css(".aldermoor .possible")) == 0
 }
+
+fn reload_and_resume(tab: BrowserTab) {
+  tab.reload()
+  tab.click("Resume")
+}
+
+test "a late call back saves the deadline, and the record has it, even across reloads" {
+  set_time_limit(240s)
+  is_interrupted = each(false, true)
+  tab = fall_short()
+  wait(118s)
+  if is_interrupted {
+    for key in ["p", "a", "p"] { tab.press(key) }
+    expect step_shown(tab) == "Call reserves"
+  }
+
+  wait(1s)
+  tab.press("a")
+  wait(2s)
+  if is_interrupted { reload_and_resume(tab) }
+  wait(2s)
+  expect tab.texts(css(".heard q")) == ["Understood, raising to 160 MW."]
+  wait(6s)
+  tab.press("y")
+  expect state_of(tab, "aldermoor") == "106 MW, ramping"
+  wait(5s)
+  expect state_of(tab, "aldermoor") == "116 MW, ramping"
+  wait(5s)
+  if is_interrupted { reload_and_resume(tab) }
+  wait(16.9s)
+  tab.press("r")
+  wait(100ms)
+  tab.press("r")
+
+  expect tab.texts(css("h1")) == ["Recovered in time"]
+  expect tab.texts(css(".results .figure")) == ["2:57.0", "130.0 s", "$15,600", "1 of 2"]
+  expect tab.texts(css(".totals .figure"))
+    == ["5.0 s", "119.0 s", "12.0 s", "6.0 s", "8.0 s", "27.0 s", "0.0 s"]
+  expect tab.texts(css(".calls tbody tr:first-child > *"))[2..]
+    == ["0:05.0", "25.0 s early", "160 of 160 MW", "$3,200"]
+  expect tab.texts(css(".findings li")) == [
+    "You missed Aldermoor reading back 106 MW for 160. You put it right at 2:30.0.",
+    "You caught Brackwater reading back 80 MW for 180.",
+    "No recovery in time could have cost less.",
+  ]
+  expect tab.texts(css(".log li")).filter(line => line.contains("Aldermoor"))[3..] == [
+    "2:20.0 Aldermoor called back for 160 MW",
+    "2:24.0 Aldermoor read back 160 MW",
+    "2:30.0 Aldermoor confirmed at 160 MW",
+  ]
+}

@@ -71,12 +71,12 @@ pub data Finding { text: Text, is_good: Bool = false }
 
 pub fn findings(drill: Drill) -> List<Finding> {
   deadline = drill.incident.deadline()
-  drill.journal.entries.filter_map(entry => event_finding(entry.event))
+  drill.journal.entries.filter_map(entry => event_finding(entry.event, drill))
     + drill.orders.values().filter_map(order => timing_finding(order, deadline))
     + [cost_finding(drill)]
 }
 
-fn event_finding(event: Event) -> Finding? {
+fn event_finding(event: Event, drill: Drill) -> Finding? {
   match event {
     :wrong_loss(amount) => Finding { text: "You misread the loss as {amount} MW." }
     :corrected(reserve, amount) if amount == reserve.limit => Finding {
@@ -86,8 +86,13 @@ fn event_finding(event: Event) -> Finding? {
       text: "You caught {reserve.title} reading back {amount} MW for {reserve.limit}.",
       is_good: true,
     }
-    :confirmed(reserve, amount) if amount != reserve.limit => Finding {
-      text: "You missed {reserve.title} reading back {amount} MW for {reserve.limit}.",
+    :confirmed(reserve, amount) if amount != reserve.limit => {
+      var text = "You missed {reserve.title} reading back {amount} MW for {reserve.limit}."
+      if drill.orders[reserve].put_right_at is some(time) {
+        text.add(" You put it right at {exact_clock(time)}.")
+      }
+
+      Finding { text }
     }
     else => none
   }

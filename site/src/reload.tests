@@ -114,3 +114,28 @@ test "a saved drill that can't be read gives way to the briefing" {
   tab.reload()
   expect tab.is_visible("Resume")
 }
+
+test "a drill and a run that were saved before there were call backs still open" {
+  moves = [
+    `{"at":70,"action":{"confirm_loss":480}}`,
+    `{"at":100,"action":{"call":"aldermoor"}}`,
+    `{"at":150,"action":"confirm_readback"}`,
+  ].join(",")
+  drill = `{"exercise":"single_trip","seed":9,"moves":[` + moves
+  ending = `,{"at":300,"action":"pause"},{"at":300,"action":"abandon"}`
+  run =
+    `{"number":1,"exercise":"single_trip","outcome":"ended","own_time":260,"missed":1,"cost":3200}`
+
+  tab = open_tab("/")
+  tab.store(:session, "drill", drill + ending + `],"now":300}`)
+  tab.store(:local, "runs", "[{run}]")
+  tab.reload()
+  expect tab.texts(css(".results .figure")) == ["0:30.0", "26.0 s", "$3,200", "0 of 1"]
+  tab.click("Back to the briefing")
+  expect tab.texts(css(".runs tbody tr > *"))[3..] == ["26.0 s", "1", "$3,200"]
+
+  tab.store(:session, "drill", drill + `],"now":300}`)
+  tab.reload()
+  tab.click("Resume")
+  expect tab.texts(css(".clocks dd")) == ["0:30", "2:30"] and tab.is_enabled("Call back Aldermoor")
+}
