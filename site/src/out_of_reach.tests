@@ -1,0 +1,45 @@
+// Step 2 once enough is confirmed, but the power will be late.
+import test_tabs { BrowserTab, css, wait }
+import ./trainee { enter_loss, start, step_shown }
+
+with test_tabs
+
+// Returns 12 seconds after the first call.
+fn call_the_cheapest_from(time: Duration) -> BrowserTab {
+  tab = start()
+  wait(time)
+  enter_loss(tab, "480")
+  for key in ["a", "b", "c"] {
+    tab.press(key)
+    wait(4s)
+    tab.press("y")
+  }
+
+  tab
+}
+
+test "with the deadline out of reach, step 2 is done and the time is the plants'" {
+  set_time_limit(240s)
+  tab = call_the_cheapest_from(2m)
+  expect step_shown(tab) == "Declare recovery" and tab.is_visible("deadline out of reach")
+  expect tab.is_visible("480 MW is confirmed, which covers the loss, but after the deadline.")
+  expect tab.is_visible("Fast-forward") and tab.is_enabled("Call Fennick")
+  wait(138s)
+  tab.press("r")
+  expect tab.texts(css(".results .figure"))[..2] == ["4:30.0", "120.0 s"]
+  expect tab.texts(css(".totals :is(.choosing, .waiting) .figure")) == ["0.0 s", "138.0 s"]
+}
+
+test "step 2 asks for another plant until the last tick at which one would do" {
+  set_time_limit(240s)
+  tab = call_the_cheapest_from(40s)
+  wait(112.2s)
+  expect step_shown(tab) == "Call reserves" and tab.is_visible("20 MW short")
+  expect tab.has_text(css(".procedure"), "Call another plant.")
+  wait(100ms)
+  expect step_shown(tab) == "Declare recovery"
+  wait(25.7s)
+  tab.press("r")
+  expect tab.texts(css(".results .figure"))[0] == "3:10.0"
+  expect tab.texts(css(".totals :is(.choosing, .waiting) .figure")) == ["112.3 s", "25.7 s"]
+}
