@@ -88,10 +88,32 @@ fn Model.activity(self) -> Activity {
     return if line.is_repeat { :repeating } else { :listening }
   }
 
-  is_too_little = @plants.sum(it => it.confirmed else 0) < @loss
-  is_late = @plants.sum(it => it.forecast(@time_left, it.confirmed else 0)) < @loss * 10
-  can_help = @plants.any(it => not it.is_called and it.delay_left < @time_left)
-  if is_too_little or (is_late and can_help) { :choosing } else { :waiting }
+  if @plants.sum(it => it.confirmed else 0) < @loss { return :choosing }
+  short = @loss * 10 - @plants.sum(it => it.forecast(@time_left, it.confirmed else 0))
+  callable = @plants.filter(it => not it.is_called or it.is_wrong())
+  if short > 0 and can_add(short, callable, @time_left, 0) { :choosing } else { :waiting }
+}
+
+// Whether some order of calls, 4 seconds apart and starting after `wait`, adds this much in time.
+fn can_add(power: Int, plants: [Plant], time_left: Int, wait: Int) -> Bool {
+  plants.any(plant => {
+    full = plant.reserve.limit
+    added = if plant.confirmed is some(amount) {
+      heard = wait + 40
+      later = Plant {
+        ..plant,
+        output: plant.forecast(min(heard, time_left), amount),
+        delay_left: max(plant.delay_left - heard, 0),
+      }
+
+      later.forecast(time_left - heard, full) - plant.forecast(time_left, amount)
+    } else {
+      plant.forecast(time_left - wait, full)
+    }
+
+    others = plants.filter(it => it.reserve != plant.reserve)
+    added >= power or (added > 0 and can_add(power - added, others, time_left, wait + 40))
+  })
 }
 
 fn Model.tick(edit self) {

@@ -165,16 +165,23 @@ test "she isn't sent after a quicker plant when the slowest would save the deadl
   expect tab.has_text(css(".procedure"), "Call another plant.")
 }
 
-fn adds_power_in_time(drill: Drill, reserve: Reserve) -> Bool {
+// Whether this call, answered at once, and any that follow it can meet the deadline.
+fn saves_the_deadline(drill: Drill, reserve: Reserve) -> Bool {
+  if not drill.allows(:call(reserve)) { return false }
+
   var next = copy drill
-  rehearsal.order(edit next, reserve)
+  next.act(:call(reserve))
+  rehearsal.run(edit next, 40)
+  next.act(:confirm_readback)
   deadline = drill.incident.deadline()
-  next.delivered(deadline) > drill.delivered(deadline)
+  if next.delivered(deadline) == drill.delivered(deadline) { return false }
+  next.is_covered(deadline) or Reserve.all.any(other => saves_the_deadline(next, other))
 }
 
-test "whichever plants are late, she's told to call another just if one would add power in time" {
+test "whichever plants are late, she's asked for a call just if that can save the deadline" {
   set_time_limit(120s)
-  var drill = rehearsal.begin(:runback)
+  slips: List<(Reserve, Size)> = [(:brackwater, 80), (:eastgate, 107)]
+  var drill = rehearsal.begin(:runback, slips: if each(false, true) { slips } else { [] })
   drill.act(:confirm_loss(610))
   rehearsal.run(edit drill, each(400, 680, 1100))
   for reserve in Reserve.all {
@@ -182,6 +189,15 @@ test "whichever plants are late, she's told to call another just if one would ad
   }
 
   if drill.ordered() < 610 or drill.is_covered(drill.incident.deadline()) { return }
-  expect calling_advice(drill).ends_with("Call another plant.")
-    == Reserve.all.any(reserve => adds_power_in_time(drill, reserve))
+  saving = Reserve.all.filter(reserve => saves_the_deadline(drill, reserve))
+  expect is_done(:calls, drill) == saving.is_empty()
+
+  advice = calling_advice(drill)
+  if advice.ends_with("Call another plant.") {
+    expect saving.any(reserve => not drill.orders.has(reserve))
+  } else if advice.ends_with("Call a plant back.") {
+    expect saving.any(reserve => drill.orders.has(reserve))
+  } else {
+    expect saving.is_empty() and advice.ends_with("but after the deadline.")
+  }
 }
