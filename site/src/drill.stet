@@ -2,6 +2,7 @@
 // and every countdown and ramp is worked out from that one clock.
 import ./incidents { Incident }
 import ./journal { Activity, Event, Journal, total_for }
+import ./plans
 import ./reserves { Order, Reserve, ramp_of }
 import ./units { Power, Ticks, megawatts, seconds }
 
@@ -191,12 +192,10 @@ pub proof fn supply_never_falls(orders: Map<Reserve, Order>, earlier: Ticks, lat
 // The MW at which the confirmed reserves will level off.
 pub fn Drill.ordered(self) -> Int { @orders.values().sum(order => order.target()) }
 
-// Whether too little is ordered, or it will come late while another call could still help.
+// Whether too little is ordered, or it will come late while the deadline can still be met.
 pub fn Drill.needs_calls(self) -> Bool {
   if @ordered() < @incident.loss() { return true }
-
-  deadline = @incident.deadline()
-  not @is_covered(deadline) and @uncalled().any(reserve => reserve.reach(deadline - @now) > 0)
+  not @is_covered(@incident.deadline()) and plans.cheapest(self) is not none
 }
 
 pub fn Drill.misheard_orders(self) -> List<Order> {

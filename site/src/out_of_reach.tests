@@ -43,3 +43,12 @@ test "step 2 asks for another plant until the last tick at which one would do" {
   expect tab.texts(css(".results .figure"))[0] == "3:10.0"
   expect tab.texts(css(".totals :is(.choosing, .waiting) .figure")) == ["112.3 s", "25.7 s"]
 }
+
+test "a call on the line doesn't make step 2 ask for one that's no use" {
+  set_time_limit(240s)
+  (from, advice) =
+    each((40s, "by the deadline. Finish this call."), (2m, "but after the deadline."))
+  tab = call_the_cheapest_from(from)
+  tab.click("Call Fennick")
+  expect step_shown(tab) == "Check each readback" and tab.has_text(css(".procedure"), advice)
+}

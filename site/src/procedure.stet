@@ -2,6 +2,7 @@
 import icons { Icon }
 import ./drill { Drill }
 import ./loss_step { LossStep }
+import ./plans { Plan }
 import ./readback_step { ReadbackStep }
 import ./recovery_step { RecoveryStep }
 import ./reserves { Reserve }
@@ -73,9 +74,14 @@ fn calling_advice(drill: Drill) -> Text {
     "{ordered} MW is confirmed. You need {missing} MW more to cover the loss."
   } else if drill.is_covered(drill.incident.deadline()) {
     "{ordered} MW is confirmed, which covers the loss in time."
-  } else if drill.needs_calls() {
-    "{ordered} MW is confirmed, but too little of it comes by the deadline. Call another plant."
+  } else if plans.cheapest(drill) is some(plan) {
+    "{ordered} MW is confirmed, but too little of it comes by the deadline. {next_move(plan, drill)}"
   } else {
     "{ordered} MW is confirmed, which covers the loss, but after the deadline."
   }
+}
+
+fn next_move(plan: Plan, drill: Drill) -> Text {
+  reserve = plan.calls.first() else return "Finish this call."
+  if drill.orders.has(reserve) { "Call a plant back." } else { "Call another plant." }
 }

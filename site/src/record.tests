@@ -4,8 +4,8 @@ import ./trainee { bad_line, call_and_confirm, call_the_cheapest, enter_loss, st
 with test_tabs
 
 // She catches Aldermoor's slip, misses Brackwater's, and makes up for it too late with Dunmere.
-// That ramps from 2:45 at 5 MW a second, and so supplies the missing 100 MW at 3:05. Fennick could
-// have helped until 2:45, so the next move was hers until then.
+// That ramps from 2:45 at 5 MW a second, and so supplies the missing 100 MW at 3:05. A call back to
+// Brackwater would have met the deadline up to 2:47.6, so the next move was hers until then.
 fn play_badly() -> BrowserTab {
   tab = start(seed: bad_line)
   wait(8s)
@@ -43,10 +43,10 @@ test "the record of a poor run shows where the seconds went" {
   tab = play_badly()
   expect tab.texts(css("h1")) == ["Recovered late"]
   expect tab.is_visible("The 480 MW loss was covered at 3:05.0, 5.0 s late.")
-  expect tab.texts(css(".results .figure")) == ["3:08.0", "148.0 s", "$27,600", "1 of 2"]
+  expect tab.texts(css(".results .figure")) == ["3:08.0", "150.7 s", "$27,600", "1 of 2"]
   expect tab.is_visible("cheapest in time: $15,600")
   expect tab.texts(css(".totals .figure"))
-    == ["8.0 s", "132.0 s", "16.0 s", "5.0 s", "4.0 s", "20.0 s", "3.0 s"]
+    == ["8.0 s", "134.7 s", "16.0 s", "5.0 s", "4.0 s", "17.3 s", "3.0 s"]
 }
 
 test "the ribbon and the bars are as long as the times that they stand for" {
