@@ -155,6 +155,15 @@ pub fn Drill.output(self, reserve: Reserve, at: Ticks) -> Power {
   claim result == share_of(reserve, @orders, at)
   claim 0 <= result <= megawatts(reserve.limit)
 
+  // It's never more than an amount that she had confirmed by then.
+  claim if @orders.get(reserve) is some(order) and result > 0 {
+    any amount in [order.amount, reserve.limit] {
+      result <= 10 * amount
+        and @journal.time_of(:confirmed(reserve, amount)) is some(time)
+        and time < at
+    }
+  }
+
   @orders.get(reserve)?.output(at) else 0
 }
 
@@ -303,6 +312,14 @@ pub fn Drill.activity(self) -> Activity {
     (result is :checking) == (call.heard_at <= @now) and result.is_own == (result is :checking)
   }
 
+  // On a free line she's choosing just if too little is confirmed, or the power will be late and
+  // the board still shows a way to meet the deadline.
+  claim if is_short and @stage is :line_free {
+    can_mend =
+      not covers(@orders, @incident, @incident.deadline()) and plans.cheapest(self) is not none
+    result == if @ordered() < @incident.loss() or can_mend { :choosing } else { :waiting }
+  }
+
   if @is_covered(@now) { return :declaring }
 
   match @stage {
@@ -394,8 +411,9 @@ pub fn Drill.act(edit self, action: Action) {
 
   // A call on a free line, and the confirmation of a readback, take effect at once.
   claim if action is :call(reserve) and before.is_running() and before.stage is :line_free {
+    first_call = before.called_at(reserve) else @now
     before.is_settled(reserve)
-      or (@stage is :on_line(call) and call.reserve == reserve and call.called_at == @now)
+      or (@stage is :on_line(call) and call.reserve == reserve and call.called_at == first_call)
   }
 
   claim if action is :confirm_readback and before.is_running() and before.stage is :on_line(call) {
@@ -438,6 +456,15 @@ pub fn Drill.act(edit self, action: Action) {
 
   claim if before.is_paused and action is not :resume | :declare | :abandon {
     identical(self, before)
+  }
+
+  // A pause of hers counts once. So does the question about ending, unless she ends the drill.
+  spec is_pause = action is :pause or (before.is_asking and action is not :abandon)
+  claim @journal.pauses()
+    == before.journal.pauses() + if is_pause and before.allows(action) { 1 } else { 0 }
+  claim if not @is_closed() {
+    @is_asking
+      == if before.is_paused { before.is_asking and @is_paused } else { action is :ask_to_end }
   }
 
   if not @allows(action) { return }

@@ -88,6 +88,8 @@ pub fn Journal.spent_on(self, activity: Activity) -> Ticks {
   @spans.sum(span => if span.activity == activity { span.length } else { 0 })
 }
 
+pub fn Journal.pauses(self) -> Int { @entries.count(entry => entry.event is :paused) }
+
 // When this first happened, if it has.
 pub fn Journal.time_of(self, event: Event) -> Ticks? {
   claim (result is none) == every entry in @entries { entry.event != event }

@@ -8,7 +8,13 @@ import ./units { Power, Ticks, clock, megawatts }
 const lane_top = megawatts(220)
 
 // One reserve's start delay and ramp. Until it's called, the clock pushes both toward the deadline.
-pub view Lane(reserve: Reserve, axis: Axis, called_at: Ticks? = none, order: Order? = none, if_called_back: Order? = none) {
+pub view Lane(
+  reserve: Reserve,
+  axis: Axis,
+  called_at: Ticks? = none,
+  order: Order? = none,
+  if_called_back: Order? = none,
+) {
   shown = order else Order { ..reserve.order_at(called_at else axis.now), confirmed_at: axis.now }
   last_call = reserve.last_call(axis.deadline)
 

@@ -40,7 +40,7 @@ pub view Record(drill: Drill) {
 
 view Results(drill: Drill) {
   (caught, wrong) = debrief.catches(drill)
-  pauses = drill.journal.entries.count(entry => entry.event is :paused)
+  pauses = drill.journal.pauses()
 
   <dl class="results panel">
     <Figure

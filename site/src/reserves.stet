@@ -108,6 +108,11 @@ pub proof fn never_ramps_too_fast(order: Order, earlier: Ticks, later: Ticks) {
   claim 0 <= order.output(later) - order.output(earlier) <= (later - earlier) * order.reserve.ramp
 }
 
+pub proof fn rises_until_level(order: Order, at: Ticks) {
+  require order.ramps_from() <= at < order.levels_at() and (order.put_right_at else at) <= at
+  claim ramp_of(order, at) < ramp_of(order, at + 1)
+}
+
 // The countdown is exact. A call that beats it delivers in full, provided that the right amount is
 // confirmed within the start delay, and a call that misses it never does.
 pub proof fn last_call_is_exact(order: Order, deadline: Ticks) {

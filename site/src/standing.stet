@@ -1,6 +1,6 @@
 // Where each reserve stands at the moment, as the board reports it.
 import ./drill { Drill, readback_time, share_of }
-import ./reserves { Order, Reserve }
+import ./reserves { Order, Reserve, rises_until_level }
 import ./units { Power, Ticks, megawatts, seconds }
 
 pub type Standing =
@@ -50,7 +50,7 @@ pub fn of(drill: Drill, reserve: Reserve) -> Standing {
     match result {
       :starting(time_left) =>
         time_left > 0 and drill.now + time_left == order.called_at + seconds(reserve.delay)
-      :ramping(output) => output < order.output(drill.now + 1)
+      :ramping(output) => output < share_of(reserve, drill.orders, drill.now + 1)
       else => result.power() == confirmed
     }
   }
@@ -58,6 +58,7 @@ pub fn of(drill: Drill, reserve: Reserve) -> Standing {
   if drill.orders.get(reserve) is some(order) {
     if drill.now < order.ramps_from() { return :starting(order.ramps_from() - drill.now) }
     output = order.output(drill.now)
+    proof if drill.now < order.levels_at() { rises_until_level(order, drill.now) }
     return if drill.now < order.levels_at() { :ramping(output) } else { :steady(output) }
   }
 
