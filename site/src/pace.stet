@@ -101,6 +101,7 @@ pub fn Pace.catch_up(edit self, edit drill: Drill, edit is_fast: Bool, now: Read
         not is_fast and drill.now == before.now + done
       }
 
+      // Each tick of real time costs at most one tick of anything but waiting.
       invariant charges_at_most(done, before, drill)
 
       advance(edit drill, edit is_fast)
