@@ -18,7 +18,8 @@ Choose one of the four exercises, start the drill, and follow the steps.
 
 1. **Confirm the loss.** Read the meters, and enter the MW that was lost.
 2. **Call reserves,** with their buttons or the keys A to F.
-3. **Check each readback.** Y confirms it, and N corrects it. About one in four is wrong.
+3. **Check each readback.** Y confirms it, and N corrects it. About one in four is wrong. If you
+   miss one, call the plant back with its button or its key.
 4. **Declare recovery** (R) once the power is there. You can fast-forward while you wait for it.
 
 P pauses and resumes, and leaving the tab pauses too. A reload brings back the record, or the drill
@@ -64,27 +65,30 @@ overflows. Each group names its files in site/src.
 **Power** (`reserves`, `drill`)
 
 - A reserve gives nothing until its readback has been heard and confirmed, or during its start delay.
-- It then ramps at exactly its rate, up to its limit or the confirmed amount. No action makes its
-  output jump, or changes what it gave earlier.
+- It then ramps at exactly its rate, up to its limit or the confirmed amount. Once a call back is
+  confirmed, it climbs on from where it stands to its limit.
+- It never gives more than an amount that was confirmed by then. No action, not even a call back,
+  makes its output jump, or changes what it gave earlier.
 - Until the drill is over, recovery can be declared exactly when delivered power covers the loss,
   which is the total drop on the meters.
 
 **The procedure** (`drill`)
 
 - The right loss frees the line, and nobody can be called before that. On a free line, any plant
-  that hasn't been called can be, unless the drill is paused.
-- A readback comes 4 seconds after the call. It's the plant's full amount, unless a wrong amount was
-  drawn for that plant, and then it's that.
-- A correction gets the full amount read back 4 seconds later, and doesn't restart the start delay.
+  that isn't confirmed at its full amount can be, unless the drill is paused, and no other can.
+- A first readback comes 4 seconds after the call. It's the plant's full amount, unless a wrong amount
+  was drawn for that plant, and then it's that.
+- A correction or a call back gets the full amount read back 4 seconds later, and leaves the start
+  delay as it was.
 - A pause always takes effect, and a tick of the clock then changes nothing in the drill. A running
   tick leaves the loss, the deadline, the pause, the call on the line and the orders as they were.
 - Once the drill is over, nothing changes it.
 
 **The board** (`standing`)
 
-- A reserve is open or expired exactly until it's called, and is then unconfirmed until its readback
-  is confirmed. After that it counts down its start delay, is ramping while its power rises, and is
-  steady once all that was confirmed is there.
+- A reserve is open or expired exactly until it's called, and is then unconfirmed until its first
+  readback is confirmed. After that it counts down its start delay, is ramping while its power
+  rises, and is steady once all that was confirmed is there.
 - The time left to call is exact. A call at its last tenth of a second delivers in full by the
   deadline, given a prompt and right confirmation, and any later call doesn't.
 - Each reserve's present power is what counts toward recovery, and the six add up to the total.
@@ -97,6 +101,11 @@ overflows. Each group names its files in site/src.
 - A declared recovery is in time exactly if the power had arrived by the deadline.
 - Once the loss is covered, time goes to declaring. Before that, step 1's time goes to confirming the
   loss, and time on the line is your own just while a readback is waiting for your answer.
+- Until then, time on a free line goes to choosing just if the confirmed total is too little, or the
+  power will be late and a way to meet the deadline was found. The rest goes to waiting. Working out
+  that total, and finding the way, are only tested.
+- An action adds a pause to the count just if it pauses the drill, or carries on from a question
+  about ending that stopped the clock.
 - The stretches of time add up to the time on the clock, and so do the activities' totals.
 
 **The timer** (`pace`, `transcript`)
@@ -108,19 +117,23 @@ overflows. Each group names its files in site/src.
 - Fast-forward hurries only the wait for the plants, when the line is free and the loss uncovered.
 - A drill that's replayed after a reload comes back with its clock stopped.
 - The compiler checks that the page ticks the drill, and acts on it, only through the timer or that
-  replay.
+  replay. It also checks that only `loading.restored` replays, which no other file can call. That
+  `loading` itself calls it just once, as the page loads, isn't checked.
 
 ## What's only tested
 
 The proofs stop at the values that the rules work out. None says what a view draws.
 
 - Drawing the incident: what the meters show, and which readbacks are wrong.
-- The cheapest recovery that's still open, which is compared with playing every sequence of calls.
-- Whether time on a free line goes to choosing or waiting, which turns on whether another call could
-  still help, and whether a wait on the line is for a first readback or a repeat. Likewise the total
-  of your own time, the errors caught, and the rest of the log, with its order and lack of repeats.
-  model.tests compares these, the board and the verdict with a slow model, over random drills.
-- That the drill is saved, and that a reload brings back the same one.
+- The cheapest recovery that's still open, which is compared with playing every sequence of calls
+  and call backs. So is step 2's advice.
+- The confirmed total, and whether a wait on the line is for a first readback or a repeat. Likewise
+  the total of your own time, the errors caught, and the rest of the log, with its order and lack of
+  repeats. model.tests compares these, the board, choosing versus waiting and the verdict with a
+  slow model, over random drills.
+- Reading the loss that you type.
+- That the drill is saved, and that a reload brings back the same one, even from before there were
+  call backs.
 - The record's findings, and the wording of its summary.
 - That the page wakes the timer and gives it the real time, that the timer passes your actions on,
   what a pause costs when a tick is overdue, and that leaving the tab pauses. The tests of stalls use
@@ -137,9 +150,11 @@ The proofs stop at the values that the rules work out. None says what a view dra
 
 It's all in site/src. The rules have no vars or views, and are in `units`, `reserves`, `incidents`,
 `drill`, `journal`, `standing`, `plans`, `debrief`, `pace`, `transcript` and `shapes`. `session` holds
-and saves the running drill, and has its timer, which reads `stopwatch`. `history` holds the saved
-runs. The other files draw the three screens, which are `briefing`, `desk` and `record`. proofs/found
-has the proofs that took a long search, and `stet prove` keeps it up to date.
+and saves the running drill, and has its timer, which reads `stopwatch`. `loading` brings the drill
+back after a reload, and `history` holds the saved runs. The other files draw the three screens,
+which are `briefing`, `desk` and `record`. proofs/found has the proofs that took a long search, and
+`stet prove` keeps it up to date. The script in test/ plants replays in a copy of the page, to see
+that the compiler refuses them.
 
 The page uses Stet's look, icons, data_table, dialog and shortcuts. It leaves out toasts, since a
 missed readback should stay in view, and tooltips, since there's no time to hover. It leaves out tabs
