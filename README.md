@@ -27,6 +27,10 @@ as it stood, paused. Those last until you move on or close the tab, and after th
 a line for each of your ten latest runs. With `?seed=7` in the address, or any other whole number of
 up to 18 digits, everyone gets the same loss and the same wrong readbacks.
 
+Turn on **A plant may fail** in the briefing to rehearse a reserve that fails to start, or sticks
+partway. The seed decides the failure too. Or an instructor can set one: `?fail=C60` turns the switch
+on, and has Corran stick at 60 MW.
+
 ## The drill's own rules
 
 The plants, prices and deadlines are invented. Where the brief was silent, these were chosen:
@@ -37,8 +41,8 @@ The plants, prices and deadlines are invented. Where the brief was silent, these
 - The start delay runs from the call, and the ramp begins once that's over and the readback is
   confirmed. So a countdown supposes that you confirm the right amount within the start delay.
 - A plant that you confirmed at a wrong amount can be called back, whenever the line is free and the
-  drill is running. No other plant can be called twice. A call back costs nothing, and its readback
-  counts as a repeated one.
+  drill is running, unless it has failed. No other plant can be called twice. A call back costs
+  nothing, and its readback counts as a repeated one.
 - The plant keeps to the wrong amount until you confirm the call back. It then heads for its full
   amount from where it stands, and its start delay is neither restarted nor cut short. The record
   still counts the readback as missed, and "Called at" stays the first call.
@@ -56,6 +60,34 @@ The plants, prices and deadlines are invented. Where the brief was silent, these
   over 3 seconds late, the drill pauses where it stood.
 - Whole records aren't kept. A drill or its record goes, unasked, when you close the tab or leave the
   record, and only a finished drill's line in the list of runs stays.
+
+### When a plant may fail
+
+- The switch starts off. "Run it again" and a reload keep it, and it never changes a seed's loss or
+  wrong readbacks.
+- A failure is one plant, and an amount that it can't pass: 0 MW, or a multiple of 10 below its full
+  amount. The plant fails at the first tenth of a second at which it stands at that amount, with its
+  start delay over and more than that confirmed.
+- **Until then, nothing on the desk or the record differs from the same drill without a failure.**
+  One that hasn't happened when the drill closes counts as none.
+- **A failed plant never gives more than that amount, and its failure changes nothing that was given
+  earlier.** It holds that power for good, and there's no refund. It can't be called back, and a call
+  back that's already on the line adds nothing.
+- An alert in step 2 says so, and stays. Fast-forward stops at that tenth of a second. Every figure
+  then counts the plant at that amount, and step 2 goes by its usual rule.
+- The *prompt operator* confirms the loss at 0:00, hears no wrong readback, and makes the cheapest
+  plan's calls without delay. At the failure she does the same with the cheapest plan then open.
+- About three drills in four draw a failure, and half of those are failed starts. A drawn one leaves
+  the prompt operator short unless she calls again, and she could hesitate for 20 seconds after it.
+- `fail=` takes a plant's capital letter and an allowed amount, fair or not. Anything else, even
+  `C060`, is ignored. A link with another failure starts afresh. You can still turn the switch off,
+  and then nothing fails.
+- After a failure, the record compares your cost with the prompt operator's, and praises a recovery
+  in time for that much or less. A late call or confirmation is judged as if the plant hadn't failed.
+  The list of runs marks the run.
+- If a set failure leaves the prompt operator no way to meet the deadline, the record says "prompt
+  response: too late", and praises any recovery in time. If it's of a plant that she never calls, her
+  cost is the cheapest plan's.
 
 ## What's proved
 
