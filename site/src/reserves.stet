@@ -30,10 +30,19 @@ pub data Order {
   amount: Size,
   // When a call back was confirmed, which is always for the full amount.
   put_right_at: Ticks? = none,
+  // The MW that the plant can't pass. This is none until it has failed.
+  stuck_amount: Size? = none,
 }
 
-// Whether the plant is still keeping to a wrong amount.
-pub fn Order.is_misheard(self) -> Bool { @amount != @reserve.limit and @put_right_at is none }
+pub fn Order.has_failed(self) -> Bool { @stuck_amount is not none }
+
+// The same calls and confirmations, to a plant that's sound.
+pub fn Order.without_failure(self) -> Order { Order { ..self, stuck_amount: none } }
+
+// Whether a wrong amount is what's holding the plant back.
+pub fn Order.is_misheard(self) -> Bool {
+  @amount != @reserve.limit and @put_right_at is none and not @has_failed()
+}
 
 // The order that a call at this moment leads to, if nothing holds it up and nothing is misheard.
 pub fn Reserve.order_at(self, called_at: Ticks) -> Order {
@@ -54,19 +63,28 @@ fn Order.first_target(self) -> Int { min(@amount, @reserve.limit) }
 
 // The MW at which it levels off in the end.
 pub fn Order.target(self) -> Int {
-  if @put_right_at is none { @first_target() } else { @reserve.limit }
+  @stuck_amount else if @put_right_at is none { @first_target() } else { @reserve.limit }
 }
 
-pub fn Order.levels_at(self) -> Ticks {
-  unbroken = @ramps_from() + @reserve.ramp_time(@target())
+pub fn Order.levels_at(self) -> Ticks { @reaches(@target()) }
+
+// When a plant that can't pass `amount` MW fails. It never does unless more than that is confirmed.
+pub fn Order.fails_at(self, amount: Size) -> Ticks? {
+  if amount < @target() { @reaches(amount) } else { none }
+}
+
+// When it has climbed to `amount` MW, and any call back that it needs to go further is confirmed.
+fn Order.reaches(self, amount: Int) -> Ticks {
+  unbroken = @ramps_from() + @reserve.ramp_time(amount)
+  if amount < @first_target() { return unbroken }
   put_right_at = @put_right_at else return unbroken
-  max(unbroken, put_right_at + @reserve.ramp_time(@reserve.limit - @first_target()))
+  max(unbroken, put_right_at + @reserve.ramp_time(amount - @first_target()))
 }
 
 // The moments at which its output starts or stops rising.
 pub fn Order.bends(self) -> List<Ticks> {
   held_from = @ramps_from() + @reserve.ramp_time(@first_target())
-  if @put_right_at is some(held_until) and held_from < held_until {
+  if @put_right_at is some(held_until) and held_from < held_until <= @levels_at() {
     [@ramps_from(), held_from, held_until, @levels_at()]
   } else {
     [@ramps_from(), @levels_at()]
@@ -81,17 +99,24 @@ pub spec fn first_ramp_of(order: Order, at: Ticks) -> Power {
 }
 
 // Once it's both started up and put right, it climbs on from where it stands.
-pub spec fn ramp_of(order: Order, at: Ticks) -> Power {
+pub spec fn sound_ramp_of(order: Order, at: Ticks) -> Power {
   put_right_at = order.put_right_at else return first_ramp_of(order, at)
   from = max(put_right_at, max(order.confirmed_at, order.called_at + 10 * order.reserve.delay))
   if at <= from { return first_ramp_of(order, at) }
   min(first_ramp_of(order, from) + (at - from) * order.reserve.ramp, 10 * order.reserve.limit)
 }
 
+// A plant that has failed gets no further than its stuck amount.
+pub spec fn ramp_of(order: Order, at: Ticks) -> Power {
+  stuck_amount = order.stuck_amount else return sound_ramp_of(order, at)
+  min(sound_ramp_of(order, at), 10 * stuck_amount)
+}
+
 pub fn Order.output(self, at: Ticks) -> Power {
   claim if at <= @confirmed_at or at <= @called_at + seconds(@reserve.delay) { result == 0 }
   claim 0 <= result <= megawatts(@reserve.limit)
   claim result <= megawatts(@amount) or (@put_right_at is some(put_right_at) and put_right_at < at)
+  claim if @stuck_amount is some(amount) { result <= 10 * amount }
   claim result == ramp_of(self, at)
 
   ((at - @ramps_from()) * @reserve.ramp).clamp(0, @ceiling(at))
@@ -100,7 +125,7 @@ pub fn Order.output(self, at: Ticks) -> Power {
 // A call back lifts this at the plant's own rate, so a plant that's held at it doesn't jump.
 fn Order.ceiling(self, at: Ticks) -> Power {
   lifted_for = if @put_right_at is some(put_right_at) { max(at - put_right_at, 0) } else { 0 }
-  min(megawatts(@first_target()) + lifted_for * @reserve.ramp, megawatts(@reserve.limit))
+  min(megawatts(@first_target()) + lifted_for * @reserve.ramp, megawatts(@target()))
 }
 
 pub proof fn never_ramps_too_fast(order: Order, earlier: Ticks, later: Ticks) {
@@ -114,12 +139,15 @@ pub proof fn rises_until_level(order: Order, at: Ticks) {
 }
 
 // The countdown is exact. A call that beats it delivers in full, provided that the right amount is
-// confirmed within the start delay, and a call that misses it never does.
+// confirmed within the start delay and the plant doesn't fail. A call that misses it never does.
 pub proof fn last_call_is_exact(order: Order, deadline: Ticks) {
   spec reserve = order.reserve
   spec is_in_time = order.called_at <= reserve.last_call(deadline)
   spec is_prompt = order.confirmed_at <= order.called_at + seconds(reserve.delay)
   spec is_full = order.output(deadline) == megawatts(reserve.limit)
-  claim if is_in_time and is_prompt and order.amount == reserve.limit { is_full }
+  claim if is_in_time and is_prompt and order.amount == reserve.limit and not order.has_failed() {
+    is_full
+  }
+
   claim if not is_in_time { not is_full }
 }

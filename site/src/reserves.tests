@@ -34,3 +34,29 @@ test "a plant that's put right later climbs on from the wrong amount" {
     == [1060, 1060, 1062, 1160, 1600]
   expect order.bends() == [750, 1280, 1500, 1770]
 }
+
+test "a plant fails as it gets to its stuck amount, and its last step stops short there" {
+  order = Order { reserve: :brackwater, called_at: 90, confirmed_at: 130, amount: 180 }
+  expect order.fails_at(0) == 840 and order.fails_at(100) == 1174
+  expect Order { ..order, confirmed_at: 1000 }.fails_at(0) == 1000
+
+  stuck = Order { ..order, stuck_amount: 100 }
+  expect [840, 1173, 1174, 9000].map(at => stuck.output(at)) == [0, 999, 1000, 1000]
+  expect stuck.bends() == [840, 1174]
+}
+
+test "a plant that's misheard at or below its stuck amount fails only after a call back" {
+  low = Order { ..misheard, amount: 60 }
+  expect low.fails_at(50) == 1000 and low.fails_at(60) is none and low.fails_at(70) is none
+
+  put_right = Order { ..low, put_right_at: 1500 }
+  expect put_right.fails_at(60) == 1500 and put_right.fails_at(70) == 1550
+  expect Order { ..low, put_right_at: 130 }.fails_at(60) == 1050
+  expect Order { ..put_right, stuck_amount: 70 }.bends() == [750, 1050, 1500, 1550]
+}
+
+test "a call back adds nothing to a plant that has failed" {
+  stuck = Order { ..misheard, stuck_amount: 60 }
+  late = Order { ..stuck, put_right_at: 1500 }
+  expect not stuck.is_misheard() and late.output(9000) == 600 and late.bends() == [750, 1050]
+}
