@@ -19,6 +19,9 @@ claim never uses Drill.act except [Pace.act, Pace.catch_up, Transcript.replay]
 // A replay does both, so only the page's loading may have one.
 claim never uses Transcript.replay except [loading.restored]
 
+// Nothing on the screen can know of a failure that's still to come.
+claim never uses Drill.failure_to_save except [Transcript.new]
+
 view Page() {
   match session.current {
     none => <Briefing/>

@@ -39,6 +39,7 @@ h3 span { font-size: 0.85rem; font-weight: 400 }
 .state { display: grid; line-height: 1.25; white-space: nowrap }
 .state strong { font-size: 1.25rem }
 .called .state strong { color: var(--tone) }
+.failed .state :is(strong, span) { color: var(--alarm); font-weight: 700 }
 .called button { padding-inline: 0.45rem }
 .urgent { background: color-mix(in srgb, var(--caution) 13%, var(--card)) }
 .urgent .state strong { color: var(--caution) }

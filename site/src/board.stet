@@ -32,6 +32,7 @@ view Row(reserve: Reserve, drill: Drill) {
     class.expired={state is :expired(_)}
     class.urgent={state is :open(time_left) and time_left < urgent_time}
     class.called={called_at is not none}
+    class.failed={state is :failed(_)}
     role="group"
     aria-label={reserve.title}
   >
@@ -74,5 +75,7 @@ fn describe(state: Standing) -> (Text, Text) {
     :starting(time_left) => (giving, "ramps in {countdown(time_left)}")
     :ramping(_) => (giving, "ramping")
     :steady(_) => (giving, "steady")
+    :failed(0) => (giving, "failed to start")
+    :failed(_) => (giving, "stuck")
   }
 }

@@ -1,5 +1,6 @@
 // One run of the procedure. It changes only by a tick of its clock or an action of the trainee's,
 // and every countdown and ramp is worked out from that one clock.
+import ./failures { Failure }
 import ./incidents { Incident }
 import ./journal { Activity, Event, Journal, total_for }
 import ./plans
@@ -38,6 +39,8 @@ pub type Action =
 
 pub type Drill {
   pub readonly incident: Incident,
+  // This is private, so that nothing can give it away before it happens.
+  hidden_failure: Failure? = none,
   pub readonly now: Ticks = 0,
   pub readonly is_paused: Bool = false,
   // Whether it's the question about ending that has stopped the clock.
@@ -51,9 +54,10 @@ pub type Drill {
   // The record accounts for every tick, and for nothing else.
   claim @journal.spans.sum(span => span.length) == @now
   claim every reserve, order in @orders { order.reserve == reserve }
-  // A plant with an order is on the line again only to put a wrong amount right.
+  // A plant with an order is on the line again only to put a wrong amount right, though it may have
+  // failed since.
   claim if @stage is :on_line(call) and @orders.get(call.reserve) is some(order) {
-    order.is_misheard()
+    order.without_failure().is_misheard()
       and call.is_repeat
       and call.called_at == order.called_at
       and order.confirmed_at + seconds(4) <= call.heard_at
@@ -122,13 +126,22 @@ pub type Drill {
     not covers(@orders, @incident, @now) or covers(@orders, @incident, 0)
   }
 
-pub fn Drill.new(take incident: Incident) -> Drill {
+pub fn Drill.new(take incident: Incident, failure: Failure? = none) -> Drill {
   claim result.orders.is_empty()
   claim result.now == 0 and result.stage is :confirming_loss and not result.is_paused
-  claim identical(result.incident, incident)
+  claim identical(result.incident, incident) and result.hidden_failure == failure
 
-  Drill { incident }
+  Drill { incident, hidden_failure: failure }
 }
+
+// The failure, once it has happened.
+pub fn Drill.failure(self) -> Failure? {
+  failure = try @hidden_failure
+  if @orders.get(failure.reserve)?.has_failed() == true { failure } else { none }
+}
+
+// The failure, even if it's still to come.
+pub fn Drill.failure_to_save(self) -> Failure? { @hidden_failure }
 
 pub fn Drill.is_closed(self) -> Bool {
   // Many claims let off a closed drill, so it mustn't close while she's still on a step.
@@ -170,7 +183,13 @@ pub fn Drill.output(self, reserve: Reserve, at: Ticks) -> Power {
 pub fn Drill.delivered(self, at: Ticks) -> Power {
   claim result == supply_from(@orders, at)
 
-  Reserve.all.sum(reserve => @output(reserve, at))
+  supply(@orders, at)
+}
+
+pub fn supply(orders: Map<Reserve, Order>, at: Ticks) -> Power {
+  claim result == supply_from(orders, at)
+
+  Reserve.all.sum(reserve => orders.get(reserve)?.output(at) else 0)
 }
 
 pub fn Drill.is_covered(self, at: Ticks) -> Bool {
@@ -211,9 +230,11 @@ pub fn Drill.misheard_orders(self) -> List<Order> {
   @orders.values().filter(order => order.is_misheard())
 }
 
-// Whether the plant is confirmed at its full amount, so that there's nothing left to call it for.
+// Whether the plant is confirmed at its full amount or has failed, so that there's nothing left to
+// call it for.
 pub fn Drill.is_settled(self, reserve: Reserve) -> Bool {
-  claim result == (@journal.time_of(:confirmed(reserve, reserve.limit)) is not none)
+  spec is_full = @journal.time_of(:confirmed(reserve, reserve.limit)) is not none
+  claim result == (is_full or @failure()?.reserve == reserve)
 
   @orders.get(reserve) is some(order) and not order.is_misheard()
 }
@@ -270,7 +291,8 @@ pub fn Drill.tick(edit self) {
 
   // The loss and the deadline are the incident's, so time changes neither.
   claim identical(@incident, old @incident) and @is_paused == old @is_paused
-  claim identical(@orders, old @orders) and @stage == old @stage
+  claim has_same_calls(@orders, old @orders) and @stage == old @stage
+  claim if @failure() == old @failure() { identical(@orders, old @orders) }
   claim @knows_loss() == old @knows_loss()
   claim every amount: Int {
     @journal.time_of(:loss_confirmed(amount)) == (old @journal).time_of(:loss_confirmed(amount))
@@ -292,10 +314,32 @@ pub fn Drill.tick(edit self) {
   activity = @activity()
   missed = @missed_moments()
   @journal.note_all(@now, missed)
-  arrivals = @arrivals(@now + 1)
   @journal.spend_tick(activity)
   @now += 1
-  @journal.note_all(@now, arrivals)
+
+  // This comes first, since the last step of a plant's ramp may stop short.
+  fail_if_due(edit @orders, edit @journal, @hidden_failure, @now)
+  @journal.note_all(@now, arrivals(@stage, @orders, @incident, @now))
+}
+
+// Whether the orders differ by a failure at most.
+pub spec fn has_same_calls(orders: Map<Reserve, Order>, others: Map<Reserve, Order>) -> Bool {
+  every it: Reserve {
+    orders.get(it)?.without_failure() == others.get(it)?.without_failure()
+  }
+}
+
+fn fail_if_due(
+  edit orders: Map<Reserve, Order>,
+  edit journal: Journal,
+  hidden_failure: Failure?,
+  now: Ticks,
+) {
+  failure = hidden_failure else return
+  if edit orders.get(failure.reserve) is some(order) and order.fails_at(failure.amount) == now {
+    order.stuck_amount = failure.amount
+    journal.note(now, :failed(failure))
+  }
 }
 
 pub fn Drill.activity(self) -> Activity {
@@ -343,17 +387,25 @@ fn Drill.missed_moments(self) -> List<Event> {
 }
 
 // What comes about at this very moment.
-fn Drill.arrivals(self, at: Ticks) -> List<Event> {
+fn arrivals(
+  stage: Stage,
+  orders: Map<Reserve, Order>,
+  incident: Incident,
+  at: Ticks,
+) -> List<Event> {
   claim every event in result { event is :read_back(_, _) | :covered }
   claim result.has(:covered)
-    == (covers(@orders, @incident, at) and not covers(@orders, @incident, at - 1))
+    == (covers(orders, incident, at) and not covers(orders, incident, at - 1))
 
   var events = List<Event>()
-  if @stage is :on_line(call) and call.heard_at == at {
+  if stage is :on_line(call) and call.heard_at == at {
     events.push(:read_back(call.reserve, call.amount))
   }
 
-  if @is_covered(at) and not @is_covered(at - 1) { events.push(:covered) }
+  if supply(orders, at - 1) < megawatts(incident.loss()) <= supply(orders, at) {
+    events.push(:covered)
+  }
+
   events
 }
 
@@ -484,10 +536,10 @@ pub fn Drill.act(edit self, action: Action) {
 spec fn is_confirmed_now(drill: Drill, reserve: Reserve, order: Order?) -> Bool {
   :on_line(call) = drill.stage else return false
   if call.reserve != reserve or call.heard_at > drill.now { return false }
-  if drill.orders.get(reserve) is some(first) {
-    first.is_misheard() and order == Order { ..first, put_right_at: drill.now }
+  if drill.orders.get(reserve)?.without_failure() is some(first) {
+    first.is_misheard() and order?.without_failure() == Order { ..first, put_right_at: drill.now }
   } else {
-    order
+    order?.without_failure()
       == Order { reserve, called_at: call.called_at, confirmed_at: drill.now, amount: call.amount }
   }
 }
@@ -544,6 +596,7 @@ fn Drill.confirm_readback(edit self) {
   }
 
   @journal.note(@now, :confirmed(reserve, amount))
+  fail_if_due(edit @orders, edit @journal, @hidden_failure, @now)
 }
 
 // The plant goes on starting up meanwhile, and gets it right the second time.

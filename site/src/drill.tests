@@ -93,3 +93,27 @@ test "a pause holds a readback that's on its way" {
   drill.act(:resume)
   expect drill.now == 0 and not drill.has_readback()
 }
+
+test "a plant that's left on the line fails to start only as it's confirmed" {
+  failure = Failure { reserve: :fennick, amount: 0 }
+  var drill = begin(:single_trip, failure: failure)
+  drill.act(:confirm_loss(480))
+  drill.act(:call(:fennick))
+  run(edit drill, 400)
+  expect drill.failure() is none
+  drill.act(:confirm_readback)
+  expect drill.failure() == failure and drill.journal.time_of(:failed(failure)) == 400
+}
+
+test "the part of a step that a failure cuts off doesn't cover the loss" {
+  var drill =
+    begin(:single_trip, slips: [(:corran, 119)], failure: Failure { reserve: :fennick, amount: 40 })
+  drill.act(:confirm_loss(480))
+  for reserve in [Reserve.corran, :dunmere, :eastgate] { order(edit drill, reserve) }
+  run(edit drill, 1200)
+  order(edit drill, :fennick)
+
+  // The others give 439 MW, and Fennick's sixteenth step would have taken it to 41.6.
+  run(edit drill, 200)
+  expect drill.delivered(drill.now) == 4790 and drill.journal.time_of(:covered) is none
+}

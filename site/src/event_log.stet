@@ -22,6 +22,7 @@ fn describe(event: Event) -> Text {
     :read_back(reserve, amount) => "{reserve.title} read back {amount} MW"
     :confirmed(reserve, amount) => "{reserve.title} confirmed at {amount} MW"
     :corrected(reserve, _) => "Order repeated to {reserve.title}"
+    :failed(failure) => failure.summary()
     :expired(reserve) => "{reserve.title}'s last call passed"
     :deadline_missed => "Deadline passed"
     :covered => "Loss covered"

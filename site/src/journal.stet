@@ -1,4 +1,5 @@
 // What happened in a drill, and what each of its ticks was spent on.
+import ./failures { Failure }
 import ./reserves { Reserve }
 import ./units { Ticks }
 
@@ -22,6 +23,7 @@ pub type Event =
   | read_back(reserve: Reserve, amount: Int)
   | confirmed(reserve: Reserve, amount: Int)
   | corrected(reserve: Reserve, amount: Int)
+  | failed(Failure)
   | expired(reserve: Reserve)
   | deadline_missed
   | covered

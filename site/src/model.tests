@@ -4,6 +4,7 @@ import json
 import random
 import ./debrief { Outcome }
 import ./drill { Action, Drill }
+import ./failures { Failure }
 import ./incidents { Exercise, Incident }
 import ./journal { Activity, Entry, Event }
 import ./plans
@@ -18,6 +19,8 @@ data Plant {
   is_called: Bool = false,
   confirmed: Int? = none,
   output: Int = 0,
+  cannot_pass: Int? = none,
+  has_failed: Bool = false,
 }
 
 fn Plant.step(edit self) {
@@ -25,11 +28,18 @@ fn Plant.step(edit self) {
   if @delay_left > 0 {
     @delay_left -= 1
   } else if @confirmed is some(amount) {
-    @output = min(@output + @reserve.ramp, amount * 10)
+    @output = min(@output + @reserve.ramp, min(amount, @cannot_pass else amount) * 10)
   }
 }
 
-fn Plant.is_wrong(self) -> Bool { @confirmed is some(amount) and amount != @reserve.limit }
+fn Plant.is_wrong(self) -> Bool {
+  not @has_failed and @confirmed is some(amount) and amount != @reserve.limit
+}
+
+// The MW that the board counts on.
+fn Plant.counted(self) -> Int {
+  if @has_failed { @output / 10 } else { @confirmed else 0 }
+}
 
 // What it would give this much later, if it were heading for this many MW.
 fn Plant.forecast(self, time: Int, amount: Int) -> Int {
@@ -43,6 +53,7 @@ fn Plant.standing(self, time_left: Int) -> Standing {
   }
 
   amount = @confirmed else return :unconfirmed
+  if @has_failed { return :failed(@output) }
   if @delay_left > 0 { return :starting(@delay_left) }
   if @output < amount * 10 { :ramping(@output) } else { :steady(@output) }
 }
@@ -67,16 +78,31 @@ data Model {
   ticks: List<Activity> = [],
 }
 
-fn Model.new(incident: Incident) -> Model {
+fn Model.new(incident: Incident, failure: Failure?) -> Model {
   Model {
     loss: incident.meters.sum(meter => meter.before - meter.after),
     slips: incident.slips,
     time_left: incident.exercise.deadline * 10,
-    plants: Reserve.all.map(reserve => Plant { reserve, delay_left: reserve.delay * 10 }),
+    plants: Reserve.all.map(reserve => Plant {
+      reserve,
+      delay_left: reserve.delay * 10,
+      cannot_pass: if failure?.reserve == reserve { failure?.amount } else { none },
+    }),
   }
 }
 
 fn Model.note(edit self, event: Event) { @log.push(Entry { at: @ticks.size, event }) }
+
+fn Model.look_for_failure(edit self) {
+  for i, plant in copy @plants {
+    amount = plant.cannot_pass else continue
+    if plant.has_failed or plant.delay_left > 0 { continue }
+    if plant.output == amount * 10 and (plant.confirmed else 0) > amount {
+      @plants[i].has_failed = true
+      @note(:failed(Failure { reserve: plant.reserve, amount }))
+    }
+  }
+}
 
 fn Model.is_covered(self) -> Bool { @plants.sum(plant => plant.output) >= @loss * 10 }
 
@@ -88,8 +114,8 @@ fn Model.activity(self) -> Activity {
     return if line.is_repeat { :repeating } else { :listening }
   }
 
-  if @plants.sum(it => it.confirmed else 0) < @loss { return :choosing }
-  short = @loss * 10 - @plants.sum(it => it.forecast(@time_left, it.confirmed else 0))
+  if @plants.sum(it => it.counted()) < @loss { return :choosing }
+  short = @loss * 10 - @plants.sum(it => it.forecast(@time_left, it.counted()))
   callable = @plants.filter(it => not it.is_called or it.is_wrong())
   if short > 0 and can_add(short, callable, @time_left, 0) { :choosing } else { :waiting }
 }
@@ -131,6 +157,7 @@ fn Model.tick(edit self) {
   @ticks.push(@activity())
   @time_left -= 1
   for edit plant in @plants { plant.step() }
+  @look_for_failure()
   if @line is some(line) and line.wait_left > 0 {
     if line.wait_left == 1 { @note(:read_back(line.reserve, line.amount)) }
     @line = Line { ..line, wait_left: line.wait_left - 1 }
@@ -184,6 +211,7 @@ fn Model.act(edit self, action: Action) {
       if amount != reserve.limit { @missed += 1 }
       @note(:confirmed(reserve, amount))
       @line = none
+      @look_for_failure()
     }
     :correct_readback if @line is some(Line { reserve, amount, wait_left: 0, .. }) => {
       if amount != reserve.limit { @caught += 1 }
@@ -214,6 +242,7 @@ fn expect_same_board(drill: Drill, model: Model) {
   expect drill.is_paused == model.is_paused and drill.knows_loss() == model.knows_loss
   expect drill.delivered(drill.now) == model.plants.sum(plant => plant.output)
   expect plans.cost_so_far(drill) == model.bill
+  expect drill.ordered() == model.plants.sum(plant => plant.counted())
   for plant in model.plants {
     expect standing.of(drill, plant.reserve) == plant.standing(model.time_left)
   }
@@ -229,9 +258,10 @@ fn expect_same_record(drill: Drill, model: Model) {
 }
 
 // Plays one drill on both, and goes on acting after it's over.
-fn play(exercise: Exercise, seed: Int) -> Model {
+fn play(exercise: Exercise, seed: Int, failure: Failure? = none) -> Model {
   incident = incidents.draw(exercise, seed)
-  var drill = Drill(incident), model = Model(incident), rng = random.stream(seed, 1)
+  var drill = Drill(incident, failure: failure), model = Model(incident, failure)
+  var rng = random.stream(seed, 1)
   for _ in 0..400 {
     action = careless_action(edit rng, model.loss)
     drill.act(action)
@@ -270,4 +300,38 @@ test "the careless trainee comes to every ending, activity and kind of readback"
   expect played.any(model => model.caught > 0) and played.any(model => model.missed > 0)
   expect played.any(model => model.log.any(entry => entry.event is :called_back(_)))
   expect played.any(model => model.outcome is not none and model.line is not none)
+}
+
+fn any_failure(seed: Int) -> Failure {
+  var rng = random.stream(seed, 2)
+  reserve = Reserve.all[rng.below(Reserve.all.size)]
+  Failure {
+    reserve,
+    amount: if rng.below(4) == 0 { 0 } else { 10 * rng.below(reserve.limit / 10) },
+  }
+}
+
+test "any drill with a failure agrees with the model" (exercise: Exercise, seed: Int) {
+  set_time_limit(120s)
+  _ = play(exercise, seed, failure: any_failure(seed))
+}
+
+// These are the plants whose failures meet the call backs.
+test "a misheard plant that's set to fail near its wrong amount agrees with the model" {
+  set_time_limit(120s)
+  var logs = List<List<Event>>()
+  for seed in 0..40 {
+    for reserve, wrong in incidents.draw(:runback, seed).slips {
+      amount = min(wrong / 10 * 10 + 10 * (seed % 3 - 1), reserve.limit - 10)
+      logs.push(play(:runback, seed, failure: Failure { reserve, amount }).log.map(it => it.event))
+    }
+  }
+
+  // Some fail as their call back is confirmed.
+  expect logs.any(log => {
+    at = log.find_where(event => event is :failed(_)) else return false
+    :failed(failure) = log[at] else return false
+    log[at - 1] == :confirmed(failure.reserve, failure.reserve.limit)
+      and log.has(:called_back(failure.reserve))
+  })
 }

@@ -1,5 +1,5 @@
 // How real time is turned into the drill's ticks.
-import ./drill { Action, Drill }
+import ./drill { Action, Drill, has_same_calls }
 import ./journal { Activity, total_for }
 import ./stopwatch { Reading }
 
@@ -80,7 +80,7 @@ pub fn Pace.catch_up(edit self, edit drill: Drill, edit is_fast: Bool, now: Read
   claim if not has_stalled { drill.is_paused == before.is_paused }
 
   // It never ends the drill, or takes a step for her.
-  claim drill.stage == before.stage and drill.orders == before.orders
+  claim drill.stage == before.stage and has_same_calls(drill.orders, before.orders)
 
   // It leaves no tick overdue, and takes none early.
   claim if not has_stalled {

@@ -1,12 +1,20 @@
 // Helpers that play a drill without the page.
 import ./drill { Drill }
+import ./failures { Failure }
 import ./incidents { Exercise, Incident }
 import ./reserves { Reserve }
 import ./units { Ticks }
 
 // A drill in which just the given plants mishear.
-pub fn begin(exercise: Exercise, slips: List<(Reserve, Size)> = []) -> Drill {
-  Drill(Incident { ..incidents.draw(exercise, 0), slips: Map.of(slips, slip => slip) })
+pub fn begin(
+  exercise: Exercise,
+  slips: List<(Reserve, Size)> = [],
+  failure: Failure? = none,
+) -> Drill {
+  Drill(
+    Incident { ..incidents.draw(exercise, 0), slips: Map.of(slips, slip => slip) },
+    failure: failure,
+  )
 }
 
 pub fn run(edit drill: Drill, ticks: Ticks) {

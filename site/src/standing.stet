@@ -10,10 +10,11 @@ pub type Standing =
   | starting(time_left: Ticks)
   | ramping(output: Power)
   | steady(output: Power)
+  | failed(output: Power)
 
 // The power that the board shows a reserve as giving now.
 pub fn Standing.power(self) -> Power {
-  if self is :ramping(output) | :steady(output) { output } else { 0 }
+  if self is :ramping(output) | :steady(output) | :failed(output) { output } else { 0 }
 }
 
 pub fn of(drill: Drill, reserve: Reserve) -> Standing {
@@ -22,7 +23,8 @@ pub fn of(drill: Drill, reserve: Reserve) -> Standing {
 
   // A reserve is open or expired until she calls it, and unconfirmed from then until it's ordered.
   claim (result is :open(_) | :expired(_)) == (drill.called_at(reserve) is none)
-  claim (result is :starting(_) | :ramping(_) | :steady(_)) == drill.orders.has(reserve)
+  claim (result is :starting(_) | :ramping(_) | :steady(_) | :failed(_))
+    == drill.orders.has(reserve)
   claim if not drill.is_closed() {
     is_on_line = drill.stage is :on_line(call) and call.reserve == reserve
     (result is :unconfirmed) == (is_on_line and not drill.orders.has(reserve))
@@ -43,9 +45,15 @@ pub fn of(drill: Drill, reserve: Reserve) -> Standing {
     by_deadline == reserve.order_at(drill.now).output(deadline) and by_deadline < full
   }
 
-  // An ordered reserve counts down its start delay, is ramping only while its power is rising, and
-  // is steady only once all that she confirmed is there.
-  claim if drill.orders.get(reserve) is some(order) {
+  // A plant is shown as failed just if it has, and then at its stuck amount.
+  claim match drill.failure() {
+    some(failure) if failure.reserve == reserve => result == :failed(megawatts(failure.amount))
+    else => result is not :failed(_)
+  }
+
+  // Any other ordered reserve counts down its start delay, is ramping only while its power is
+  // rising, and is steady only once all that she confirmed is there.
+  claim if drill.orders.get(reserve) is some(order) and not order.has_failed() {
     confirmed = if order.put_right_at is none { min(megawatts(order.amount), full) } else { full }
     match result {
       :starting(time_left) =>
@@ -56,6 +64,7 @@ pub fn of(drill: Drill, reserve: Reserve) -> Standing {
   }
 
   if drill.orders.get(reserve) is some(order) {
+    if order.has_failed() { return :failed(order.output(drill.now)) }
     if drill.now < order.ramps_from() { return :starting(order.ramps_from() - drill.now) }
     output = order.output(drill.now)
     proof if drill.now < order.levels_at() { rises_until_level(order, drill.now) }

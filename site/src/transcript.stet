@@ -2,19 +2,27 @@
 // so no saved text can make a drill that breaks the rules.
 import json { Json }
 import ./drill { Action, Drill }
+import ./failures { Failure }
 import ./incidents { Exercise }
 import ./journal { Event }
 import ./units { Ticks }
 
 data Move { at: Ticks, action: Action }
 
-pub type Transcript { exercise: Exercise, pub readonly seed: Int, moves: List<Move>, now: Ticks }
+pub type Transcript {
+  exercise: Exercise,
+  pub readonly seed: Int,
+  failure: Failure? = none,
+  moves: List<Move>,
+  now: Ticks,
+}
 
 pub Transcript is Json
 
 pub fn Transcript.new(drill: Drill) -> Transcript {
   moves = drill.journal.entries.filter_map(it => Move { at: it.at, action: try cause_of(it.event) })
-  Transcript { exercise: drill.incident.exercise, seed: drill.incident.seed, moves, now: drill.now }
+  (exercise, seed) = (drill.incident.exercise, drill.incident.seed)
+  Transcript { exercise, seed, failure: drill.failure_to_save(), moves, now: drill.now }
 }
 
 fn cause_of(event: Event) -> Action? {
@@ -26,7 +34,7 @@ fn cause_of(event: Event) -> Action? {
     :paused => :pause
     :declared => :declare
     :abandoned => :abandon
-    :read_back(_, _) | :expired(_) | :deadline_missed | :covered => none
+    :read_back(_, _) | :failed(_) | :expired(_) | :deadline_missed | :covered => none
   }
 }
 
@@ -34,7 +42,7 @@ pub fn Transcript.replay(self) -> Drill {
   // The clock doesn't run until she's ready.
   claim not result.is_running()
 
-  var drill = Drill(incidents.draw(@exercise, @seed))
+  var drill = Drill(incidents.draw(@exercise, @seed), failure: @failure)
   for move in @moves {
     run_until(edit drill, move.at)
     drill.act(move.action)
