@@ -3,6 +3,7 @@
 import router
 import storage
 import ./drill { Drill }
+import ./failures { Failure }
 import ./transcript { Transcript }
 
 const nothing_saved: Transcript? = none
@@ -15,8 +16,11 @@ pub var first_drill: Drill? = restored()
 // With "?seed=7" in the address, everyone gets the same incident.
 pub fn shared_seed() -> Int? { router.query("seed")?.to_int() }
 
-// A link with another seed is for a new drill.
+// With "?fail=C60", Corran sticks at 60 MW.
+pub fn shared_failure() -> Failure? { failures.parse(try router.query("fail")) }
+
+// A link with another seed or failure is for a new drill.
 fn restored() -> Drill? {
   kept = try @saved.value
-  if shared_seed() is some(seed) and seed != kept.seed { none } else { kept.replay() }
+  if kept.fits_link(shared_seed(), shared_failure()) { kept.replay() } else { none }
 }

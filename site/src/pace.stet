@@ -124,8 +124,8 @@ spec fn charges_at_most(ticks: Int, earlier: Drill, later: Drill) -> Bool {
 // Only time in which she has nothing to do can be hurried.
 pub fn can_hurry(drill: Drill) -> Bool { drill.is_running() and drill.activity() == :waiting }
 
-// Real time returns at the very tick that the loss is covered, so that her reaction is timed
-// fairly.
+// Real time returns at the very tick that the loss is covered or a plant fails, so that her
+// reaction is timed fairly.
 fn advance(edit drill: Drill, edit is_fast: Bool) {
   claim drill.is_paused == (old drill).is_paused and drill.stage == (old drill).stage
   claim if (old drill).is_running() and not old is_fast {
@@ -134,13 +134,14 @@ fn advance(edit drill: Drill, edit is_fast: Bool) {
 
   claim charges_at_most(1, old drill, drill)
 
+  failure = drill.failure()
   for done in 0..fast_speed {
     invariant is_fast == old is_fast
     invariant if done == 0 { identical(drill, old drill) } else { is_fast and can_hurry(drill) }
     invariant charges_at_most(1, old drill, drill)
 
     drill.tick()
-    if not can_hurry(drill) { is_fast = false }
+    if not can_hurry(drill) or drill.failure() != failure { is_fast = false }
     if not is_fast { return }
   }
 }

@@ -25,6 +25,7 @@ h2 { display: flex; align-items: center; gap: 0.4rem; color: inherit; font-size:
 }
 
 .body { grid-column: 1 / -1; display: grid; gap: 0.6rem; font-size: 0.875rem; line-height: 1.4 }
+.failure { color: var(--alarm); font-weight: 600 }
 .done :is(.marker, h2) { color: var(--good) }
 
 [aria-current="step"] {

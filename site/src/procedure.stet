@@ -1,6 +1,7 @@
 // The numbered procedure, which is where the trainee does everything but choose reserves.
 import icons { Icon }
 import ./drill { Drill }
+import ./failures { Failure }
 import ./loss_step { LossStep }
 import ./plans { Plan }
 import ./readback_step { ReadbackStep }
@@ -33,10 +34,22 @@ fn is_done(step: Step, drill: Drill) -> Bool {
   }
 }
 
+// A narrow window shows these steps as well as the current one.
+fn has_alert(step: Step, drill: Drill) -> Bool {
+  match step {
+    :calls => drill.failure() is not none
+    :readbacks => not drill.misheard_orders().is_empty()
+    :loss | :recovery => false
+  }
+}
+
 pub view Procedure(drill: Drill) {
   <ol class="procedure panel" aria-label="Procedure">
     <Item step={:loss} drill={drill}><LossStep drill={drill}/></Item>
-    <Item step={:calls} drill={drill}><p>{calling_advice(drill)}</p></Item>
+    <Item step={:calls} drill={drill}>
+      if drill.failure() is some(failure) { <p class="failure" role="alert">{alert_for(failure)}</p> }
+      <p>{calling_advice(drill)}</p>
+    </Item>
     <Item step={:readbacks} drill={drill}><ReadbackStep drill={drill}/></Item>
     <Item step={:recovery} drill={drill}><RecoveryStep drill={drill}/></Item>
   </ol>
@@ -46,7 +59,7 @@ view Item(step: Step, drill: Drill, children: view()) {
   is_current = step == current_step(drill)
 
   <li
-    class.flagged={step == :readbacks and not drill.misheard_orders().is_empty()}
+    class.flagged={has_alert(step, drill)}
     class.done={is_done(step, drill)}
     aria-current={if is_current { "step" } else { "false" }}
   >
@@ -59,6 +72,11 @@ view Item(step: Step, drill: Drill, children: view()) {
     </h2>
     <div class="body">children()</div>
   </li>
+}
+
+fn alert_for(failure: Failure) -> Text {
+  plant = failure.reserve.title
+  if failure.amount == 0 { "{plant} failed to start." } else { "{plant} is stuck at {failure.amount} MW." }
 }
 
 fn calling_advice(drill: Drill) -> Text {

@@ -97,6 +97,15 @@ test "a link with another seed opens the briefing, and her drill is there if she
   expect tab.texts(css(".clocks dd")) == ["0:01", "2:59"]
 }
 
+test "a link with another failure opens the briefing, and one with none doesn't" {
+  tab = start(failure: "C60")
+  wait(1s)
+  tab.visit("/?seed=5&fail=C50")
+  expect tab.is_visible("Start the drill")
+  tab.visit(each("/?seed=5&fail=C60", "/?seed=5", "/?fail=C65"))
+  expect tab.texts(css(".clocks dd")) == ["0:01", "2:59"]
+}
+
 test "a reload asks first, just if the drill couldn't be saved" {
   is_full = each(false, true)
   tab = start()

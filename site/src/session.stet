@@ -21,7 +21,7 @@ live is_running = @current?.is_running() else false
 
 pub fn start(exercise: Exercise) {
   seed = loading.shared_seed() else Random.below(1_000_000_000)
-  @current = Drill(incidents.draw(exercise, seed))
+  @current = Drill(incidents.draw(exercise, seed), failure: loading.shared_failure())
   @timer = Pace(Stopwatch.now())
   Window.scroll("html", 0, 0)
 }

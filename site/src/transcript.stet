@@ -11,7 +11,7 @@ data Move { at: Ticks, action: Action }
 
 pub type Transcript {
   exercise: Exercise,
-  pub readonly seed: Int,
+  seed: Int,
   failure: Failure? = none,
   moves: List<Move>,
   now: Ticks,
@@ -23,6 +23,11 @@ pub fn Transcript.new(drill: Drill) -> Transcript {
   moves = drill.journal.entries.filter_map(it => Move { at: it.at, action: try cause_of(it.event) })
   (exercise, seed) = (drill.incident.exercise, drill.incident.seed)
   Transcript { exercise, seed, failure: drill.failure_to_save(), moves, now: drill.now }
+}
+
+// Whether an address that has this seed and failure could be for this drill.
+pub fn Transcript.fits_link(self, seed: Int?, failure: Failure?) -> Bool {
+  (seed is none or seed == @seed) and (failure is none or failure == @failure)
 }
 
 fn cause_of(event: Event) -> Action? {

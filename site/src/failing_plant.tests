@@ -1,0 +1,243 @@
+// A plant that fails, through the page.
+import test_tabs { BrowserTab, css, wait }
+import ./trainee { bad_line, enter_loss, start, state_of, step_shown }
+
+with test_tabs
+
+// Calls each of these plants, and confirms its readback as soon as it's heard.
+fn call(tab: BrowserTab, keys: Str) {
+  for key in keys.words() {
+    tab.press(key)
+    wait(4s)
+    tab.press("y")
+  }
+}
+
+// Returns at 0:05.
+fn confirm_loss(failure: Str, seed: Int = trainee.clear_line) -> BrowserTab {
+  tab = start(seed: seed, failure: failure)
+  wait(5s)
+  enter_loss(tab, "480")
+  tab
+}
+
+// Returns at 0:21, with Aldermoor confirmed at 106 MW and all of Brackwater and Corran.
+fn miss_aldermoor(failure: Str) -> BrowserTab {
+  tab = confirm_loss(failure, seed: bad_line)
+  call(tab, "a")
+  tab.press("b")
+  wait(4s)
+  call(tab, "n c")
+  tab
+}
+
+// Fast-forwards through this much of the drill, in whole seconds.
+fn hurry(tab: BrowserTab, time: Duration) {
+  tab.click("Fast-forward")
+  wait(time / 10)
+  tab.click("Fast-forward")
+}
+
+// She tries a tenth of a second too early, as well.
+fn declare_after(tab: BrowserTab, time: Duration) {
+  wait(time - 100ms)
+  expect tab.is_disabled("Declare recovery")
+  wait(100ms)
+  tab.press("r")
+}
+
+// All that's on the screen, apart from the address on its first line.
+fn page(tab: BrowserTab) -> Text { tab.screen().lines()[1..].join("\n") }
+
+fn alerts(tab: BrowserTab) -> List<Text> { tab.texts(css(".procedure [role=alert]")) }
+
+fn by_deadline(tab: BrowserTab) -> Text { tab.texts(css(".power .figure"))[1] }
+
+fn best_total(tab: BrowserTab) -> Text { tab.texts(css(".cost .figure"))[1] }
+
+fn is_fast(tab: BrowserTab) -> Bool { tab.is_visible(css("[aria-pressed=true]")) }
+
+fn results(tab: BrowserTab) -> List<Text> { tab.texts(css(".results .figure")) }
+
+fn choosing_and_waiting(tab: BrowserTab) -> List<Text> {
+  tab.texts(css(".totals :is(.choosing, .waiting) .figure"))
+}
+
+fn due_by_deadline(tab: BrowserTab) -> List<Text> {
+  tab.texts(css(".calls tbody tr > :nth-child(5)"))
+}
+
+fn shapes(tab: BrowserTab, reserve: Str) -> List<Text?> {
+  [".layer", ".reserve"].map(it => tab.attribute(css("{it}.{reserve} .due"), "points"))
+}
+
+test "until a plant fails, the desk is that of the same drill without a failure" {
+  set_time_limit(240s)
+  desks = ["", "B0"].map(failure => {
+    tab = confirm_loss(failure)
+    call(tab, "a b c")
+    hurry(tab, 66s)
+    wait(900ms)
+    desk = (page(tab), shapes(tab, "brackwater"))
+    tab.close()
+    desk
+  })
+
+  expect desks[0] == desks[1] and desks[0].0.contains("ramps in 0:00.1")
+}
+
+test "a failed start stops the fast-forward, and reopens step 2" {
+  set_time_limit(240s)
+  tab = confirm_loss("B0")
+  call(tab, "a b c")
+  tab.click("Fast-forward")
+  wait(6.6s)
+  expect is_fast(tab) and alerts(tab).is_empty()
+  wait(100ms)
+  expect not is_fast(tab) and tab.texts(css(".clocks dd")) == ["1:24", "1:36"]
+  expect alerts(tab) == ["Brackwater failed to start."]
+  expect tab.has_text(css("[aria-current=step]"), "You need 180 MW more")
+  expect by_deadline(tab) == "300 MW" and best_total(tab) == "$48,000"
+  expect state_of(tab, "brackwater") == "0 MW, failed to start"
+  expect shapes(tab, "brackwater")[1] == "840,0 840,0 2000,0 2000,0"
+  tab.press("b")
+  expect step_shown(tab) == "Call reserves" and tab.count(css(".brackwater button")) == 0
+
+  wait(6s)
+  call(tab, "d e")
+  hurry(tab, 51s)
+  expect alerts(tab) == ["Brackwater failed to start."]
+  declare_after(tab, 300ms)
+  expect results(tab) == ["2:29.3", "11.0 s", "$48,000", "–"]
+  expect choosing_and_waiting(tab) == ["6.0 s", "118.3 s"]
+  expect due_by_deadline(tab)[1] == "0 of 180 MW"
+}
+
+fn reload_and_resume(tab: BrowserTab) {
+  tab.reload()
+  tab.click("Resume")
+}
+
+test "a plant sticks partway, at the same moment across pauses and reloads" {
+  set_time_limit(240s)
+  is_interrupted = each(false, true)
+  tab = confirm_loss("C60")
+  call(tab, "a b c")
+  hurry(tab, 43s)
+  if is_interrupted { reload_and_resume(tab) }
+  hurry(tab, 47s)
+  wait(900ms)
+  if is_interrupted {
+    tab.click("Pause")
+    wait(1m)
+    tab.click("Resume")
+  }
+
+  expect state_of(tab, "corran") == "59 MW, ramping" and alerts(tab).is_empty()
+  expect by_deadline(tab) == "480 MW" and best_total(tab) == "$15,600"
+  wait(100ms)
+  expect state_of(tab, "corran") == "60 MW, stuck" and alerts(tab) == ["Corran is stuck at 60 MW."]
+  expect by_deadline(tab) == "400 MW" and best_total(tab) == "$27,600"
+  expect shapes(tab, "corran") == [
+    "750,0 840,180 930,630 1080,1980 1440,3780 1550,4000 2000,4000 2000,0",
+    "930,0 1080,600 2000,600 2000,0",
+  ]
+  wait(1s)
+  expect best_total(tab) == "$27,600"
+  wait(100ms)
+  expect best_total(tab) == "$36,000"
+
+  wait(900ms)
+  if is_interrupted { reload_and_resume(tab) }
+  wait(4s)
+  call(tab, "e")
+  hurry(tab, 41s)
+  declare_after(tab, 1s)
+  expect results(tab) == ["2:40.0", "11.0 s", "$36,000", "–"]
+  expect choosing_and_waiting(tab) == ["6.0 s", "133.0 s"]
+}
+
+test "a failure stops the fast-forward even if she needs no more calls" {
+  set_time_limit(240s)
+  tab = confirm_loss("A80")
+  call(tab, "a b c d")
+
+  // From here, the failure comes in the middle of one of the fast-forward's strides.
+  wait(300ms)
+  tab.click("Fast-forward")
+  wait(9.4s)
+  expect not is_fast(tab) and alerts(tab) == ["Aldermoor is stuck at 80 MW."]
+  expect by_deadline(tab) == "550 MW" and step_shown(tab) == "Declare recovery"
+  hurry(tab, 9s)
+  declare_after(tab, 900ms)
+  expect results(tab)[..3] == ["2:04.9", "5.0 s", "$27,600"]
+  expect choosing_and_waiting(tab)[0] == "0.0 s"
+}
+
+test "a plant that's kept waiting on the line fails as she confirms it" {
+  set_time_limit(240s)
+  tab = confirm_loss("C0")
+  call(tab, "a b")
+  tab.press("c")
+  wait(87s)
+  expect alerts(tab).is_empty() and best_total(tab) == "$15,600"
+  tab.press("y")
+  expect alerts(tab) == ["Corran failed to start."] and best_total(tab) == "$36,000"
+}
+
+test "a failure that never comes leaves the record as it is without one" {
+  set_time_limit(240s)
+  failure = each("A120", "F0")
+  records = ["", failure].map(it => {
+    tab = miss_aldermoor(it)
+    wait(9s)
+    call(tab, "d")
+    hurry(tab, 90s)
+    declare_after(tab, 500ms)
+    record = page(tab)
+    tab.close()
+    record
+  })
+
+  expect records[0] == records[1] and records[0].contains("2:04.5")
+}
+
+test "a plant that was misheard below its stuck amount fails after a call back" {
+  set_time_limit(240s)
+  tab = miss_aldermoor("A120")
+  wait(109s)
+  expect by_deadline(tab) == "426 MW"
+  call(tab, "a")
+  expect by_deadline(tab) == "480 MW" and step_shown(tab) == "Declare recovery"
+  wait(6.9s)
+  expect alerts(tab).is_empty()
+  wait(100ms)
+  expect alerts(tab) == ["Aldermoor is stuck at 120 MW."]
+  expect by_deadline(tab) == "440 MW" and best_total(tab) == "$41,600"
+  wait(4s)
+  call(tab, "f")
+  declare_after(tab, 12.6s)
+  expect results(tab)[0] == "2:41.6"
+}
+
+test "a call back that's on the line at the failure runs its course, and adds nothing" {
+  set_time_limit(240s)
+  tab = miss_aldermoor("A60")
+  wait(82s)
+  tab.press("a")
+  wait(2s)
+  expect alerts(tab) == ["Aldermoor is stuck at 60 MW."] and best_total(tab) == "$36,000"
+  expect by_deadline(tab) == "380 MW" and tab.count(css(".aldermoor .possible")) == 0
+  wait(2s)
+  expect tab.texts(css(".heard q")) == ["Understood, raising to 160 MW."]
+  tab.press("y")
+  tab.press("a")
+  expect by_deadline(tab) == "380 MW" and step_shown(tab) == "Call reserves"
+  expect tab.count(css(".aldermoor button")) == 0
+
+  call(tab, "e")
+  hurry(tab, 43s)
+  declare_after(tab, 1s)
+  expect results(tab)[0] == "2:35.0" and results(tab)[3] == "1 of 2"
+  expect due_by_deadline(tab)[0] == "60 of 160 MW"
+}
