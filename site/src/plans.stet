@@ -1,5 +1,5 @@
 // What a drill has cost, and the least that recovering by the deadline can still cost.
-import ./drill { Action, Drill, readback_time }
+import ./drill { Action, Drill, readback_time, supply }
 import ./incidents { Incident }
 import ./reserves { Order, Reserve }
 import ./units { Power, Ticks, megawatts }
@@ -57,19 +57,35 @@ pub fn cheapest(drill: Drill) -> Plan? {
   // The amount that was read back is ignored, or the price would give a wrong one away.
   if drill.call_on_line() is some(call) {
     free_at = max(drill.now, call.heard_at)
-    missing -= gain(drill, call.reserve, call.called_at, free_at)
+    missing -= gain(drill.orders, deadline, call.reserve, call.called_at, free_at)
     callable.retain(reserve => reserve != call.reserve)
   }
 
   var best: Plan? = none
-  search(drill, Plan { calls: [], cost: cost_so_far(drill) }, callable, missing, free_at, edit best)
+  so_far = Plan { calls: [], cost: cost_so_far(drill) }
+  search(drill.orders, deadline, so_far, callable, missing, free_at, edit best)
+  best
+}
+
+// The same for someone who has these orders, none of them misheard, and a free line.
+pub fn cheapest_after(orders: Map<Reserve, Order>, incident: Incident, now: Ticks) -> Plan? {
+  missing = megawatts(incident.loss()) - supply(orders, incident.deadline())
+  callable = Reserve.all.filter(reserve => not orders.has(reserve))
+  var best: Plan? = none
+  so_far = Plan { calls: [], cost: orders.keys().sum(reserve => reserve.cost) }
+  search(orders, incident.deadline(), so_far, callable, missing, now, edit best)
   best
 }
 
 // What a call or a call back adds by the deadline, if she confirms the full amount.
-fn gain(drill: Drill, reserve: Reserve, called_at: Ticks, confirmed_at: Ticks) -> Power {
-  deadline = drill.incident.deadline()
-  if drill.orders.get(reserve) is some(order) {
+fn gain(
+  orders: Map<Reserve, Order>,
+  deadline: Ticks,
+  reserve: Reserve,
+  called_at: Ticks,
+  confirmed_at: Ticks,
+) -> Power {
+  if orders.get(reserve) is some(order) {
     Order { ..order, put_right_at: confirmed_at }.output(deadline) - order.output(deadline)
   } else {
     Order { ..reserve.order_at(called_at), confirmed_at }.output(deadline)
@@ -83,7 +99,8 @@ pub fn ideal(incident: Incident) -> Plan {
 
 // Tries every way to carry on from `plan`. Their order matters, since each call takes up the line.
 fn search(
-  drill: Drill,
+  orders: Map<Reserve, Order>,
+  deadline: Ticks,
   plan: Plan,
   callable: [Reserve],
   missing: Power,
@@ -97,13 +114,13 @@ fn search(
   }
 
   heard_at = free_at + readback_time
-  gains = callable.map(reserve => gain(drill, reserve, free_at, heard_at))
+  gains = callable.map(reserve => gain(orders, deadline, reserve, free_at, heard_at))
   if gains.sum() < missing { return }
   for i, reserve in callable {
     if gains[i] == 0 { continue }
-    price = if drill.orders.has(reserve) { 0 } else { reserve.cost }
+    price = if orders.has(reserve) { 0 } else { reserve.cost }
     longer = Plan { calls: copy plan.calls + [reserve], cost: plan.cost + price }
     others = callable.filter(other => other != reserve)
-    search(drill, longer, others, missing - gains[i], heard_at, edit best)
+    search(orders, deadline, longer, others, missing - gains[i], heard_at, edit best)
   }
 }

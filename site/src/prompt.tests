@@ -1,0 +1,95 @@
+import ./drill { Drill }
+import ./incidents { Exercise }
+import ./rehearsal { run }
+
+fn call_promptly(edit drill: Drill, plan: Plan) {
+  for reserve in plan.calls {
+    drill.act(:call(reserve))
+    while not drill.has_readback() { drill.tick() }
+    drill.act(:confirm_readback)
+  }
+}
+
+// A slow model, which plays her through the drill itself until the failure or else the deadline.
+fn played_to_failure(incident: Incident, failure: Failure) -> Drill {
+  var drill = Drill(Incident { ..incident, slips: Map() }, failure: failure)
+  drill.act(:confirm_loss(incident.loss()))
+  call_promptly(edit drill, plans.ideal(incident))
+  expect drill.failure() is none
+  while drill.failure() is none and drill.now < incident.deadline() { drill.tick() }
+  drill
+}
+
+fn response_to(code: Str, exercise: Exercise = :single_trip) -> Plan {
+  response(incidents.draw(exercise, 0), failures.parse(code) else panic("no such failure"))
+}
+
+test "she answers a failure with the cheapest plan that's then open" {
+  expect response_to("B0") == Plan { calls: [:dunmere, :eastgate], cost: 48_000 }
+  expect response_to("C60") == Plan { calls: [:dunmere], cost: 27_600 }
+  expect response_to("A80") == Plan { calls: [:eastgate], cost: 36_000 }
+  expect response_to("F0") == Plan { calls: [], cost: 15_600 }
+  expect response_to("B170", exercise: :short_notice) == Plan { calls: [], cost: 27_600 }
+}
+
+test "her response to any failure is what playing the drill gives" (exercise: Exercise, seed: Int) {
+  set_time_limit(120s)
+  incident = incidents.draw(exercise, seed)
+  all = failures.possible_in(Reserve.all)
+  failure = all[seed.floor_mod(all.size)]
+  expect response(incident, failure) == plans.cheapest(played_to_failure(incident, failure))
+}
+
+// One incident for each loss and deadline that can be drawn.
+fn every_incident() -> List<Incident> {
+  all = Exercise.all.flat_map(
+    exercise => List.filled_by(400, seed => incidents.draw(exercise, seed))
+  )
+  Map.of(all, it => ((it.loss(), it.deadline()), it)).values()
+}
+
+test "whatever the loss, no plant can fail before her first calls are over" {
+  for incident in every_incident() {
+    calls = plans.ideal(incident).calls
+    for i, reserve in calls { expect 4 * i + reserve.delay > 4 * calls.size }
+  }
+}
+
+// The record asks for her response, which panics if there's none.
+test "whatever the loss, she can answer any failure, and each kind has a fair one" {
+  set_time_limit(120s)
+  for incident in every_incident() {
+    (first, all) = (plans.ideal(incident), failures.possible_in(Reserve.all))
+    expect all.all(failure => plan_after(incident, first, failure, 0) is not none)
+    fair = all.filter(failure => is_fair(incident, first, failure))
+    expect fair.any(failure => failure.amount == 0) and fair.any(failure => failure.amount > 0)
+  }
+}
+
+test "three drills in four draw a failure, of either kind, and each is fair" {
+  set_time_limit(120s)
+  exercise = each(Exercise.all)
+  var starts = 0, sticks = 0
+  for seed in 1..=200 {
+    incident = incidents.draw(exercise, seed)
+    failure = draw_failure(incident) else continue
+    if failure.amount == 0 { starts += 1 } else { sticks += 1 }
+
+    var drill = played_to_failure(incident, failure)
+    expect drill.failure() == failure and not drill.is_covered(incident.deadline())
+    run(edit drill, 200)
+    call_promptly(edit drill, plans.cheapest(drill) else panic("{failure.summary()} is unfair"))
+    expect drill.is_covered(incident.deadline())
+  }
+
+  expect 125 <= starts + sticks <= 175 and starts >= 45 and sticks >= 45
+}
+
+test "a failure that's too late to answer is never drawn, but the one before it is" {
+  set_time_limit(120s)
+  (exercise, unfair, fair) =
+    each((Exercise.single_trip, "A150", "A140"), (Exercise.short_notice, "B80 B90 B100", "B70"))
+  drawn = List.filled_by(1000, seed => draw_failure(incidents.draw(exercise, seed)))
+  for code in unfair.words() { expect not drawn.has(failures.parse(code)) }
+  expect drawn.has(failures.parse(fair))
+}
