@@ -32,6 +32,8 @@ section.start { gap: 1.25rem }
 .exercise span { grid-column: 1 / -1; color: var(--muted-foreground); font-size: 0.875rem }
 .exercise .figure { color: var(--foreground); font-size: 0.8rem }
 
+.may-fail { justify-self: start; font-weight: 600 }
+
 @media (width < 52rem) {
   header.opening { grid-template-columns: minmax(0, 1fr) }
   .exercises { grid-template-columns: 1fr 1fr }

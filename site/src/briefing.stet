@@ -26,6 +26,15 @@ pub view Briefing() {
       <div class="exercises" role="radiogroup" aria-label="Choose an exercise">
         for exercise in Exercise.all { <ExerciseChoice exercise={exercise}/> }
       </div>
+      <label class="may-fail">
+        <input
+          type="checkbox"
+          role="switch"
+          checked={session.may_fail}
+          on.change={session.set_may_fail(checked)}
+        />
+        "A plant may fail"
+      </label>
       <div class="row">
         <button class="primary large" on.click={session.start(@chosen)}>
           <Icon name={icons.zap_off}/>"Start the drill"

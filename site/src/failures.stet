@@ -1,9 +1,16 @@
 // The ways in which a called plant can fail.
+import json { Json }
 import ./reserves { Reserve }
 
 // A plant, and the MW that it can't pass. At 0 it fails to start.
 pub data Failure { reserve: Reserve, amount: Size }
   where amount % 10 == 0 and amount < reserve.limit
+
+// The switch "A plant may fail" as it's saved. `link` is the failure that the address had, so that a
+// reload can be told from a new link even if she has turned the switch off.
+pub data Switch { is_on: Bool = false, link: Failure? = none }
+
+pub Switch is Json
 
 // As in "Corran stuck at 60 MW".
 pub fn Failure.summary(self) -> Text {

@@ -3,7 +3,7 @@
 import router
 import storage
 import ./drill { Drill }
-import ./failures { Failure }
+import ./failures { Failure, Switch }
 import ./transcript { Transcript }
 
 const nothing_saved: Transcript? = none
@@ -11,7 +11,17 @@ const nothing_saved: Transcript? = none
 // Each tab keeps its own drill, for after a reload.
 pub live saved = storage.slot("drill", nothing_saved, area: :session, shows_notice: false)
 
+// The briefing has no drill to keep the switch with.
+pub live saved_switch = storage.slot("switch", Switch {}, area: :session, shows_notice: false)
+
 pub var first_drill: Drill? = restored()
+
+// Whether the switch is on as the page loads.
+pub fn first_may_fail() -> Bool {
+  if @first_drill is not none and @saved.value is some(kept) { return kept.switch.is_on }
+  link = shared_failure()
+  if @saved_switch.value.link == link { @saved_switch.value.is_on } else { link is not none }
+}
 
 // With "?seed=7" in the address, everyone gets the same incident.
 pub fn shared_seed() -> Int? { router.query("seed")?.to_int() }

@@ -45,6 +45,13 @@ pub view RuleSheet(deadline: Ticks) {
         </p>
       </li>
     </ol>
+    <p class="failures">
+      <strong>"With “A plant may fail” on,"</strong>
+      " about three drills in four have a plant that fails to start, or sticks partway. "
+      "There's no warning until an alert in step 2. "
+      "The plant holds that power for good, isn't refunded and can't be called back, "
+      "so make up any shortfall from the others."
+    </p>
     <ReserveTable deadline={deadline}/>
   </section>
 }

@@ -1,10 +1,12 @@
 // The drill that's on the screen, and the one task that moves its clock.
 import router
 import ./drill { Action, Drill }
+import ./failures { Switch }
 import ./history
 import ./incidents { Exercise }
 import ./loading
 import ./pace { Pace }
+import ./prompt
 import ./stopwatch { Stopwatch }
 import ./transcript { Transcript }
 
@@ -12,6 +14,8 @@ import ./transcript { Transcript }
 pub var current: Drill? = loading.first_drill
 
 pub var is_fast = false
+
+pub var may_fail = loading.first_may_fail()
 
 var timer = Pace(Stopwatch.now())
 
@@ -21,7 +25,9 @@ live is_running = @current?.is_running() else false
 
 pub fn start(exercise: Exercise) {
   seed = loading.shared_seed() else Random.below(1_000_000_000)
-  @current = Drill(incidents.draw(exercise, seed), failure: loading.shared_failure())
+  incident = incidents.draw(exercise, seed)
+  failure = if @may_fail { loading.shared_failure() else prompt.draw_failure(incident) } else { none }
+  @current = Drill(incident, failure: failure)
   @timer = Pace(Stopwatch.now())
   Window.scroll("html", 0, 0)
 }
@@ -43,6 +49,10 @@ pub fn act(action: Action) {
 
 pub fn toggle_speed() { @is_fast = @can_hurry and not @is_fast }
 
+pub fn set_may_fail(is_on: Bool) { @may_fail = is_on }
+
+fn switch() -> Switch { Switch { is_on: @may_fail, link: loading.shared_failure() } }
+
 task keep_time {
   run while @is_running
 
@@ -56,7 +66,13 @@ task keep_time {
 task save {
   restart on @current
 
-  if @current is some(drill) { loading.saved.set(Transcript(drill)) }
+  if @current is some(drill) { loading.saved.set(Transcript(drill, switch: switch())) }
+}
+
+task save_switch {
+  restart on @may_fail
+
+  loading.saved_switch.set(switch())
 }
 
 task warn_if_unsaved {

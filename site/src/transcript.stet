@@ -2,7 +2,7 @@
 // so no saved text can make a drill that breaks the rules.
 import json { Json }
 import ./drill { Action, Drill }
-import ./failures { Failure }
+import ./failures { Failure, Switch }
 import ./incidents { Exercise }
 import ./journal { Event }
 import ./units { Ticks }
@@ -12,6 +12,7 @@ data Move { at: Ticks, action: Action }
 pub type Transcript {
   exercise: Exercise,
   seed: Int,
+  pub readonly switch: Switch = Switch {},
   failure: Failure? = none,
   moves: List<Move>,
   now: Ticks,
@@ -19,15 +20,15 @@ pub type Transcript {
 
 pub Transcript is Json
 
-pub fn Transcript.new(drill: Drill) -> Transcript {
+pub fn Transcript.new(drill: Drill, switch: Switch = Switch {}) -> Transcript {
   moves = drill.journal.entries.filter_map(it => Move { at: it.at, action: try cause_of(it.event) })
   (exercise, seed) = (drill.incident.exercise, drill.incident.seed)
-  Transcript { exercise, seed, failure: drill.failure_to_save(), moves, now: drill.now }
+  Transcript { exercise, seed, switch, failure: drill.failure_to_save(), moves, now: drill.now }
 }
 
 // Whether an address that has this seed and failure could be for this drill.
 pub fn Transcript.fits_link(self, seed: Int?, failure: Failure?) -> Bool {
-  (seed is none or seed == @seed) and (failure is none or failure == @failure)
+  (seed is none or seed == @seed) and (failure is none or failure == @failure or failure == @switch.link)
 }
 
 fn cause_of(event: Event) -> Action? {

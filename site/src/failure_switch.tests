@@ -1,0 +1,113 @@
+// The switch "A plant may fail", and the links that turn it on.
+import test_tabs { BrowserTab, css, open_tab, wait }
+import ./incidents
+import ./trainee { enter_loss }
+
+with test_tabs
+
+const switch = "A plant may fail"
+
+// Fennick starts up in 15 seconds, so its failure is the quickest to find.
+fn does_fennick_fail(tab: BrowserTab) -> Bool {
+  enter_loss(tab, "480")
+  tab.press("f")
+  wait(4s)
+  tab.press("y")
+  wait(11s)
+  tab.is_visible("Fennick failed to start.")
+}
+
+fn end_drill(tab: BrowserTab) {
+  tab.click("End drill")
+  tab.click("End it")
+}
+
+test "the switch starts off, is explained, and outlasts a reload" {
+  tab = open_tab("/")
+  expect not tab.is_checked(switch) and tab.has_text(css(".failures"), "sticks partway")
+  for is_on in [true, false] {
+    tab.click(switch)
+    tab.reload()
+    expect tab.is_checked(switch) == is_on
+  }
+}
+
+test "only a plant's capital letter and an allowed amount turn the switch on" {
+  tab = open_tab("/?fail=C60")
+  expect tab.is_checked(switch)
+  for code in ["C140", "C65", "G0", "c60", "C"] {
+    tab.visit("/?fail={code}")
+    expect not tab.is_checked(switch)
+  }
+}
+
+test "she can turn a link's failure off and on again, and a reload keeps her choice" {
+  set_time_limit(120s)
+  is_on = each(false, true)
+  tab = open_tab("/?seed=5&fail=F0")
+  tab.click(switch)
+  if is_on { tab.click(switch) }
+  tab.reload()
+  tab.click("Start the drill")
+  tab.reload()
+  tab.click("Resume")
+  expect does_fennick_fail(tab) == is_on
+  end_drill(tab)
+  tab.click("Run it again")
+  expect does_fennick_fail(tab) == is_on
+}
+
+test "a link with a failure starts afresh, with the switch on, after a drill without one" {
+  tab = trainee.start()
+  tab.visit("/?seed=5&fail=F0")
+  expect tab.is_checked(switch)
+}
+
+// Seed 2 draws a failed start for Brackwater. She has its readback repeated, in case it was wrong.
+test "the seed's failure comes just if the switch is on, even in a second run after a reload" {
+  set_time_limit(120s)
+  is_on = each(false, true)
+  tab = open_tab("/?seed=2")
+  if is_on { tab.click(switch) }
+  tab.click("Start the drill")
+  end_drill(tab)
+
+  // Her drill keeps its own switch, whatever she does under another link.
+  tab.visit("/?seed=3")
+  tab.click(switch)
+  tab.visit("/?seed=2")
+  tab.click("Run it again")
+  enter_loss(tab, "480")
+  for key in ["b", "n", "y"] {
+    tab.press(key)
+    wait(4s)
+  }
+
+  tab.reload()
+  tab.click("Resume")
+  wait(63s)
+  expect tab.is_visible("Brackwater failed to start.") == is_on
+}
+
+test "the switch changes neither the loss nor the wrong readbacks" {
+  set_time_limit(120s)
+  seen = [false, true].map(is_on => {
+    tab = open_tab("/?seed={trainee.bad_line}")
+    if is_on { tab.click(switch) }
+    tab.click("Unannounced")
+    tab.click("Start the drill")
+    var texts = tab.texts(css(".meters .figure"))
+    enter_loss(tab, "{incidents.draw(:unannounced, trainee.bad_line).loss()}")
+    for key in ["a", "b", "c", "d", "e", "f"] {
+      tab.press(key)
+      wait(4s)
+      texts.append(tab.texts(css(".heard b")))
+      tab.press("y")
+    }
+
+    tab.close()
+    texts
+  })
+
+  expect seen[0] == seen[1] and seen[0].size == 10
+}
