@@ -1,7 +1,9 @@
 // What the closing record concludes from a drill's journal.
 import ./drill { Drill, covers, supply_never_falls }
-import ./journal { Event }
+import ./failures { Failure }
+import ./journal { Entry }
 import ./plans
+import ./prompt
 import ./reserves { Order, Reserve }
 import ./units { Ticks, dollars, exact_clock, megawatts, seconds_text, whole_megawatts }
 
@@ -71,13 +73,19 @@ pub data Finding { text: Text, is_good: Bool = false }
 
 pub fn findings(drill: Drill) -> List<Finding> {
   deadline = drill.incident.deadline()
-  drill.journal.entries.filter_map(entry => event_finding(entry.event, drill))
-    + drill.orders.values().filter_map(order => timing_finding(order, deadline))
-    + [cost_finding(drill)]
+  drill.journal.entries.filter_map(entry => event_finding(entry, drill))
+    + drill.orders.values().filter_map(order => timing_finding(order.without_failure(), deadline))
+    + [
+      if drill.failure() is some(failure) {
+        response_finding(failure, drill)
+      } else {
+        cost_finding(drill)
+      },
+    ]
 }
 
-fn event_finding(event: Event, drill: Drill) -> Finding? {
-  match event {
+fn event_finding(entry: Entry, drill: Drill) -> Finding? {
+  match entry.event {
     :wrong_loss(amount) => Finding { text: "You misread the loss as {amount} MW." }
     :corrected(reserve, amount) if amount == reserve.limit => Finding {
       text: "You made {reserve.title} repeat a readback that was right.",
@@ -88,8 +96,21 @@ fn event_finding(event: Event, drill: Drill) -> Finding? {
     }
     :confirmed(reserve, amount) if amount != reserve.limit => {
       var text = "You missed {reserve.title} reading back {amount} MW for {reserve.limit}."
-      if drill.orders[reserve].put_right_at is some(time) {
+
+      // A call back that's confirmed after the plant has failed puts nothing right.
+      was_in_vain = drill.failure()?.reserve == reserve
+        and drill.journal.after_failure().any(it => it.event == :confirmed(reserve, reserve.limit))
+      if drill.orders[reserve].put_right_at is some(time) and not was_in_vain {
         text.add(" You put it right at {exact_clock(time)}.")
+      }
+
+      Finding { text }
+    }
+    :failed(failure) => {
+      var text = "{failure.summary()} at {exact_clock(entry.at)}."
+      later = drill.journal.after_failure()
+      if later.first_where(it => it.event is :called(_) | :called_back(_)) is some(call) {
+        text.add(" Your next call began {seconds_text(call.at - entry.at)} after the failure.")
       }
 
       Finding { text }
@@ -122,6 +143,36 @@ fn cost_finding(drill: Drill) -> Finding {
 
   Finding {
     text: "Prompt calls to {listed(ideal.calls)} would have met the deadline for {dollars(ideal.cost)}.",
+  }
+}
+
+// She may well beat the prompt operator, by calling a spare plant before the failure.
+fn response_finding(failure: Failure, drill: Drill) -> Finding {
+  response = prompt.response(drill.incident, failure)
+  if outcome(drill) == :in_time and plans.cost_so_far(drill) <= response.cost {
+    return Finding {
+      text: "You met the deadline despite the failure, for no more than a prompt response costs.",
+      is_good: true,
+    }
+  }
+
+  before = listed(plans.ideal(drill.incident).calls)
+  after = if response.calls.is_empty() {
+    "with no more"
+  } else {
+    "and then to {listed(response.calls)}"
+  }
+
+  Finding {
+    text: "Prompt calls to {before}, {after} after the failure, would have met the deadline for {dollars(response.cost)}.",
+  }
+}
+
+// What her cost is compared with.
+pub fn benchmark(drill: Drill) -> Text {
+  match drill.failure() {
+    some(failure) => "prompt response: {dollars(prompt.response(drill.incident, failure).cost)}"
+    none => "cheapest in time: {dollars(plans.ideal(drill.incident).cost)}"
   }
 }
 

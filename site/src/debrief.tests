@@ -38,3 +38,62 @@ test "each kind of mistake gets a finding" {
     "Prompt calls to Aldermoor, Brackwater and Corran would have met the deadline for $15,600.",
   ]
 }
+
+fn texts(drill: Drill) -> List<Text> { findings(drill).map(finding => finding.text) }
+
+test "a late call or confirmation is still a finding if the plant then fails" {
+  (hesitation, delay, expected) = each(
+    (700, 40, "You called Corran 5.0 s after its last call."),
+    (0, 1500, "You called Corran in time, but confirmed too late for it to deliver in full."),
+  )
+  var drill = begin(:single_trip, failure: Failure { reserve: :corran, amount: 0 })
+  drill.act(:confirm_loss(480))
+  run(edit drill, hesitation)
+  drill.act(:call(:corran))
+  run(edit drill, delay)
+  drill.act(:confirm_readback)
+  run(edit drill, 1600 - drill.now)
+  expect texts(drill)[..2] == ["Corran failed to start at 2:30.0.", expected]
+}
+
+test "a call back that's confirmed at the very tick of the failure counts if it came first" {
+  (wrong, ending) = each((30, "You put it right at 0:16.2."), (113, "113 MW for 130."))
+  failure = Failure { reserve: :fennick, amount: 30 }
+  var drill = begin(:single_trip, slips: [(:fennick, wrong)], failure: failure)
+  drill.act(:confirm_loss(480))
+  order(edit drill, :fennick)
+  run(edit drill, 62)
+  order(edit drill, :fennick)
+  expect drill.journal.time_of(:failed(failure)) == 162 and texts(drill)[0].ends_with(ending)
+}
+
+test "a call back can be her next call, and another plant's failure doesn't make it vain" {
+  failure = Failure { reserve: :fennick, amount: 0 }
+  var drill = begin(:single_trip, slips: [(:corran, 40)], failure: failure)
+  drill.act(:confirm_loss(480))
+  for reserve in [Reserve.fennick, :corran] { order(edit drill, reserve) }
+  run(edit drill, 50)
+  order(edit drill, :corran)
+  drill.act(:abandon)
+
+  // The prompt operator never calls Fennick.
+  expect benchmark(drill) == "prompt response: $15,600"
+  expect texts(drill) == [
+    "You missed Corran reading back 40 MW for 140. You put it right at 0:20.0.",
+    "Fennick failed to start at 0:15.0. Your next call began 0.0 s after the failure.",
+    "Prompt calls to Aldermoor, Brackwater and Corran, with no more after the failure, "
+      + "would have met the deadline for $15,600.",
+  ]
+}
+
+test "a cheap recovery that's late earns no praise" {
+  var drill = begin(:single_trip, failure: Failure { reserve: :corran, amount: 60 })
+  drill.act(:confirm_loss(480))
+  for reserve in [Reserve.aldermoor, :brackwater, :corran] { order(edit drill, reserve) }
+  run(edit drill, 1200)
+  order(edit drill, :dunmere)
+  run(edit drill, 1000)
+  drill.act(:declare)
+  expect outcome(drill) == :late and plans.cost_so_far(drill) == 27_600
+  expect findings(drill).all(finding => not finding.is_good)
+}

@@ -59,6 +59,10 @@ fn is_fast(tab: BrowserTab) -> Bool { tab.is_visible(css("[aria-pressed=true]"))
 
 fn results(tab: BrowserTab) -> List<Text> { tab.texts(css(".results .figure")) }
 
+fn findings(tab: BrowserTab) -> List<Text> { tab.texts(css(".findings li")) }
+
+const praise = "You met the deadline despite the failure, for no more than a prompt response costs."
+
 fn choosing_and_waiting(tab: BrowserTab) -> List<Text> {
   tab.texts(css(".totals :is(.choosing, .waiting) .figure"))
 }
@@ -111,6 +115,13 @@ test "a failed start stops the fast-forward, and reopens step 2" {
   expect results(tab) == ["2:29.3", "11.0 s", "$48,000", "–"]
   expect choosing_and_waiting(tab) == ["6.0 s", "118.3 s"]
   expect due_by_deadline(tab)[1] == "0 of 180 MW"
+  expect tab.is_visible("prompt response: $48,000")
+    and tab.texts(css(".findings .good")) == [praise]
+  expect findings(tab) == [
+    "Brackwater failed to start at 1:24.0. Your next call began 6.0 s after the failure.",
+    praise,
+  ]
+  expect tab.texts(css(".log li")).has("1:24.0 Brackwater failed to start")
 }
 
 fn reload_and_resume(tab: BrowserTab) {
@@ -155,6 +166,14 @@ test "a plant sticks partway, at the same moment across pauses and reloads" {
   declare_after(tab, 1s)
   expect results(tab) == ["2:40.0", "11.0 s", "$36,000", "–"]
   expect choosing_and_waiting(tab) == ["6.0 s", "133.0 s"]
+  expect tab.is_visible("prompt response: $27,600")
+  expect findings(tab) == [
+    "Corran stuck at 60 MW at 1:48.0. Your next call began 6.0 s after the failure.",
+    "Prompt calls to Aldermoor, Brackwater and Corran, and then to Dunmere after the failure, "
+      + "would have met the deadline for $27,600.",
+  ]
+  expect tab.texts(css(".log li")).has("1:48.0 Corran stuck at 60 MW")
+  expect tab.attribute(css(".timeline .failure"), "style") == "left: 67.5%;"
 }
 
 test "a failure stops the fast-forward even if she needs no more calls" {
@@ -172,6 +191,8 @@ test "a failure stops the fast-forward even if she needs no more calls" {
   declare_after(tab, 900ms)
   expect results(tab)[..3] == ["2:04.9", "5.0 s", "$27,600"]
   expect choosing_and_waiting(tab)[0] == "0.0 s"
+  expect tab.is_visible("prompt response: $36,000")
+  expect findings(tab) == ["Aldermoor stuck at 80 MW at 1:55.0.", praise]
 }
 
 test "a plant that's kept waiting on the line fails as she confirms it" {
@@ -218,6 +239,7 @@ test "a plant that was misheard below its stuck amount fails after a call back" 
   call(tab, "f")
   declare_after(tab, 12.6s)
   expect results(tab)[0] == "2:41.6"
+  expect findings(tab)[0].ends_with("You put it right at 2:14.0.")
 }
 
 test "a call back that's on the line at the failure runs its course, and adds nothing" {
@@ -240,4 +262,11 @@ test "a call back that's on the line at the failure runs its course, and adds no
   declare_after(tab, 1s)
   expect results(tab)[0] == "2:35.0" and results(tab)[3] == "1 of 2"
   expect due_by_deadline(tab)[0] == "60 of 160 MW"
+  expect findings(tab) == [
+    "You missed Aldermoor reading back 106 MW for 160.",
+    "You caught Brackwater reading back 80 MW for 180.",
+    "Aldermoor stuck at 60 MW at 1:45.0. Your next call began 2.0 s after the failure.",
+    "Prompt calls to Aldermoor, Brackwater and Corran, and then to Dunmere after the failure, "
+      + "would have met the deadline for $27,600.",
+  ]
 }

@@ -92,6 +92,12 @@ pub fn Journal.spent_on(self, activity: Activity) -> Ticks {
 
 pub fn Journal.pauses(self) -> Int { @entries.count(entry => entry.event is :paused) }
 
+// What followed the failure, even within its tenth of a second. It's empty if nothing has failed.
+pub fn Journal.after_failure(self) -> List<Entry> {
+  index = @entries.find_where(entry => entry.event is :failed(_)) else return []
+  @entries[index + 1..]
+}
+
 // When this first happened, if it has.
 pub fn Journal.time_of(self, event: Event) -> Ticks? {
   claim (result is none) == every entry in @entries { entry.event != event }

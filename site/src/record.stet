@@ -55,11 +55,7 @@ view Results(drill: Drill) {
       value={seconds_text(debrief.own_time(drill))}
       note="when the next move was yours"
     />
-    <Figure
-      label="Cost"
-      value={dollars(plans.cost_so_far(drill))}
-      note="cheapest in time: {dollars(plans.ideal(drill.incident).cost)}"
-    />
+    <Figure label="Cost" value={dollars(plans.cost_so_far(drill))} note={debrief.benchmark(drill)}/>
     <Figure
       label="Errors caught"
       value={if wrong == 0 { "–" } else { "{caught} of {wrong}" }}

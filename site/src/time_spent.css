@@ -6,7 +6,7 @@
 .repeating { --tone: light-dark(#5c636c, #a9b1bb) }
 .waiting { --tone: light-dark(#d3d5d6, #343c46) }
 
-.lapses { position: relative }
+.lapses, .timeline { position: relative }
 .lapses:has(.letter) { height: 1.75rem }
 .letter { position: absolute; width: 1.25rem; height: 1.25rem; font-size: 0.75rem; translate: -50% }
 
@@ -19,7 +19,21 @@
   background: var(--tone);
 }
 
-.lapses, .ribbon, .totals { print-color-adjust: exact }
+.failure {
+  position: absolute;
+  top: 50%;
+  display: grid;
+  place-items: center;
+  width: 1.5rem;
+  height: 1.5rem;
+  border: 2px solid var(--card);
+  border-radius: 50%;
+  background: var(--alarm);
+  color: var(--card);
+  translate: -50% -50%;
+}
+
+.lapses, .timeline, .totals { print-color-adjust: exact }
 .ribbon { display: flex; height: 3rem; overflow: clip; border-radius: var(--radius) }
 .ribbon span, .bar, dt::before { background: var(--tone) }
 

@@ -1,4 +1,5 @@
 // Where the seconds went, first in the order that they passed and then in total.
+import icons { Icon }
 import ./drill { Drill }
 import ./journal { Activity }
 import ./units { Ticks, exact_clock, seconds_text }
@@ -9,6 +10,7 @@ pub view TimeSpent(drill: Drill) {
   <p class="muted">
     "The next move was yours in the colored stretches, and a plant's in the gray ones. "
     "A letter marks a last call that you let pass."
+    if drill.failure() is some(failure) { " The red cross marks when {failure.summary()}." }
   </p>
   <div>
     <div class="lapses">
@@ -19,9 +21,21 @@ pub view TimeSpent(drill: Drill) {
         </span>
       }
     </div>
-    <div class="ribbon" role="img" aria-label="The drill's activities, in order">
-      for i, span in drill.journal.spans key i {
-        <span class={span.activity.name} style.flex-grow={span.length}></span>
+    <div class="timeline">
+      <div class="ribbon" role="img" aria-label="The drill's activities, in order">
+        for i, span in drill.journal.spans key i {
+          <span class={span.activity.name} style.flex-grow={span.length}></span>
+        }
+      </div>
+      if drill.failure() is some(failure) and drill.journal.time_of(:failed(failure)) is some(time) {
+        <span
+          class="failure"
+          role="img"
+          aria-label="{failure.summary()} at {exact_clock(time)}"
+          style.left="{percent_of_drill(time, drill)}%"
+        >
+          <Icon name={icons.x}/>
+        </span>
       }
     </div>
     <p class="ends figure"><span>"0:00.0"</span><span>{exact_clock(drill.now)}</span></p>
