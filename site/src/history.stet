@@ -18,6 +18,7 @@ data Run {
   own_time: Ticks,
   missed: Int,
   cost: Int,
+  had_failure: Bool = false,
 }
 
 Run is Json
@@ -35,6 +36,7 @@ pub fn add(drill: Drill) {
     own_time: debrief.own_time(drill),
     missed: wrong - caught,
     cost: plans.cost_so_far(drill),
+    had_failure: drill.failure() is not none,
   }
 
   @runs.change(saved => {
@@ -61,7 +63,10 @@ pub view History() {
     <data_table.Table table={@table} label="Your latest runs" class="runs">
       view cell(run, field) {
         match field {
-          "exercise" => "{run.exercise.title}"
+          "exercise" => {
+            "{run.exercise.title}"
+            if run.had_failure { " " <span class="badge danger">"Plant failed"</span> }
+          }
           "outcome" => "{run.outcome.title}"
           "own_time" => "{seconds_text(run.own_time)}"
           "cost" => "{dollars(run.cost)}"

@@ -1,5 +1,5 @@
 import test_tabs { css, open_tab, role, wait }
-import ./trainee { bad_line, call_and_confirm, call_the_cheapest, start }
+import ./trainee { bad_line, call_and_confirm, call_the_cheapest, enter_loss, start }
 
 with test_tabs
 
@@ -58,4 +58,19 @@ test "she still gets her record if the browser's storage is full" {
   tab.click("End drill")
   tab.click("End it")
   expect tab.texts(css("h1")) == ["Ended without a declaration"]
+}
+
+test "a run is marked just if its failure had happened" {
+  tab = start(failure: "F0")
+  for time in [9.9s, 10s] {
+    enter_loss(tab, "480")
+    call_and_confirm(tab, "Fennick")
+    wait(time)
+    tab.click("End drill")
+    tab.click("End it")
+    tab.click("Run it again")
+  }
+
+  expect open_tab("/").texts(css(".runs tbody tr > :nth-child(2)"))
+    == ["Single trip Plant failed", "Single trip"]
 }
