@@ -98,3 +98,21 @@ test "in a short window, each kind of mistake is reported where she can see it" 
     expect shows_in_procedure(tab, css(".missed:last-child"))
   }
 }
+
+test "in a short window, a failure is in view, and so are the answers to the next readback" {
+  set_time_limit(240s)
+  (width, height) = each((667, 375), (360, 700))
+  tab = start(failure: "F0")
+  tab.resize(width, height)
+  enter_loss(tab, "480")
+  call_and_confirm(tab, "Fennick")
+
+  // It fails while another plant is on the line.
+  tab.click("Call Eastgate")
+  wait(10s)
+  expect shows_in_procedure(tab, css(".failure")) and shows_in_procedure(tab, "That's correct")
+  tab.press("y")
+  expect shows_in_procedure(tab, css(".failure"))
+  tab.press("d")
+  expect shows_in_procedure(tab, "That's correct")
+}

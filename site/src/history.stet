@@ -63,10 +63,10 @@ pub view History() {
     <data_table.Table table={@table} label="Your latest runs" class="runs">
       view cell(run, field) {
         match field {
-          "exercise" => {
+          "exercise" => <span>
             "{run.exercise.title}"
             if run.had_failure { " " <span class="badge danger">"Plant failed"</span> }
-          }
+          </span>
           "outcome" => "{run.outcome.title}"
           "own_time" => "{seconds_text(run.own_time)}"
           "cost" => "{dollars(run.cost)}"

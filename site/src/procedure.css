@@ -55,4 +55,10 @@ h2 { display: flex; align-items: center; gap: 0.4rem; color: inherit; font-size:
   li { padding-inline: max(1rem, 50% - 18rem) }
   li:not([aria-current="step"], .flagged) { display: none }
   li:not([aria-current="step"]) > :is(.marker, h2) { display: none }
+  li:not([aria-current="step"]) .failure + p { display: none }
+}
+
+/* On a phone that's on its side, step 3's heading makes room for the alert above it. */
+@media (width < 68rem) and (height < 30rem) {
+  li:has(.failure) + li > :is(.marker, h2) { display: none }
 }
