@@ -4,7 +4,9 @@ import ./failures { Failure }
 import ./incidents { Incident }
 import ./journal { Activity, Event, Journal, total_for }
 import ./plans
-import ./reserves { Order, Reserve, ramp_of }
+import ./reserves {
+  Order, Reserve, is_held_at, never_ramps_too_fast, ramp_of, stays_held, within_until_held,
+}
 import ./units { Power, Ticks, megawatts, seconds }
 
 // How long a plant takes to read an order back.
@@ -125,6 +127,26 @@ pub type Drill {
   } else {
     not covers(@orders, @incident, @now) or covers(@orders, @incident, 0)
   }
+  // No plant fails but the one that was set to, and that has failed just if its moment has come.
+  claim every reserve, order in @orders {
+    order.stuck_amount == match @hidden_failure {
+      some(failure) if failure.reserve == reserve and is_held_at(order, failure.amount, @now) =>
+        failure.amount
+      else => none
+    }
+  }
+  // The journal has the failure from the first such moment, and has no other.
+  claim every failure: Failure {
+    order = @orders.get(failure.reserve)
+    match @journal.time_of(:failed(failure)) {
+      some(at) => order is some(it)
+        and it.stuck_amount == failure.amount
+        and at <= @now
+        and is_held_at(it, failure.amount, at)
+        and not is_held_at(it, failure.amount, at - 1)
+      none => order?.stuck_amount != failure.amount
+    }
+  }
 
 pub fn Drill.new(take incident: Incident, failure: Failure? = none) -> Drill {
   claim result.orders.is_empty()
@@ -136,6 +158,10 @@ pub fn Drill.new(take incident: Incident, failure: Failure? = none) -> Drill {
 
 // The failure, once it has happened.
 pub fn Drill.failure(self) -> Failure? {
+  claim every it: Failure {
+    (result == it) == (@journal.time_of(:failed(it)) is not none)
+  }
+
   failure = try @hidden_failure
   if @orders.get(failure.reserve)?.has_failed() == true { failure } else { none }
 }
@@ -167,6 +193,9 @@ pub fn Drill.output(self, reserve: Reserve, at: Ticks) -> Power {
   claim if not @orders.has(reserve) { result == 0 }
   claim result == share_of(reserve, @orders, at)
   claim 0 <= result <= megawatts(reserve.limit)
+  claim if @failure() is some(failure) and failure.reserve == reserve {
+    result <= 10 * failure.amount
+  }
 
   // It's never more than an amount that she had confirmed by then.
   claim if @orders.get(reserve) is some(order) and result > 0 {
@@ -291,6 +320,7 @@ pub fn Drill.tick(edit self) {
 
   // The loss and the deadline are the incident's, so time changes neither.
   claim identical(@incident, old @incident) and @is_paused == old @is_paused
+  claim @hidden_failure == old @hidden_failure
   claim has_same_calls(@orders, old @orders) and @stage == old @stage
   claim if @failure() == old @failure() { identical(@orders, old @orders) }
   claim @knows_loss() == old @knows_loss()
@@ -304,10 +334,31 @@ pub fn Drill.tick(edit self) {
     0 <= rise <= reserve.ramp
   }
 
+  // A failure is for good, and changes nothing that was given earlier.
+  claim if old @failure() is not none { @failure() == old @failure() }
+  claim if @failure() is some(failure) and old @failure() is none {
+    @journal.time_of(:failed(failure)) == @now
+  }
+
+  claim every reserve: Reserve {
+    every at in 0..=old @now {
+      share_of(reserve, @orders, at) == share_of(reserve, old @orders, at)
+    }
+  }
+
   // The tick goes to what she was doing as it began.
   claim every other: Activity {
     charge = if old @is_running() and other == old @activity() { 1 } else { 0 }
     total_for(@journal.spans, other) == total_for(old @journal.spans, other) + charge
+  }
+
+  // Without a failure, the journal gets nothing but what the tick brings about.
+  claim if old @is_running() and @failure() is none {
+    arrived = arrivals(@stage, old @orders, @incident, @now)
+    identical(
+      @journal,
+      ticked(old @journal, old @now, old @missed_moments(), old @activity(), arrived),
+    )
   }
 
   if not @is_running() { return }
@@ -315,11 +366,29 @@ pub fn Drill.tick(edit self) {
   missed = @missed_moments()
   @journal.note_all(@now, missed)
   @journal.spend_tick(activity)
+  proof if @hidden_failure is some(failure) and @orders.get(failure.reserve) is some(order) {
+    stays_held(order, failure.amount, @now)
+  }
+
   @now += 1
 
   // This comes first, since the last step of a plant's ramp may stop short.
   fail_if_due(edit @orders, edit @journal, @hidden_failure, @now)
   @journal.note_all(@now, arrivals(@stage, @orders, @incident, @now))
+}
+
+spec fn ticked(
+  journal: Journal,
+  from: Ticks,
+  missed: [Event],
+  activity: Activity,
+  arrived: [Event],
+) -> Journal {
+  var next = journal
+  next.note_all(from, missed)
+  next.spend_tick(activity)
+  next.note_all(from + 1, arrived)
+  next
 }
 
 // Whether the orders differ by a failure at most.
@@ -329,16 +398,65 @@ pub spec fn has_same_calls(orders: Map<Reserve, Order>, others: Map<Reserve, Ord
   }
 }
 
+// Has the plant fail, if this is its moment. It takes fields, since the drill is in mid-change.
 fn fail_if_due(
   edit orders: Map<Reserve, Order>,
   edit journal: Journal,
   hidden_failure: Failure?,
   now: Ticks,
 ) {
+  proved require every reserve, order in orders { order.reserve == reserve }
+  proved require now > 0
+  claim has_same_calls(orders, old orders)
+  claim journal.spans == (old journal).spans and journal.pauses() == (old journal).pauses()
+  claim every event: Event {
+    event is :failed(_) or journal.time_of(event) == (old journal).time_of(event)
+  }
+
+  // It fails at the first moment that it's held at its amount, and at any other nothing changes.
+  claim if hidden_failure is some(failure)
+      and (old orders).get(failure.reserve) is some(order)
+      and not order.has_failed()
+      and is_held_at(order, failure.amount, now)
+      and not is_held_at(order, failure.amount, now - 1) {
+    orders.get(failure.reserve) == Order { ..order, stuck_amount: failure.amount }
+      and every it: Reserve {
+        it == failure.reserve or orders.get(it) == (old orders).get(it)
+      }
+      and every it: Failure {
+        earlier = (old journal).time_of(:failed(it))
+        journal.time_of(:failed(it))
+          == if it == failure and earlier is none { now } else { earlier }
+      }
+  } else {
+    identical(orders, old orders) and identical(journal, old journal)
+  }
+
+  // What was given earlier stays, and the plant's power doesn't drop.
+  claim every reserve: Reserve {
+    every at in 0..now {
+      share_of(reserve, orders, at) == share_of(reserve, old orders, at)
+    }
+  }
+
+  claim every at in 0..now { supply_from(orders, at) == supply_from(old orders, at) }
+  claim every it: Reserve {
+    0 <= share_of(it, orders, now) - share_of(it, old orders, now - 1) <= it.ramp
+  }
+
   failure = hidden_failure else return
-  if edit orders.get(failure.reserve) is some(order) and order.fails_at(failure.amount) == now {
-    order.stuck_amount = failure.amount
-    journal.note(now, :failed(failure))
+  order = orders.get(failure.reserve) else return
+  if order.fails_at(failure.amount) != now { return }
+
+  proof within_until_held(order, failure.amount, now - 1)
+  stuck = Order { ..order, stuck_amount: failure.amount }
+  prove every at in 0..now { ramp_of(stuck, at) == ramp_of(order, at) }
+  proof never_ramps_too_fast(stuck, now - 1, now)
+  orders[failure.reserve] = stuck
+  journal.note(now, :failed(failure))
+
+  prove every at in 0..now { supply_from(orders, at) == supply_from(old orders, at) } by {
+    sum_same(Reserve.all, it => share_of(it, orders, at), it => share_of(it, old orders, at))
   }
 }
 
@@ -490,6 +608,7 @@ pub fn Drill.act(edit self, action: Action) {
 
   // No action moves the clock, or makes a reserve's output jump.
   claim @now == before.now and identical(@incident, before.incident)
+  claim @hidden_failure == before.hidden_failure
   claim every it: Reserve {
     share_of(it, @orders, @now) == share_of(it, before.orders, @now)
   }
@@ -500,6 +619,9 @@ pub fn Drill.act(edit self, action: Action) {
       share_of(reserve, @orders, at) == share_of(reserve, before.orders, at)
     }
   }
+
+  // Nor can one mend a plant that has failed.
+  claim if before.failure() is not none { @failure() == before.failure() }
 
   // She can always pause and resume, but can't work on steps 1 to 3 during a pause.
   claim if not before.is_closed() {
@@ -531,6 +653,38 @@ pub fn Drill.act(edit self, action: Action) {
     :resume => @resume()
     :ask_to_end => @ask_to_end()
   }
+}
+
+// Until the failure happens, a drill is in every other way the same drill without one.
+pub fn ticks_hide_failure(drill: Drill) -> Bool {
+  claim result
+
+  if drill.failure() is not none { return true }
+  var next = copy drill, sound = Drill { ..drill, hidden_failure: none }
+  prove plans.cheapest(sound) == plans.cheapest(next)
+  prove sound.activity() == next.activity()
+  prove identical(sound.missed_moments(), next.missed_moments())
+  next.tick()
+  sound.tick()
+  if next.failure() is not none { return true }
+  prove identical(sound.orders, next.orders)
+  prove identical(sound.journal, next.journal)
+  sound == Drill { ..next, hidden_failure: none }
+}
+
+pub fn actions_hide_failure(drill: Drill, action: Action) -> Bool {
+  claim result
+
+  if drill.failure() is not none { return true }
+  var next = copy drill, sound = Drill { ..drill, hidden_failure: none }
+  prove sound.allows(action) == next.allows(action)
+  next.act(action)
+  sound.act(action)
+  if next.failure() is not none { return true }
+  prove sound.stage == next.stage
+  prove sound.orders == next.orders
+  prove sound.journal == next.journal
+  sound == Drill { ..next, hidden_failure: none }
 }
 
 spec fn is_confirmed_now(drill: Drill, reserve: Reserve, order: Order?) -> Bool {
@@ -591,12 +745,27 @@ fn Drill.confirm_readback(edit self) {
     none => Order { reserve, called_at, confirmed_at: @now, amount }
   }
 
+  @journal.note(@now, :confirmed(reserve, amount))
+  prove every at in 0..=@now {
+    share_of(reserve, @orders, at) == share_of(reserve, old @orders, at)
+  }
+
+  proof if @hidden_failure is some(failure)
+      and failure.reserve == reserve
+      and (old @orders).get(reserve) is some(first)
+      and not first.has_failed() {
+    within_until_held(first, failure.amount, @now)
+  }
+
+  fail_if_due(edit @orders, edit @journal, @hidden_failure, @now)
+
+  prove every it: Reserve {
+    every at in 0..=@now { share_of(it, @orders, at) == share_of(it, old @orders, at) }
+  }
+
   prove every at in 0..=@now { supply_from(@orders, at) == supply_from(old @orders, at) } by {
     sum_same(Reserve.all, it => share_of(it, @orders, at), it => share_of(it, old @orders, at))
   }
-
-  @journal.note(@now, :confirmed(reserve, amount))
-  fail_if_due(edit @orders, edit @journal, @hidden_failure, @now)
 }
 
 // The plant goes on starting up meanwhile, and gets it right the second time.

@@ -6,8 +6,8 @@ import ./reserves { Reserve }
 pub data Failure { reserve: Reserve, amount: Size }
   where amount % 10 == 0 and amount < reserve.limit
 
-// The switch "A plant may fail" as it's saved. `link` is the failure that the address had, so that a
-// reload can be told from a new link even if she has turned the switch off.
+// The switch "A plant may fail" as it's saved. `link` is the failure that the address had, so that
+// a reload can be told from a new link even if she has turned the switch off.
 pub data Switch { is_on: Bool = false, link: Failure? = none }
 
 pub Switch is Json

@@ -103,6 +103,7 @@ pub fn Pace.catch_up(edit self, edit drill: Drill, edit is_fast: Bool, now: Read
 
       // Each tick of real time costs at most one tick of anything but waiting.
       invariant charges_at_most(done, before, drill)
+      invariant has_same_calls(drill.orders, before.orders)
 
       advance(edit drill, edit is_fast)
     }
@@ -128,15 +129,21 @@ pub fn can_hurry(drill: Drill) -> Bool { drill.is_running() and drill.activity()
 // reaction is timed fairly.
 fn advance(edit drill: Drill, edit is_fast: Bool) {
   claim drill.is_paused == (old drill).is_paused and drill.stage == (old drill).stage
+  claim has_same_calls(drill.orders, (old drill).orders)
   claim if (old drill).is_running() and not old is_fast {
     not is_fast and drill.now == (old drill).now + 1
   }
 
   claim charges_at_most(1, old drill, drill)
 
+  // A fast-forward stops at the very tick of a failure.
+  claim if drill.failure() is some(failure) and (old drill).failure() is none {
+    not is_fast and drill.journal.time_of(:failed(failure)) == drill.now
+  }
+
   failure = drill.failure()
   for done in 0..fast_speed {
-    invariant is_fast == old is_fast
+    invariant is_fast == old is_fast and drill.failure() == failure
     invariant if done == 0 { identical(drill, old drill) } else { is_fast and can_hurry(drill) }
     invariant charges_at_most(1, old drill, drill)
 

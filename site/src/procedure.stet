@@ -47,7 +47,9 @@ pub view Procedure(drill: Drill) {
   <ol class="procedure panel" aria-label="Procedure">
     <Item step={:loss} drill={drill}><LossStep drill={drill}/></Item>
     <Item step={:calls} drill={drill}>
-      if drill.failure() is some(failure) { <p class="failure" role="alert">{alert_for(failure)}</p> }
+      if drill.failure() is some(failure) {
+        <p class="failure" role="alert">{alert_for(failure)}</p>
+      }
       <p>{calling_advice(drill)}</p>
     </Item>
     <Item step={:readbacks} drill={drill}><ReadbackStep drill={drill}/></Item>
@@ -76,7 +78,11 @@ view Item(step: Step, drill: Drill, children: view()) {
 
 fn alert_for(failure: Failure) -> Text {
   plant = failure.reserve.title
-  if failure.amount == 0 { "{plant} failed to start." } else { "{plant} is stuck at {failure.amount} MW." }
+  if failure.amount == 0 {
+    "{plant} failed to start."
+  } else {
+    "{plant} is stuck at {failure.amount} MW."
+  }
 }
 
 fn calling_advice(drill: Drill) -> Text {

@@ -63,14 +63,22 @@ fn Order.first_target(self) -> Int { min(@amount, @reserve.limit) }
 
 // The MW at which it levels off in the end.
 pub fn Order.target(self) -> Int {
-  @stuck_amount else if @put_right_at is none { @first_target() } else { @reserve.limit }
+  confirmed = if @put_right_at is none { @first_target() } else { @reserve.limit }
+  min(confirmed, @stuck_amount else confirmed)
 }
 
 pub fn Order.levels_at(self) -> Ticks { @reaches(@target()) }
 
 // When a plant that can't pass `amount` MW fails. It never does unless more than that is confirmed.
 pub fn Order.fails_at(self, amount: Size) -> Ticks? {
-  if amount < @target() { @reaches(amount) } else { none }
+  // That's the first moment at which it's held there.
+  claim if not @has_failed() and amount < @reserve.limit {
+    every at: Ticks {
+      is_held_at(self, amount, at) == (result is some(time) and time <= at)
+    }
+  }
+
+  if not @has_failed() and amount < @target() { @reaches(amount) } else { none }
 }
 
 // When it has climbed to `amount` MW, and any call back that it needs to go further is confirmed.
@@ -112,6 +120,22 @@ pub spec fn ramp_of(order: Order, at: Ticks) -> Power {
   min(sound_ramp_of(order, at), 10 * stuck_amount)
 }
 
+// Whether a plant that can't pass `amount` MW has got there, with its start delay over and more
+// than that confirmed.
+pub spec fn is_held_at(order: Order, amount: Int, at: Ticks) -> Bool {
+  is_put_right = order.put_right_at is some(time) and time <= at
+  confirmed = if is_put_right {
+    order.reserve.limit
+  } else {
+    min(order.amount, order.reserve.limit)
+  }
+
+  at >= order.called_at + 10 * order.reserve.delay
+    and at >= order.confirmed_at
+    and confirmed > amount
+    and sound_ramp_of(order, at) >= 10 * amount
+}
+
 pub fn Order.output(self, at: Ticks) -> Power {
   claim if at <= @confirmed_at or at <= @called_at + seconds(@reserve.delay) { result == 0 }
   claim 0 <= result <= megawatts(@reserve.limit)
@@ -136,6 +160,16 @@ pub proof fn never_ramps_too_fast(order: Order, earlier: Ticks, later: Ticks) {
 pub proof fn rises_until_level(order: Order, at: Ticks) {
   require order.ramps_from() <= at < order.levels_at() and (order.put_right_at else at) <= at
   claim ramp_of(order, at) < ramp_of(order, at + 1)
+}
+
+// Until its moment comes, a failure takes nothing from a plant.
+pub proof fn within_until_held(order: Order, amount: Size, at: Ticks) {
+  require amount < order.reserve.limit and not is_held_at(order, amount, at)
+  claim every earlier in 0..=at { sound_ramp_of(order, earlier) <= 10 * amount }
+}
+
+pub proof fn stays_held(order: Order, amount: Int, at: Ticks) {
+  claim if is_held_at(order, amount, at) { is_held_at(order, amount, at + 1) }
 }
 
 // The countdown is exact. A call that beats it delivers in full, provided that the right amount is

@@ -26,7 +26,12 @@ live is_running = @current?.is_running() else false
 pub fn start(exercise: Exercise) {
   seed = loading.shared_seed() else Random.below(1_000_000_000)
   incident = incidents.draw(exercise, seed)
-  failure = if @may_fail { loading.shared_failure() else prompt.draw_failure(incident) } else { none }
+  failure = if @may_fail {
+    loading.shared_failure() else prompt.draw_failure(incident)
+  } else {
+    none
+  }
+
   @current = Drill(incident, failure: failure)
   @timer = Pace(Stopwatch.now())
   Window.scroll("html", 0, 0)

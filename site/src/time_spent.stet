@@ -27,7 +27,8 @@ pub view TimeSpent(drill: Drill) {
           <span class={span.activity.name} style.flex-grow={span.length}></span>
         }
       </div>
-      if drill.failure() is some(failure) and drill.journal.time_of(:failed(failure)) is some(time) {
+      if drill.failure() is some(failure)
+          and drill.journal.time_of(:failed(failure)) is some(time) {
         <span
           class="failure"
           role="img"

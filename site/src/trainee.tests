@@ -7,7 +7,11 @@ pub const clear_line = 5
 // With this one, Aldermoor first reads back 106 MW, and Brackwater 80.
 pub const bad_line = 9
 
-pub fn start(exercise: Str = "Single trip", seed: Int = clear_line, failure: Str = "") -> BrowserTab {
+pub fn start(
+  exercise: Str = "Single trip",
+  seed: Int = clear_line,
+  failure: Str = "",
+) -> BrowserTab {
   tab = open_tab(if failure.is_empty() { "/?seed={seed}" } else { "/?seed={seed}&fail={failure}" })
   tab.click(css("input[aria-label='{exercise}']"))
   tab.click("Start the drill")

@@ -28,7 +28,8 @@ pub fn Transcript.new(drill: Drill, switch: Switch = Switch {}) -> Transcript {
 
 // Whether an address that has this seed and failure could be for this drill.
 pub fn Transcript.fits_link(self, seed: Int?, failure: Failure?) -> Bool {
-  (seed is none or seed == @seed) and (failure is none or failure == @failure or failure == @switch.link)
+  (seed is none or seed == @seed)
+    and (failure is none or failure == @failure or failure == @switch.link)
 }
 
 fn cause_of(event: Event) -> Action? {
