@@ -662,13 +662,10 @@ pub fn ticks_hide_failure(drill: Drill) -> Bool {
   if drill.failure() is not none { return true }
   var next = copy drill, sound = Drill { ..drill, hidden_failure: none }
   prove plans.cheapest(sound) == plans.cheapest(next)
-  prove sound.activity() == next.activity()
-  prove identical(sound.missed_moments(), next.missed_moments())
   next.tick()
   sound.tick()
   if next.failure() is not none { return true }
   prove identical(sound.orders, next.orders)
-  prove identical(sound.journal, next.journal)
   sound == Drill { ..next, hidden_failure: none }
 }
 

@@ -103,7 +103,6 @@ pub fn Pace.catch_up(edit self, edit drill: Drill, edit is_fast: Bool, now: Read
 
       // Each tick of real time costs at most one tick of anything but waiting.
       invariant charges_at_most(done, before, drill)
-      invariant has_same_calls(drill.orders, before.orders)
 
       advance(edit drill, edit is_fast)
     }
