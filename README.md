@@ -63,8 +63,8 @@ The plants, prices and deadlines are invented. Where the brief was silent, these
 
 ### When a plant may fail
 
-- The switch starts off. "Run it again" and a reload keep it, and it never changes a seed's loss or
-  wrong readbacks.
+- The switch starts off in each tab. "Run it again" and a reload keep it, and it never changes a
+  seed's loss or wrong readbacks.
 - A failure is one plant, and an amount that it can't pass: 0 MW, or a multiple of 10 below its full
   amount. The plant fails at the first tenth of a second at which it stands at that amount, with its
   start delay over and more than that confirmed.
@@ -85,9 +85,9 @@ The plants, prices and deadlines are invented. Where the brief was silent, these
 - After a failure, the record compares your cost with the prompt operator's, and praises a recovery
   in time for that much or less. A late call or confirmation is judged as if the plant hadn't failed.
   The list of runs marks the run.
-- If a set failure leaves the prompt operator no way to meet the deadline, the record says "prompt
-  response: too late", and praises any recovery in time. If it's of a plant that she never calls, her
-  cost is the cheapest plan's.
+- If a set failure is of a plant that the prompt operator never calls, her cost is the cheapest
+  plan's.
+- The record says that you put a misheard plant right only if you did so before it failed.
 
 ## What's proved
 
@@ -98,31 +98,44 @@ overflows. Each group names its files in site/src.
 
 - A reserve gives nothing until its readback has been heard and confirmed, or during its start delay.
 - It then ramps at exactly its rate, up to its limit or the confirmed amount. Once a call back is
-  confirmed, it climbs on from where it stands to its limit.
+  confirmed, it climbs on from where it stands to its limit. A failure stops either climb.
 - It never gives more than an amount that was confirmed by then. No action, not even a call back,
   makes its output jump, or changes what it gave earlier.
 - Until the drill is over, recovery can be declared exactly when delivered power covers the loss,
   which is the total drop on the meters.
 
+**A failure** (`reserves`, `drill`, `standing`, `pace`)
+
+- No plant fails but the one that was set to. It fails at the first moment that it stands at its
+  amount, with its start delay over and more than that confirmed, and the journal has that moment.
+- It never gives more than that amount, its power doesn't drop, and what was given earlier stays as
+  it was. Nothing mends it, and the board has it as failed just from then on.
+- Until then, every tick and action leaves the drill just as it would be without a failure. The
+  compiler checks that only saving can ask for a failure that's still to come. That the screens then
+  look the same is only tested.
+- A fast-forward stops at the very tick of the failure.
+
 **The procedure** (`drill`)
 
 - The right loss frees the line, and nobody can be called before that. On a free line, any plant
-  that isn't confirmed at its full amount can be, unless the drill is paused, and no other can.
+  that hasn't failed and isn't confirmed at its full amount can be, unless the drill is paused, and
+  no other can.
 - A first readback comes 4 seconds after the call. It's the plant's full amount, unless a wrong amount
   was drawn for that plant, and then it's that.
 - A correction or a call back gets the full amount read back 4 seconds later, and leaves the start
   delay as it was.
 - A pause always takes effect, and a tick of the clock then changes nothing in the drill. A running
-  tick leaves the loss, the deadline, the pause, the call on the line and the orders as they were.
+  tick leaves the loss, the deadline, the pause, the call on the line and the orders as they were,
+  apart from a plant's failing.
 - Once the drill is over, nothing changes it.
 
 **The board** (`standing`)
 
 - A reserve is open or expired exactly until it's called, and is then unconfirmed until its first
   readback is confirmed. After that it counts down its start delay, is ramping while its power
-  rises, and is steady once all that was confirmed is there.
+  rises, and is steady once all that was confirmed is there, unless it fails.
 - The time left to call is exact. A call at its last tenth of a second delivers in full by the
-  deadline, given a prompt and right confirmation, and any later call doesn't.
+  deadline, given a prompt and right confirmation and no failure, and any later call doesn't.
 - Each reserve's present power is what counts toward recovery, and the six add up to the total.
 
 **The record** (`drill`, `journal`, `plans`, `debrief`)
@@ -157,15 +170,17 @@ overflows. Each group names its files in site/src.
 The proofs stop at the values that the rules work out. None says what a view draws.
 
 - Drawing the incident: what the meters show, and which readbacks are wrong.
+- Drawing the failure, that it's fair, and the prompt operator's response. Tests compare those with
+  playing her through the drill.
 - The cheapest recovery that's still open, which is compared with playing every sequence of calls
   and call backs. So is step 2's advice.
 - The confirmed total, and whether a wait on the line is for a first readback or a repeat. Likewise
   the total of your own time, the errors caught, and the rest of the log, with its order and lack of
   repeats. model.tests compares these, the board, choosing versus waiting and the verdict with a
-  slow model, over random drills.
-- Reading the loss that you type.
-- That the drill is saved, and that a reload brings back the same one, even from before there were
-  call backs.
+  slow model, over random drills, with failures and without.
+- Reading the loss that you type, and the failure in the address.
+- That the drill is saved, and that a reload brings back the same one, with its switch and its
+  failure, even from before there were call backs or failures.
 - The record's findings, and the wording of its summary.
 - That the page wakes the timer and gives it the real time, that the timer passes your actions on,
   what a pause costs when a tick is overdue, and that leaving the tab pauses. The tests of stalls use
@@ -177,17 +192,18 @@ The proofs stop at the values that the rules work out. None says what a view dra
 
 - Arithmetic and indexes that the compiler couldn't prove safe.
 - That the drawn incident can be recovered from in time. Tests try every loss that can be drawn.
+- That the prompt operator can answer the failure in time. Tests try every failure with every loss.
 
 ## The code
 
 It's all in site/src. The rules have no vars or views, and are in `units`, `reserves`, `incidents`,
-`drill`, `journal`, `standing`, `plans`, `debrief`, `pace`, `transcript` and `shapes`. `session` holds
-and saves the running drill, and has its timer, which reads `stopwatch`. `loading` brings the drill
-back after a reload, and `history` holds the saved runs. The other files draw the three screens,
-which are `briefing`, `desk` and `record`. proofs/found has the proofs that took a long search, and
-`stet prove` keeps it up to date. The script in test/ plants replays in a copy of the page, to see
-that the compiler refuses them.
+`failures`, `drill`, `journal`, `standing`, `plans`, `prompt`, `debrief`, `pace`, `transcript` and
+`shapes`. `session` holds and saves the running drill and the switch, and has the timer, which reads
+`stopwatch`. `loading` brings the drill back after a reload, and `history` holds the saved runs. The
+other files draw the three screens, which are `briefing`, `desk` and `record`. proofs/found has the
+proofs that took a long search, and `stet prove` keeps it up to date. The script in test/ plants
+replays in a copy of the page, to see that the compiler refuses them.
 
 The page uses Stet's look, icons, data_table, dialog and shortcuts. It leaves out toasts, since a
-missed readback should stay in view, and tooltips, since there's no time to hover. It leaves out tabs
-too, so that the record can be read and printed as one sheet.
+missed readback or a failure should stay in view, and tooltips, since there's no time to hover. It
+leaves out tabs too, so that the record can be read and printed as one sheet.
