@@ -12,6 +12,13 @@ been tried only in Chromium.
     stet prove --thorough           # proves the claims
     stet test --thorough --scripts  # runs the tests, a few of which need Chromium
 
+## Open question
+
+Should a record's link have a failure that never happened? The link is meant to give the very drill
+that she was given, but a record must never show a failure that's still to come, and `fail=C60` would
+spell it out. That rule is kept, so such a link has no `fail=`. The same moves still give the same
+record, but other moves won't meet the failure that she might have met.
+
 ## Using it
 
 Choose one of the four exercises, start the drill, and follow the steps.
@@ -30,6 +37,20 @@ up to 18 digits, everyone gets the same loss and the same wrong readbacks.
 Turn on **A plant may fail** in the briefing to rehearse a reserve that fails to start, or sticks
 partway. The seed decides the failure too. Or an instructor can set one: `?fail=C60` turns the switch
 on, and has Corran stick at 60 MW.
+
+Every record has a **Link to this drill**, with its whole address written out to copy or print. It
+gives whoever opens it the same exercise, loss and wrong readbacks, and the failure if one happened.
+
+### Writing a link
+
+An instructor can put any of these three after the page's address, as in
+`?exercise=short-notice&seed=7&fail=C60`. A value that's spelled in any other way is ignored.
+
+| Part | Value | If it's left out |
+|-|-|-|
+| `exercise=` | `single-trip`, `trip-and-runback`, `short-notice` or `unannounced` | Single trip is chosen |
+| `seed=` | A whole number of up to 18 digits | Each run draws its own |
+| `fail=` | A plant's capital letter, A to F, and the MW that it can't pass: 0, or a multiple of 10 below its full amount | With `exercise=` the switch is off, and without it the tab keeps its own |
 
 ## The drill's own rules
 
@@ -88,6 +109,20 @@ The plants, prices and deadlines are invented. Where the brief was silent, these
 - If a set failure is of a plant that the prompt operator never calls, her cost is the cheapest
   plan's.
 - The record says that you put a misheard plant right only if you did so before it failed.
+
+### Links
+
+- **Opening a record's link, and making the same moves at the same times, gives the same record.**
+- **An address without `exercise=` gives the drill that it gave before there was such a part.**
+- A record's link is to this page, with the exercise, the seed and the failure, in that order, and
+  nothing else from the tab's address. It has `fail=` just if a plant failed, whether that was drawn
+  or set. Showing the link leaves the tab's address alone.
+- `exercise=` opens the briefing with that exercise chosen, and the switch on just if there's a
+  `fail=`. You can still change either, and a reload keeps the switch and your drill or record.
+- An address with `exercise=` counts as a reload just if its exercise, seed and failure are all those
+  of the address that the drill or the switch was saved under. Any other starts afresh.
+- Following the link leaves the record and opens the briefing, even if the address is the same, and
+  adds no run to the list. Opening it in another tab leaves the record where it is.
 
 ## What's proved
 
