@@ -2,12 +2,13 @@
 import icons { Icon }
 import ./history { History }
 import ./incidents { Exercise }
+import ./loading
 import ./primer { Primer }
 import ./rule_sheet { RuleSheet }
 import ./session
 import ./units { clock, seconds }
 
-var chosen = Exercise.single_trip
+var chosen = loading.link().exercise else Exercise.single_trip
 
 pub view Briefing() {
   <main class="sheet-page">

@@ -1,7 +1,7 @@
 // The switch "A plant may fail", and the links that turn it on.
 import test_tabs { BrowserTab, css, open_tab, wait }
 import ./incidents
-import ./trainee { enter_loss }
+import ./trainee { end_drill, enter_loss }
 
 with test_tabs
 
@@ -15,11 +15,6 @@ fn does_fennick_fail(tab: BrowserTab) -> Bool {
   tab.press("y")
   wait(11s)
   tab.is_visible("Fennick failed to start.")
-}
-
-fn end_drill(tab: BrowserTab) {
-  tab.click("End drill")
-  tab.click("End it")
 }
 
 test "the switch starts off, is explained, and outlasts a reload" {

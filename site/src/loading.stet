@@ -3,7 +3,8 @@
 import router
 import storage
 import ./drill { Drill }
-import ./failures { Failure, Switch }
+import ./failures { Switch }
+import ./links { Link }
 import ./transcript { Transcript }
 
 const nothing_saved: Transcript? = none
@@ -19,18 +20,20 @@ pub var first_drill: Drill? = restored()
 // Whether the switch is on as the page loads.
 pub fn first_may_fail() -> Bool {
   if @first_drill is not none and @saved.value is some(kept) { return kept.switch.is_on }
-  link = shared_failure()
-  if @saved_switch.value.link == link { @saved_switch.value.is_on } else { link is not none }
+  link().may_fail(@saved_switch.value)
 }
 
-// With "?seed=7" in the address, everyone gets the same incident.
-pub fn shared_seed() -> Int? { router.query("seed")?.to_int() }
+// The link that the page was opened by.
+pub fn link() -> Link {
+  Link {
+    exercise: links.parse_exercise(router.query("exercise") else ""),
+    seed: router.query("seed")?.to_int(),
+    failure: failures.parse(router.query("fail") else ""),
+  }
+}
 
-// With "?fail=C60", Corran sticks at 60 MW.
-pub fn shared_failure() -> Failure? { failures.parse(try router.query("fail")) }
-
-// A link with another seed or failure is for a new drill.
+// A link with another exercise, seed or failure is for a new drill.
 fn restored() -> Drill? {
   kept = try @saved.value
-  if kept.fits_link(shared_seed(), shared_failure()) { kept.replay() } else { none }
+  if kept.fits_link(link()) { kept.replay() } else { none }
 }

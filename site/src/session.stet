@@ -24,10 +24,10 @@ pub live can_hurry = @current is some(drill) and pace.can_hurry(drill)
 live is_running = @current?.is_running() else false
 
 pub fn start(exercise: Exercise) {
-  seed = loading.shared_seed() else Random.below(1_000_000_000)
+  seed = loading.link().seed else Random.below(1_000_000_000)
   incident = incidents.draw(exercise, seed)
   failure = if @may_fail {
-    loading.shared_failure() else prompt.draw_failure(incident)
+    loading.link().failure else prompt.draw_failure(incident)
   } else {
     none
   }
@@ -56,7 +56,7 @@ pub fn toggle_speed() { @is_fast = @can_hurry and not @is_fast }
 
 pub fn set_may_fail(is_on: Bool) { @may_fail = is_on }
 
-fn switch() -> Switch { Switch { is_on: @may_fail, link: loading.shared_failure() } }
+fn switch() -> Switch { loading.link().switch(@may_fail) }
 
 task keep_time {
   run while @is_running

@@ -23,6 +23,16 @@ pub fn enter_loss(tab: BrowserTab, typed: Str) {
   tab.click("Confirm loss")
 }
 
+pub fn end_drill(tab: BrowserTab) {
+  tab.click("End drill")
+  tab.click("End it")
+}
+
+// The exercise that's chosen in the briefing, and whether "A plant may fail" is on.
+pub fn choices(tab: BrowserTab) -> (Text, Bool) {
+  (tab.name_of(css("[name=exercise]:checked")), tab.is_checked("A plant may fail"))
+}
+
 pub fn step_shown(tab: BrowserTab) -> Text { tab.texts(css("[aria-current=step] h2")).join("|") }
 
 // What the board says of a reserve, as in "0:30, left to call".

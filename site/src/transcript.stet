@@ -5,6 +5,7 @@ import ./drill { Action, Drill }
 import ./failures { Failure, Switch }
 import ./incidents { Exercise }
 import ./journal { Event }
+import ./links { Link }
 import ./units { Ticks }
 
 data Move { at: Ticks, action: Action }
@@ -26,10 +27,12 @@ pub fn Transcript.new(drill: Drill, switch: Switch = Switch {}) -> Transcript {
   Transcript { exercise, seed, switch, failure: drill.failure_to_save(), moves, now: drill.now }
 }
 
-// Whether an address that has this seed and failure could be for this drill.
-pub fn Transcript.fits_link(self, seed: Int?, failure: Failure?) -> Bool {
-  (seed is none or seed == @seed)
-    and (failure is none or failure == @failure or failure == @switch.link)
+// Whether opening this link brings the drill back. One with an exercise asks for the briefing,
+// unless the drill was saved under it.
+pub fn Transcript.fits_link(self, link: Link) -> Bool {
+  if link.exercise is not none { return link.is_reload(@switch) }
+  (link.seed is none or link.seed == @seed)
+    and (link.failure is none or link.failure == @failure or link.failure == @switch.link)
 }
 
 fn cause_of(event: Event) -> Action? {

@@ -1,0 +1,36 @@
+// What an address says of a drill, as in "?exercise=short-notice&seed=7&fail=C60".
+import ./failures { Failure, Switch }
+import ./incidents { Exercise }
+
+// A part is none if the address lacks it, or has a value that's ignored.
+pub data Link { exercise: Exercise? = none, seed: Int? = none, failure: Failure? = none }
+
+table code_for(exercise: Exercise) -> Str {
+  :single_trip  => "single-trip"
+  :runback      => "trip-and-runback"
+  :short_notice => "short-notice"
+  :unannounced  => "unannounced"
+}
+
+pub fn parse_exercise(code: Str) -> Exercise? {
+  Exercise.all.first_where(exercise => code == code_for(exercise))
+}
+
+expect ["single-trip", "trip-and-runback", "short-notice", "unannounced"].filter_map(parse_exercise)
+  == [Exercise.single_trip, :runback, :short_notice, :unannounced]
+
+// The switch as it's saved under this link.
+pub fn Link.switch(self, is_on: Bool) -> Switch {
+  Switch { is_on, link: @failure, link_exercise: @exercise, link_seed: @seed }
+}
+
+// Whether opening this link counts as a reload of the one that the switch was saved under.
+pub fn Link.is_reload(self, saved: Switch) -> Bool {
+  saved.link == @failure
+    and (@exercise is none or (saved.link_exercise == @exercise and saved.link_seed == @seed))
+}
+
+// Whether the switch is on when this link opens the briefing.
+pub fn Link.may_fail(self, saved: Switch) -> Bool {
+  if @is_reload(saved) { saved.is_on } else { @failure is not none }
+}
