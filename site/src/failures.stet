@@ -31,9 +31,11 @@ pub fn possible_in(plants: [Reserve]) -> List<Failure> {
   }))
 }
 
-// Reads a failure as an address gives it, as in "C60".
+// As an address gives it, as in "C60".
+pub fn Failure.code(self) -> Text { "{@reserve.letter()}{@amount}" }
+
 pub fn parse(code: Str) -> Failure? {
-  possible_in(Reserve.all).first_where(it => code == "{it.reserve.letter()}{it.amount}")
+  possible_in(Reserve.all).first_where(it => code == it.code())
 }
 
 expect parse("C60") == Failure { reserve: :corran, amount: 60 }

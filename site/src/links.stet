@@ -1,4 +1,5 @@
 // What an address says of a drill, as in "?exercise=short-notice&seed=7&fail=C60".
+import ./drill { Drill }
 import ./failures { Failure, Switch }
 import ./incidents { Exercise }
 
@@ -18,6 +19,16 @@ pub fn parse_exercise(code: Str) -> Exercise? {
 
 expect ["single-trip", "trip-and-runback", "short-notice", "unannounced"].filter_map(parse_exercise)
   == [Exercise.single_trip, :runback, :short_notice, :unannounced]
+
+// The query that gives this drill again. It leaves out a failure that hasn't happened, since
+// nothing on the record may give that away.
+pub fn query_for(drill: Drill) -> Href {
+  (exercise, seed) = (code_for(drill.incident.exercise), drill.incident.seed)
+  match drill.failure() {
+    some(failure) => "?exercise={exercise}&seed={seed}&fail={failure.code()}"
+    none => "?exercise={exercise}&seed={seed}"
+  }
+}
 
 // The switch as it's saved under this link.
 pub fn Link.switch(self, is_on: Bool) -> Switch {

@@ -13,6 +13,9 @@ h1.late { color: var(--alarm) }
 dd { color: var(--muted-foreground); font-size: 0.8rem }
 dd.figure { color: var(--foreground); font-size: 1.75rem; font-weight: 700; line-height: 1.3 }
 
+.drill-link { display: flex; flex-wrap: wrap; align-items: baseline; gap: 0.25rem 0.75rem }
+.drill-link span { font-size: 0.85rem; overflow-wrap: anywhere; user-select: all }
+
 .power { display: grid; height: 16rem; padding: 1rem min(1.5rem, 2vw) 0.5rem }
 
 .findings { display: grid; gap: 0.5rem; margin: 0; padding: 0 }

@@ -1,9 +1,11 @@
 // The closing record.
+import browser
 import icons { Icon }
 import ./call_table { CallTable }
 import ./debrief
 import ./drill { Drill }
 import ./event_log { EventLog }
+import ./links
 import ./plans
 import ./plots { PowerChart }
 import ./session
@@ -26,6 +28,7 @@ pub view Record(drill: Drill) {
         </button>
         <button class="outlined" on.click={session.leave()}>"Back to the briefing"</button>
       </div>
+      <DrillLink query={links.query_for(drill)}/>
     </header>
     <section><h2>"Where your seconds went"</h2><TimeSpent drill={drill}/></section>
     <section><h2>"Findings"</h2><Findings drill={drill}/></section>
@@ -36,6 +39,23 @@ pub view Record(drill: Drill) {
     </section>
     <section><h2>"Log"</h2><EventLog entries={drill.journal.entries}/></section>
   </main>
+}
+
+view DrillLink(query: Href) {
+  var page = window.location.origin + window.location.pathname
+
+  fn follow(event: PointerEvent) {
+    // With a key held, the link opens elsewhere, and this tab keeps its record.
+    if event.ctrl or event.meta or event.shift or event.alt { return }
+    event.prevent_default()
+    session.follow(query)
+  }
+
+  <p class="drill-link">
+    <a href={query} on.click={follow(event)}>"Link to this drill"</a>
+    " "
+    <span class="figure muted">"{@page}{query}"</span>
+  </p>
 }
 
 view Results(drill: Drill) {

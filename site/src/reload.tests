@@ -1,7 +1,7 @@
 import random
 import test_tabs { BrowserTab, css, open_tab, role, wait }
 import ./incidents { Exercise }
-import ./trainee { bad_line, enter_loss, start }
+import ./trainee { bad_line, drop_in, enter_loss, start }
 
 with test_tabs
 
@@ -73,12 +73,6 @@ test "wherever she has got to, a reload changes nothing that she can see" {
   tab.click("End drill")
   tab.click("End it")
   expect_same_after_reload(tab)
-}
-
-// A reading looks like "460 → 270 MW".
-fn drop_in(reading: Text) -> Int {
-  numbers = reading.words().list().filter_map(word => word.to_int())
-  numbers[0] - numbers[1]
 }
 
 test "two tabs that run at the same time each get their own drill back" {

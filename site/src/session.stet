@@ -1,4 +1,5 @@
 // The drill that's on the screen, and the one task that moves its clock.
+import browser
 import router
 import ./drill { Action, Drill }
 import ./failures { Switch }
@@ -41,6 +42,14 @@ pub fn leave() {
   @current = none
   loading.saved.set(none)
   Window.scroll("html", 0, 0)
+}
+
+// A link is read as the page loads, so this loads it again, where the router would only change the
+// address. It leaves no drill or switch saved, or the same address would count as a reload.
+pub fn follow(link: Href) {
+  leave()
+  loading.saved_switch.set(Switch {})
+  window.location.assign(link)
 }
 
 pub fn act(action: Action) {

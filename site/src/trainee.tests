@@ -18,6 +18,12 @@ pub fn start(
   tab
 }
 
+// A reading looks like "460 → 270 MW".
+pub fn drop_in(reading: Text) -> Int {
+  numbers = reading.words().list().filter_map(word => word.to_int())
+  numbers[0] - numbers[1]
+}
+
 pub fn enter_loss(tab: BrowserTab, typed: Str) {
   tab.type("Loss in MW", typed)
   tab.click("Confirm loss")
