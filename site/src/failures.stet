@@ -39,6 +39,7 @@ pub fn parse(code: Str) -> Failure? {
 }
 
 expect parse("C60") == Failure { reserve: :corran, amount: 60 }
+expect possible_in(Reserve.all).all(failure => parse(failure.code()) == failure)
 expect ["A0", "C130", "F120"].all(code => parse(code) is not none)
 
 expect ["C140", "C65", "G0", "c60", "C", "", "60", "C-10", "C+60", "C060", "C60 "].all(

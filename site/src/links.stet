@@ -35,6 +35,12 @@ pub fn Link.switch(self, is_on: Bool) -> Switch {
   Switch { is_on, link: @failure, link_exercise: @exercise, link_seed: @seed }
 }
 
+// No two links save the same switch, so a new one is never taken for a reload.
+pub proof fn switches_differ(first: Link, second: Link, is_on: Bool) {
+  claim (first.switch(is_on) == second.switch(is_on)) == (first == second)
+  claim first.switch(is_on).is_on == is_on
+}
+
 // Whether opening this link counts as a reload of the one that the switch was saved under.
 pub fn Link.is_reload(self, saved: Switch) -> Bool {
   saved.link == @failure
@@ -43,5 +49,18 @@ pub fn Link.is_reload(self, saved: Switch) -> Bool {
 
 // Whether the switch is on when this link opens the briefing.
 pub fn Link.may_fail(self, saved: Switch) -> Bool {
+  // A reload keeps her choice.
+  claim if saved == @switch(saved.is_on) { result == saved.is_on }
+
+  // Under a new link with an exercise, it's on just if that has a failure, whatever the tab had.
+  claim if @exercise is not none and saved != @switch(saved.is_on) {
+    result == (@failure is not none)
+  }
+
+  // Without an exercise, only another failure makes a link new.
+  claim if @exercise is none {
+    result == if saved.link == @failure { saved.is_on } else { @failure is not none }
+  }
+
   if @is_reload(saved) { saved.is_on } else { @failure is not none }
 }

@@ -10,6 +10,7 @@ import ./journal { Activity, Entry, Event }
 import ./plans
 import ./reserves { Reserve }
 import ./standing { Standing }
+import ./links
 import ./transcript { Transcript }
 
 // Times and power are in tenths, and `confirmed` is in MW.
@@ -257,11 +258,26 @@ fn expect_same_record(drill: Drill, model: Model) {
   expect debrief.outcome(drill) == (model.outcome else Outcome.ended)
 }
 
+// Makes each move on the drill that a link gives, and then waits for that many ticks.
+fn play_link(query: Str, moves: [(Action, Int)]) -> Drill {
+  parts = Map.of(query.split('&').list(), part => (part.cut('=').0, part.cut('=').1 else ""))
+  exercise = links.parse_exercise(parts["?exercise"]) else panic("the exercise can't be read")
+  seed = parts["seed"].to_int() else panic("the seed can't be read")
+  failure = failures.parse(parts.get("fail") else "")
+  var drill = Drill(incidents.draw(exercise, seed), failure: failure)
+  for (action, ticks) in moves {
+    drill.act(action)
+    for _ in 0..ticks { drill.tick() }
+  }
+
+  drill
+}
+
 // Plays one drill on both, and goes on acting after it's over.
 fn play(exercise: Exercise, seed: Int, failure: Failure? = none) -> Model {
   incident = incidents.draw(exercise, seed)
   var drill = Drill(incident, failure: failure), model = Model(incident, failure)
-  var rng = random.stream(seed, 1)
+  var rng = random.stream(seed, 1), moves = List<(Action, Int)>()
   for _ in 0..400 {
     action = careless_action(edit rng, model.loss)
     drill.act(action)
@@ -270,13 +286,21 @@ fn play(exercise: Exercise, seed: Int, failure: Failure? = none) -> Model {
 
     // These often end just before a readback, or right on it.
     waits = [0, 0, 1, 1, 39, 40]
-    for _ in 0..waits[rng.below(waits.size)] {
+    ticks = waits[rng.below(waits.size)]
+    moves.push((action, ticks))
+    for _ in 0..ticks {
       drill.tick()
       model.tick()
     }
   }
 
   expect_same_record(drill, model)
+
+  // Its link and the same moves give the same record, and that has the same link.
+  query = links.query_for(drill)
+  again = play_link(query, moves)
+  expect_same_record(again, model)
+  expect again.incident == incident and links.query_for(again) == query
 
   // It's the same drill after a reload, which pauses it in place of any question about ending.
   restored = json.decode<Transcript>(json.encode(Transcript(drill))).replay()

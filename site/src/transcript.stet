@@ -30,6 +30,14 @@ pub fn Transcript.new(drill: Drill, switch: Switch = Switch {}) -> Transcript {
 // Whether opening this link brings the drill back. One with an exercise asks for the briefing,
 // unless the drill was saved under it.
 pub fn Transcript.fits_link(self, link: Link) -> Bool {
+  spec is_own_link = @switch == link.switch(@switch.is_on)
+
+  // A reload never costs her the drill, whichever exercise and switch she chose for it.
+  claim if is_own_link and (link.seed is none or link.seed == @seed) { result }
+
+  // No other link with an exercise gets it in place of the briefing.
+  claim if link.exercise is not none and not is_own_link { not result }
+
   if link.exercise is not none { return link.is_reload(@switch) }
   (link.seed is none or link.seed == @seed)
     and (link.failure is none or link.failure == @failure or link.failure == @switch.link)
