@@ -188,6 +188,14 @@ overflows. Each group names its files in site/src.
   about ending that stopped the clock.
 - The stretches of time add up to the time on the clock, and so do the activities' totals.
 
+**Links** (`links`, `transcript`)
+
+- A drill or a switch that was saved under a link is kept when that link is opened again, whichever
+  exercise and switch you chose. For a drill, that supposes that it has the link's seed, if any.
+- Any other link with an exercise refuses the saved drill, and has the switch on just if it has a
+  failure. Without an exercise, only another failure resets the briefing's switch.
+- Reading the address, saving under the right link and acting on those answers are only tested.
+
 **The timer** (`pace`, `transcript`)
 
 - A tick that's over 3 seconds late pauses the drill, and costs no time. The timer pauses it for
@@ -213,9 +221,12 @@ The proofs stop at the values that the rules work out. None says what a view dra
   the total of your own time, the errors caught, and the rest of the log, with its order and lack of
   repeats. model.tests compares these, the board, choosing versus waiting and the verdict with a
   slow model, over random drills, with failures and without.
-- Reading the loss that you type, and the failure in the address.
+- Reading the loss that you type, and the exercise, seed and failure in the address.
+- Writing a record's link, following it, and that it gives the same record. model.tests plays each of
+  its random drills again from its link. That an address without `exercise=` gives the drill that it
+  did before rests on the earlier tests of such addresses.
 - That the drill is saved, and that a reload brings back the same one, with its switch and its
-  failure, even from before there were call backs or failures.
+  failure, even from before there were call backs, failures or links to an exercise.
 - The record's findings, and the wording of its summary.
 - That the page wakes the timer and gives it the real time, that the timer passes your actions on,
   what a pause costs when a tick is overdue, and that leaving the tab pauses. The tests of stalls use
@@ -232,12 +243,13 @@ The proofs stop at the values that the rules work out. None says what a view dra
 ## The code
 
 It's all in site/src. The rules have no vars or views, and are in `units`, `reserves`, `incidents`,
-`failures`, `drill`, `journal`, `standing`, `plans`, `prompt`, `debrief`, `pace`, `transcript` and
-`shapes`. `session` holds and saves the running drill and the switch, and has the timer, which reads
-`stopwatch`. `loading` brings the drill back after a reload, and `history` holds the saved runs. The
-other files draw the three screens, which are `briefing`, `desk` and `record`. proofs/found has the
-proofs that took a long search, and `stet prove` keeps it up to date. The script in test/ plants
-replays in a copy of the page, to see that the compiler refuses them.
+`failures`, `drill`, `journal`, `standing`, `plans`, `prompt`, `debrief`, `pace`, `links`,
+`transcript` and `shapes`. `session` holds and saves the running drill and the switch, and has the
+timer, which reads `stopwatch`. `loading` reads the address and brings the drill back after a
+reload, and `history` holds the saved runs. The other files draw the three screens, which are
+`briefing`, `desk` and `record`. proofs/found has the proofs that took a long search, and `stet
+prove` keeps it up to date. The script in test/ plants replays in a copy of the page, to see that
+the compiler refuses them.
 
 The page uses Stet's look, icons, data_table, dialog and shortcuts. It leaves out toasts, since a
 missed readback or a failure should stay in view, and tooltips, since there's no time to hover. It
