@@ -27,11 +27,7 @@ live is_running = @current?.is_running() else false
 pub fn start(exercise: Exercise) {
   seed = loading.link().seed else Random.below(1_000_000_000)
   incident = incidents.draw(exercise, seed)
-  failure = if @may_fail {
-    loading.link().failure else prompt.draw_failure(incident)
-  } else {
-    none
-  }
+  failure = if @may_fail { loading.link().failure else prompt.draw_failure(incident) } else { none }
 
   @current = Drill(incident, failure: failure)
   @timer = Pace(Stopwatch.now())
