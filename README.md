@@ -126,8 +126,10 @@ The plants, prices and deadlines are invented. Where the brief was silent, these
 
 ## What's proved
 
-The claims hold for any order of actions and ticks, short of times so large that the arithmetic
-overflows. Each group names its files in site/src.
+A drill changes only by an *action* of yours, or by a *tick*, which is a tenth of a second on its
+clock. These rules hold for any order of the two, short of times so large that the arithmetic
+overflows. That the buttons and keys reach the drill, and that the screens show its figures, is only
+tested. Each group names its files in site/src.
 
 **Power** (`reserves`, `drill`)
 
@@ -141,22 +143,24 @@ overflows. Each group names its files in site/src.
 
 **A failure** (`reserves`, `drill`, `standing`, `pace`)
 
-- No plant fails but the one that was set to. It fails at the first moment that it stands at its
-  amount, with its start delay over and more than that confirmed, and the journal has that moment.
+- A drill starts with at most one failure: a plant, and an amount that it can't pass. No other plant
+  fails. That the switch, the seed and the address choose the right failure is only tested.
+- The plant fails at the first moment that it stands at that amount, with its start delay over and
+  more than that confirmed. The log has that moment.
 - It never gives more than that amount, its power doesn't drop, and what was given earlier stays as
-  it was. Nothing mends it, and the board has it as failed just from then on.
-- Until then, every tick and action leaves the drill just as it would be without a failure. The
-  compiler checks that only saving can ask for a failure that's still to come. That the screens then
-  look the same is only tested.
-- A fast-forward stops at the very tick of the failure.
+  it was. Nothing mends it, and the board has it as failed from then on, and no sooner.
+- Until then, the drill runs just as it would without a failure. That no screen gives the failure
+  away is only tested, since the page could work it out from the seed or the address.
+- A fast-forward stops at the very tick of the failure. That's proved of each of its steps, and only
+  tested of the timer that takes them.
 
 **The procedure** (`drill`)
 
-- The right loss frees the line, and nobody can be called before that. On a free line, any plant
-  that hasn't failed and isn't confirmed at its full amount can be, unless the drill is paused, and
-  no other can.
-- A first readback comes 4 seconds after the call. It's the plant's full amount, unless a wrong amount
-  was drawn for that plant, and then it's that.
+- Nobody can be called until you've entered the right loss. After that, you can call a plant exactly
+  when the drill is running, the line is free, and the plant has neither failed nor been confirmed
+  at its full amount.
+- A first readback comes 4 seconds after the call. It's the plant's full amount, unless a wrong
+  amount was drawn for that plant, and then it's that.
 - A correction or a call back gets the full amount read back 4 seconds later, and leaves the start
   delay as it was.
 - A pause always takes effect, and a tick of the clock then changes nothing in the drill. A running
@@ -170,47 +174,55 @@ overflows. Each group names its files in site/src.
   readback is confirmed. After that it counts down its start delay, is ramping while its power
   rises, and is steady once all that was confirmed is there, unless it fails.
 - The time left to call is exact. A call at its last tenth of a second delivers in full by the
-  deadline, given a prompt and right confirmation and no failure, and any later call doesn't.
+  deadline, if you confirm the right amount within the start delay and the plant doesn't fail. No
+  later call does. The screen rounds that time up to a whole second, until its last ten.
 - Each reserve's present power is what counts toward recovery, and the six add up to the total.
 
 **The record** (`drill`, `journal`, `plans`, `debrief`)
 
-- The journal has the loss confirmed, a plant called, an amount confirmed or the loss covered just
-  if that has happened, and its first entry for each has the right time.
+- The log says that the loss was confirmed, a plant called, an amount confirmed or the loss covered
+  exactly if that happened. Its first entry for each has the right time.
 - The bill is the price of each plant that was called, once, even if the drill ends in mid-call.
 - A declared recovery is in time exactly if the power had arrived by the deadline.
-- Once the loss is covered, time goes to declaring. Before that, step 1's time goes to confirming the
-  loss, and time on the line is your own just while a readback is waiting for your answer.
-- Until then, time on a free line goes to choosing just if the confirmed total is too little, or the
-  power will be late and a way to meet the deadline was found. The rest goes to waiting. Working out
-  that total, and finding the way, are only tested.
-- An action adds a pause to the count just if it pauses the drill, or carries on from a question
-  about ending that stopped the clock.
+- Once the loss is covered, all time counts as "Covered but undeclared". Until then:
+  - Time in step 1 counts as confirming the loss.
+  - Time on a call counts as your own just while a readback is waiting for your answer.
+  - Time on a free line counts as choosing if too little is confirmed, or if the power will be late
+    and a way to meet the deadline was found. Otherwise it counts as waiting. Adding up what's
+    confirmed, and finding that way, are only tested.
+- Pausing counts as one pause, and so does carrying on after "End the drill?" has stopped the clock.
+  No other action counts as one.
 - The stretches of time add up to the time on the clock, and so do the activities' totals.
 
 **Links** (`links`, `transcript`)
 
-- A drill or a switch that was saved under a link is kept when that link is opened again, whichever
-  exercise and switch you chose. For a drill, that supposes that it has the link's seed, if any.
-- Any other link with an exercise refuses the saved drill, and has the switch on just if it has a
-  failure. Without an exercise, only another failure resets the briefing's switch.
-- Reading the address, saving under the right link and acting on those answers are only tested.
+A tab saves one drill and one setting of "A plant may fail", each with the address that it was last
+saved under. Only an address's exercise, seed and failure count. What's proved is whether each is
+kept as the page loads.
+
+- Opening that same address keeps it, whichever exercise and switch you chose. For a drill, this
+  supposes that it was started with the address's seed, if there is one.
+- Any other address with `exercise=` starts afresh, with the switch on just if there's a `fail=`.
+- Without `exercise=`, the briefing keeps its switch if `fail=` hasn't changed. A new `fail=` turns
+  it on, and dropping `fail=` turns it off.
+
+Reading the address and doing the saving are only tested. So is whether another address without
+`exercise=` keeps the drill. Opening any address saves the switch under it, along with a drill that
+it brings back, so returning to an earlier link may not keep them (see REVIEWS.md).
 
 **The timer** (`pace`, `transcript`)
 
-- A tick that's over 3 seconds late pauses the drill, and costs no time. The timer pauses it for
-  nothing else, and never ends it or takes a step for you.
+- If the browser stalls, and a tick comes over 3 seconds late, the drill pauses and you lose no time.
+  The timer pauses it for nothing else, and never ends it or takes a step for you.
 - Otherwise, at the usual speed, the clock gets one tick for each tenth of a second that has passed.
 - A pause between two ticks keeps what's left of that tenth, and the resume goes on from there.
 - Fast-forward hurries only the wait for the plants, when the line is free and the loss uncovered.
-- A drill that's replayed after a reload comes back with its clock stopped.
-- The compiler checks that the page ticks the drill, and acts on it, only through the timer or that
-  replay. It also checks that only `loading.restored` replays, which no other file can call. That
-  `loading` itself calls it just once, as the page loads, isn't checked.
+- A reload rebuilds the drill by replaying your moves, and it comes back with its clock stopped. That
+  it's the same drill is only tested.
+- The compiler checks that every tick and action goes through the timer or that replay, and that only
+  the code that loads the page can replay. That it does so just once isn't checked.
 
 ## What's only tested
-
-The proofs stop at the values that the rules work out. None says what a view draws.
 
 - Drawing the incident: what the meters show, and which readbacks are wrong.
 - Drawing the failure, that it's fair, and the prompt operator's response. Tests compare those with
