@@ -1,4 +1,5 @@
-import ./rehearsal { begin, order, run }
+import ./incidents { Exercise, Incident }
+import ./rehearsal { begin, order, order_promptly, play_to_failure, run }
 
 test "the power decides whether a recovery was in time, however late it's declared" {
   (hesitation, expected) = each((300, Outcome.in_time), (301, Outcome.late))
@@ -96,4 +97,30 @@ test "a cheap recovery that's late earns no praise" {
   drill.act(:declare)
   expect outcome(drill) == :late and plans.cost_so_far(drill) == 27_600
   expect findings(drill).all(finding => not finding.is_good)
+}
+
+fn plants_in(text: Str) -> List<Reserve> {
+  text.words().list().filter_map(word => Reserve.all.first_where(it => word.starts_with(it.title)))
+}
+
+// She goes by the sentence alone, so her wrong readbacks stay unless it says that there are none.
+fn expect_advice_works(incident: Incident, failure: Failure?) {
+  advice = texts(play_to_failure(incident, failure, Reserve.all)).last() else panic("no advice")
+  (first, later) = advice.cut_text("and then to")
+  slips = if advice.starts_with("With no wrong readback") { Map() } else { incident.slips }
+  var drill = play_to_failure(Incident { ..incident, slips }, failure, plants_in(first))
+  for reserve in plants_in(later else "") { order_promptly(edit drill, reserve) }
+  run(edit drill, incident.deadline() - drill.now)
+  drill.act(:declare)
+  expect outcome(drill) == :in_time
+  expect advice.ends_with("would have met the deadline for {dollars(plans.cost_so_far(drill))}.")
+}
+
+test "doing what the advice says meets the deadline, at its price" (exercise: Exercise, seed: Int) {
+  set_time_limit(120s)
+  incident = incidents.draw(exercise, seed)
+  all = failures.possible_in(Reserve.all)
+  for failure in [none, prompt.draw_failure(incident), all[seed.floor_mod(all.size)]] {
+    expect_advice_works(incident, failure)
+  }
 }

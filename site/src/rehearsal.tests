@@ -27,3 +27,21 @@ pub fn order(edit drill: Drill, reserve: Reserve) {
   run(edit drill, 50)
   drill.act(:confirm_readback)
 }
+
+// Calls a reserve, and answers each readback rightly as soon as it's heard.
+pub fn order_promptly(edit drill: Drill, reserve: Reserve) {
+  drill.act(:call(reserve))
+  while drill.call_on_line() is some(call) {
+    run(edit drill, call.heard_at - drill.now)
+    drill.act(if call.amount == reserve.limit { :confirm_readback } else { :correct_readback })
+  }
+}
+
+// Confirms the loss at 0:00, orders these promptly, and waits for a failure or else the deadline.
+pub fn play_to_failure(incident: Incident, failure: Failure?, calls: [Reserve]) -> Drill {
+  var drill = Drill(incident, failure: failure)
+  drill.act(:confirm_loss(incident.loss()))
+  for reserve in calls { order_promptly(edit drill, reserve) }
+  while drill.failure() is none and drill.now < incident.deadline() { drill.tick() }
+  drill
+}
