@@ -106,6 +106,8 @@ The plants, prices and deadlines are invented. Where the brief was silent, these
 - After a failure, the record compares your cost with the prompt operator's, and praises a recovery
   in time for that much or less. A late call or confirmation is judged as if the plant hadn't failed.
   The list of runs marks the run.
+- The record's advice after a failure is the prompt operator's calls, so it begins "With no wrong
+  readback". Without a failure, the advice holds whichever readbacks are wrong.
 - If a set failure is of a plant that the prompt operator never calls, her cost is the cheapest
   plan's.
 - The record says that you put a misheard plant right only if you did so before it failed.

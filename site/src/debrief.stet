@@ -163,8 +163,11 @@ fn response_finding(failure: Failure, drill: Drill) -> Finding {
     "and then to {listed(response.calls)}"
   }
 
+  // A repeated readback puts off the later calls, and so a failure, which can leave too little
+  // time.
   Finding {
-    text: "Prompt calls to {before}, {after} after the failure, would have met the deadline for {dollars(response.cost)}.",
+    text: "With no wrong readback, prompt calls to {before}, {after} after the failure, "
+      + "would have met the deadline for {dollars(response.cost)}.",
   }
 }
 

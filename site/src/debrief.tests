@@ -82,8 +82,8 @@ test "a call back can be her next call, and another plant's failure doesn't make
   expect texts(drill) == [
     "You missed Corran reading back 40 MW for 140. You put it right at 0:20.0.",
     "Fennick failed to start at 0:15.0. Your next call began 0.0 s after the failure.",
-    "Prompt calls to Aldermoor, Brackwater and Corran, with no more after the failure, "
-      + "would have met the deadline for $15,600.",
+    "With no wrong readback, prompt calls to Aldermoor, Brackwater and Corran, with no more "
+      + "after the failure, would have met the deadline for $15,600.",
   ]
 }
 

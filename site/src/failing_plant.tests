@@ -169,8 +169,8 @@ test "a plant sticks partway, at the same moment across pauses and reloads" {
   expect tab.is_visible("prompt response: $27,600")
   expect findings(tab) == [
     "Corran stuck at 60 MW at 1:48.0. Your next call began 6.0 s after the failure.",
-    "Prompt calls to Aldermoor, Brackwater and Corran, and then to Dunmere after the failure, "
-      + "would have met the deadline for $27,600.",
+    "With no wrong readback, prompt calls to Aldermoor, Brackwater and Corran, and then to "
+      + "Dunmere after the failure, would have met the deadline for $27,600.",
   ]
   expect tab.texts(css(".log li")).has("1:48.0 Corran stuck at 60 MW")
   expect tab.attribute(css(".timeline .failure"), "style") == "left: 67.5%;"
@@ -266,7 +266,7 @@ test "a call back that's on the line at the failure runs its course, and adds no
     "You missed Aldermoor reading back 106 MW for 160.",
     "You caught Brackwater reading back 80 MW for 180.",
     "Aldermoor stuck at 60 MW at 1:45.0. Your next call began 2.0 s after the failure.",
-    "Prompt calls to Aldermoor, Brackwater and Corran, and then to Dunmere after the failure, "
-      + "would have met the deadline for $27,600.",
+    "With no wrong readback, prompt calls to Aldermoor, Brackwater and Corran, and then to "
+      + "Dunmere after the failure, would have met the deadline for $27,600.",
   ]
 }
