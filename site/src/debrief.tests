@@ -99,6 +99,67 @@ test "a cheap recovery that's late earns no praise" {
   expect findings(drill).all(finding => not finding.is_good)
 }
 
+const corran_sticks = Failure { reserve: :corran, amount: 60 }
+
+// She confirms the loss at 0:00, and orders each plant promptly from its time.
+fn play_calls(calls: [(Reserve, Ticks)]) -> Drill {
+  var drill = begin(:single_trip, failure: corran_sticks)
+  drill.act(:confirm_loss(480))
+  for (reserve, at) in calls {
+    run(edit drill, at - drill.now)
+    order_promptly(edit drill, reserve)
+  }
+
+  drill
+}
+
+fn late_calls(drill: Drill) -> List<Text> {
+  texts(drill).filter(text => text.starts_with("You called"))
+}
+
+test "a last call at the very tick of the failure is excused" {
+  var drill = play_calls([(:corran, 0), (:aldermoor, 40), (:brackwater, 80), (:dunmere, 980)])
+  run(edit drill, 1000)
+  expect drill.journal.time_of(:failed(corran_sticks)) == 950
+  expect drill.journal.time_of(:covered) == 1690 and late_calls(drill).is_empty()
+}
+
+test "a call that came before the failure, or that was open after it, is still late" {
+  (call, expected) = each(
+    ((Reserve.dunmere, 1000), "You called Dunmere 5.0 s after its last call."),
+    ((Reserve.dunmere, 1029), "You called Dunmere 7.9 s after its last call."),
+    ((Reserve.eastgate, 1270), "You called Eastgate 2.0 s after its last call."),
+  )
+  drill = play_calls([(:aldermoor, 0), (:brackwater, 40), (:corran, 80), call])
+  expect drill.journal.time_of(:failed(corran_sticks)) == 1030 and late_calls(drill) == [expected]
+}
+
+test "a call that she needed even without the failure is still late" {
+  var drill = play_calls([(:aldermoor, 0), (:corran, 80), (:dunmere, 1030)])
+  run(edit drill, 1100 - drill.now)
+  drill.act(:abandon)
+  expect late_calls(drill) == ["You called Dunmere 8.0 s after its last call."]
+}
+
+// She needs all of Eastgate, by a first call or a call back. Corran sticks as 1:43.0 begins.
+test "an order counts toward the excuse just if she confirmed it before the failure" {
+  (is_call_back, confirmed_at) = (each(false, true), each(1029, 1030))
+  slips: List<(Reserve, Size)> = if is_call_back { [(:eastgate, 70)] } else { [] }
+  var drill = begin(:single_trip, slips: slips, failure: corran_sticks)
+  drill.act(:confirm_loss(480))
+  order(edit drill, :brackwater)
+  run(edit drill, 30)
+  order(edit drill, :corran)
+  if is_call_back { order(edit drill, :eastgate) }
+  run(edit drill, confirmed_at - 50 - drill.now)
+  order(edit drill, :eastgate)
+  run(edit drill, 10)
+  order(edit drill, :dunmere)
+  expect drill.journal.time_of(:failed(corran_sticks)) == 1030
+  expect late_calls(drill)
+    == if confirmed_at < 1030 { [] } else { ["You called Dunmere 9.0 s after its last call."] }
+}
+
 fn plants_in(text: Str) -> List<Reserve> {
   text.words().list().filter_map(word => Reserve.all.first_where(it => word.starts_with(it.title)))
 }

@@ -37,6 +37,7 @@ test "after a failure, the advice says that it supposes no wrong readback" {
   expect tab.is_visible("The 480 MW loss was covered at 3:04.5, 4.5 s late.")
   expect findings(tab)
     .has("Corran stuck at 110 MW at 2:03.5. Your next call began 0.0 s after the failure.")
+  expect not tab.has_text(css(".findings"), "after its last call")
   expect findings(tab).last()
     == "With no wrong readback, prompt calls to Aldermoor, Brackwater and Corran, and then to "
       + "Dunmere after the failure, would have met the deadline for $27,600."
@@ -49,4 +50,22 @@ test "without a failure, the advice supposes nothing" {
   end_drill(tab)
   expect findings(tab)
     == ["Prompt calls to Aldermoor, Brackwater and Corran would have met the deadline for $15,600."]
+}
+
+test "a late call that the failure forced draws no warning, though the table shows it" {
+  set_time_limit(240s)
+  tab = start(failure: "C60")
+  enter_loss(tab, "480")
+  for plant in ["Aldermoor", "Brackwater", "Corran"] { call(tab, plant) }
+  hurry(tab, 9.1s)
+  call(tab, "Dunmere")
+  hurry(tab, 6.7s)
+  tab.press("r")
+  expect tab.texts(css(".calls tbody tr > :nth-child(4)"))[3] == "8.0 s late"
+  expect tab.texts(css(".lapses .letter")).has("D")
+  expect tab.texts(css(".log li")).has("1:35.0 Dunmere's last call passed")
+  expect findings(tab) == [
+    "Corran stuck at 60 MW at 1:43.0. Your next call began 0.0 s after the failure.",
+    "You met the deadline despite the failure, for no more than a prompt response costs.",
+  ]
 }
