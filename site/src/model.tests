@@ -22,6 +22,11 @@ data Plant {
   output: Int = 0,
   cannot_pass: Int? = none,
   has_failed: Bool = false,
+  // How long after its last call it was first called, and whether it would then fall short of what
+  // was confirmed even if it were sound.
+  late_by: Int = 0,
+  falls_short: Bool = false,
+  is_excused: Bool = false,
 }
 
 fn Plant.step(edit self) {
@@ -47,9 +52,14 @@ fn Plant.forecast(self, time: Int, amount: Int) -> Int {
   min(@output + max(time - @delay_left, 0) * @reserve.ramp, amount * 10)
 }
 
+// How long a plant that hasn't been called can still wait.
+fn Plant.spare(self, time_left: Int) -> Int {
+  time_left - @delay_left - (@reserve.limit * 10).ceil_div(@reserve.ramp)
+}
+
 fn Plant.standing(self, time_left: Int) -> Standing {
   if not @is_called {
-    spare = time_left - @delay_left - (@reserve.limit * 10).ceil_div(@reserve.ramp)
+    spare = @spare(time_left)
     return if spare >= 0 { :open(spare) } else { :expired(@forecast(time_left, @reserve.limit)) }
   }
 
@@ -99,8 +109,13 @@ fn Model.look_for_failure(edit self) {
     amount = plant.cannot_pass else continue
     if plant.has_failed or plant.delay_left > 0 { continue }
     if plant.output == amount * 10 and (plant.confirmed else 0) > amount {
+      is_on_course = not @is_overdue
+        and @plants.sum(it => it.forecast(@time_left, it.confirmed else 0)) >= @loss * 10
       @plants[i].has_failed = true
       @note(:failed(Failure { reserve: plant.reserve, amount }))
+      for edit other in @plants {
+        other.is_excused = is_on_course and not other.is_called and other.spare(@time_left) <= 0
+      }
     }
   }
 }
@@ -199,6 +214,7 @@ fn Model.act(edit self, action: Action) {
     }
     :call(reserve) if @knows_loss and @line is none and not @plants[Int(reserve)].is_called => {
       @plants[Int(reserve)].is_called = true
+      @plants[Int(reserve)].late_by = -@plants[Int(reserve)].spare(@time_left)
       @line = Line { reserve, amount: @slips.get(reserve) else reserve.limit }
       @bill += reserve.cost
       @note(:called(reserve))
@@ -208,7 +224,9 @@ fn Model.act(edit self, action: Action) {
       @note(:called_back(reserve))
     }
     :confirm_readback if @line is some(Line { reserve, amount, wait_left: 0, .. }) => {
-      @plants[Int(reserve)].confirmed = amount
+      edit plant = @plants[Int(reserve)]
+      plant.confirmed = amount
+      plant.falls_short = plant.forecast(@time_left, amount) < amount * 10
       if amount != reserve.limit { @missed += 1 }
       @note(:confirmed(reserve, amount))
       @line = none
@@ -249,6 +267,19 @@ fn expect_same_board(drill: Drill, model: Model) {
   }
 }
 
+fn Model.late_calls(self) -> List<Text> {
+  @plants.filter_map(plant => {
+    called_at = (try @log.first_where(entry => entry.event == :called(plant.reserve))).at
+    was_ever_open = plant.late_by <= called_at
+    if plant.late_by <= 0 or plant.is_excused or not (was_ever_open and plant.falls_short) {
+      return none
+    }
+
+    lateness = "{plant.late_by / 10}.{plant.late_by % 10} s"
+    "You called {plant.reserve.title} {lateness} after its last call."
+  })
+}
+
 fn expect_same_record(drill: Drill, model: Model) {
   expect drill.journal.entries == model.log
   expect drill.journal.spans.flat_map(it => List.filled(it.length, it.activity)) == model.ticks
@@ -256,6 +287,8 @@ fn expect_same_record(drill: Drill, model: Model) {
     == model.ticks.count(it => it is not :listening | :repeating | :waiting)
   expect debrief.catches(drill) == (model.caught, model.caught + model.missed)
   expect debrief.outcome(drill) == (model.outcome else Outcome.ended)
+  findings = debrief.findings(drill).map(finding => finding.text)
+  expect findings.filter(text => text.ends_with("last call.")).sorted() == model.late_calls()
 }
 
 // Makes each move on the drill that a link gives, and then waits for that many ticks.
@@ -273,13 +306,18 @@ fn play_link(query: Str, moves: [(Action, Int)]) -> Drill {
   drill
 }
 
-// Plays one drill on both, and goes on acting after it's over.
-fn play(exercise: Exercise, seed: Int, failure: Failure? = none) -> Model {
+// Plays one drill on both, and goes on acting after it's over. She leaves the three dearest plants
+// alone until `saves_until`.
+fn play(exercise: Exercise, seed: Int, failure: Failure? = none, saves_until: Int = 0) -> Model {
   incident = incidents.draw(exercise, seed)
   var drill = Drill(incident, failure: failure), model = Model(incident, failure)
   var rng = random.stream(seed, 1), moves = List<(Action, Int)>()
   for _ in 0..400 {
-    action = careless_action(edit rng, model.loss)
+    var action = careless_action(edit rng, model.loss)
+    if drill.now < saves_until and action is :call(reserve) {
+      action = :call(Reserve.all[Int(reserve) % 3])
+    }
+
     drill.act(action)
     model.act(action)
     expect_same_board(drill, model)
@@ -358,4 +396,16 @@ test "a misheard plant that's set to fail near its wrong amount agrees with the 
     log[at - 1] == :confirmed(failure.reserve, failure.reserve.limit)
       and log.has(:called_back(failure.reserve))
   })
+}
+
+test "a trainee who saves the dear plants until late agrees with the model" {
+  set_time_limit(120s)
+  cheap = failures.possible_in([Reserve.aldermoor, :brackwater, :corran])
+  played = List.filled_by(150, seed => {
+    play(:single_trip, seed, failure: cheap[seed % cheap.size], saves_until: 900 + 5 * seed)
+  })
+
+  // The failure excuses some of her late calls, and in some of those drills not all.
+  excused = played.filter(model => model.plants.any(it => it.is_excused and it.falls_short))
+  expect excused.size >= 10 and excused.any(model => not model.late_calls().is_empty())
 }

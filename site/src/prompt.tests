@@ -1,3 +1,4 @@
+import ./debrief
 import ./drill { Drill }
 import ./incidents { Exercise }
 import ./rehearsal { run }
@@ -63,6 +64,20 @@ test "whatever the loss, she can answer any failure, and each kind has a fair on
     expect all.all(failure => plan_after(incident, first, failure, 0) is not none)
     fair = all.filter(failure => is_fair(incident, first, failure))
     expect fair.any(failure => failure.amount == 0) and fair.any(failure => failure.amount > 0)
+  }
+}
+
+test "whatever the loss and the failure, the record finds no fault with her calls" {
+  set_time_limit(120s)
+  for incident in every_incident() {
+    for failure in failures.possible_in(Reserve.all) {
+      var drill = played_to_failure(incident, failure)
+      call_promptly(edit drill, response(incident, failure))
+      run(edit drill, incident.deadline() - drill.now)
+      drill.act(:declare)
+      warnings = debrief.findings(drill).filter(finding => not finding.is_good)
+      expect warnings.filter(it => not it.text.starts_with(failure.summary())) == []
+    }
   }
 }
 
