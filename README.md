@@ -104,8 +104,13 @@ The plants, prices and deadlines are invented. Where the brief was silent, these
   `C060`, is ignored. A link with another failure starts afresh. You can still turn the switch off,
   and then nothing fails.
 - After a failure, the record compares your cost with the prompt operator's, and praises a recovery
-  in time for that much or less. A late call or confirmation is judged as if the plant hadn't failed.
-  The list of runs marks the run.
+  in time for that much or less. The list of runs marks the run.
+- A late call draws no warning if the failure forced it on you: the plant's last call came no later
+  than the failure, you first called it after the failure, and what you had confirmed by then would
+  have covered the loss by the deadline, had no plant failed. Within the failure's own tenth of a
+  second, a confirmation counts if the log has it first. The table, the ribbon and the log still
+  show the call as late. Any other late call or confirmation is judged as if no plant had failed.
+- **The prompt operator's moves, made at her times, never draw a warning of a late call.**
 - The record's advice after a failure is the prompt operator's calls, so it begins "With no wrong
   readback". Without a failure, the advice holds whichever readbacks are wrong.
 - If a set failure is of a plant that the prompt operator never calls, her cost is the cheapest

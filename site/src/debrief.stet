@@ -72,9 +72,8 @@ pub fn catches(drill: Drill) -> (Int, Int) {
 pub data Finding { text: Text, is_good: Bool = false }
 
 pub fn findings(drill: Drill) -> List<Finding> {
-  deadline = drill.incident.deadline()
   drill.journal.entries.filter_map(entry => event_finding(entry, drill))
-    + drill.orders.values().filter_map(order => timing_finding(order.without_failure(), deadline))
+    + drill.orders.values().filter_map(order => timing_finding(order.without_failure(), drill))
     + [
       if drill.failure() is some(failure) {
         response_finding(failure, drill)
@@ -119,12 +118,15 @@ fn event_finding(entry: Entry, drill: Drill) -> Finding? {
   }
 }
 
-fn timing_finding(order: Order, deadline: Ticks) -> Finding? {
+fn timing_finding(order: Order, drill: Drill) -> Finding? {
+  deadline = drill.incident.deadline()
   (plant, last_call) = (order.reserve.title, order.reserve.last_call(deadline))
 
   // She isn't to blame for a last call that came before the trip.
   if last_call < 0 or order.output(deadline) == megawatts(order.target()) { return none }
   if order.called_at > last_call {
+    // Nor for one that passed before anything showed that she'd need the plant.
+    if surprised_at(drill) is some(time) and last_call <= time <= order.called_at { return none }
     Finding {
       text: "You called {plant} {seconds_text(order.called_at - last_call)} after its last call.",
     }
@@ -133,6 +135,20 @@ fn timing_finding(order: Order, deadline: Ticks) -> Finding? {
       text: "You called {plant} in time, but confirmed too late for it to deliver in full.",
     }
   }
+}
+
+// When a plant failed, if what she had confirmed by then would otherwise have met the deadline.
+fn surprised_at(drill: Drill) -> Ticks? {
+  later = drill.journal.after_failure().map(entry => entry.event)
+  expected = drill.orders.values().sum(order => {
+    if later.has(:confirmed(order.reserve, order.amount)) { return 0 }
+    var as_it_stood = order.without_failure()
+    if later.has(:confirmed(order.reserve, order.reserve.limit)) { as_it_stood.put_right_at = none }
+    as_it_stood.output(drill.incident.deadline())
+  })
+
+  if expected < megawatts(drill.incident.loss()) { return none }
+  drill.journal.time_of(:failed(try drill.failure()))
 }
 
 fn cost_finding(drill: Drill) -> Finding {
