@@ -53,3 +53,31 @@ test "running it again under another address starts a drill that belongs to that
   tab.visit("/?seed=7")
   expect clocks(tab) == ["0:01", "2:19"]
 }
+
+const addresses = [
+  "/",
+  "/?seed=7",
+  "/?fail=C60",
+  "/?seed=8&fail=F0",
+  "/?exercise=short-notice",
+  link,
+]
+
+test "no other address changes her drill, or takes it from the one that she started it under" {
+  set_time_limit(240s)
+  (home, flips_switch) = (each(addresses), each(false, true))
+  tab = open_tab(home)
+  if flips_switch { tab.click("A plant may fail") }
+  tab.click("Start the drill")
+  tab.click("Pause")
+
+  // What's saved has the switch and the failure, which the screen doesn't show.
+  (shown, saved) = (tab.screen(), tab.stored(:session, "drill"))
+  for other in addresses {
+    tab.visit(other)
+    if other != home and other.contains("exercise=") { expect tab.is_visible("Start the drill") }
+    if tab.is_visible("Start the drill") { tab.click("A plant may fail") }
+    tab.visit(home)
+    expect tab.screen() == shown and tab.stored(:session, "drill") == saved
+  }
+}
