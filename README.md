@@ -126,8 +126,12 @@ The plants, prices and deadlines are invented. Where the brief was silent, these
   or set. Showing the link leaves the tab's address alone.
 - `exercise=` opens the briefing with that exercise chosen, and the switch on just if there's a
   `fail=`. You can still change either, and a reload keeps the switch and your drill or record.
+- **Until you leave it or start another, a saved drill or record comes back at the address that you
+  started it under.** Another address may show it too, but doesn't take it from that one. Back shows
+  it as it now stands, even if you played on elsewhere.
 - An address with `exercise=` counts as a reload just if its exercise, seed and failure are all those
-  of the address that the drill or the switch was saved under. Any other starts afresh.
+  of the address that the drill was started under or, in the briefing, that the switch was saved
+  under. Any other starts afresh.
 - Following the link leaves the record and opens the briefing, even if the address is the same, and
   adds no run to the list. Opening it in another tab leaves the record where it is.
 
@@ -203,9 +207,9 @@ tested. Each group names its files in site/src.
 
 **Links** (`links`, `transcript`)
 
-A tab saves one drill and one setting of "A plant may fail", each with the address that it was last
-saved under. Only an address's exercise, seed and failure count. What's proved is whether each is
-kept as the page loads.
+A tab saves one drill, with the address that it was started under, and one setting of "A plant may
+fail", with the address that was last opened. Only an address's exercise, seed and failure count.
+What's proved is whether each is kept as the page loads.
 
 - Opening that same address keeps it, whichever exercise and switch you chose. For a drill, this
   supposes that it was started with the address's seed, if there is one.
@@ -213,9 +217,8 @@ kept as the page loads.
 - Without `exercise=`, the briefing keeps its switch if `fail=` hasn't changed. A new `fail=` turns
   it on, and dropping `fail=` turns it off.
 
-Reading the address and doing the saving are only tested. So is whether another address without
-`exercise=` keeps the drill. Opening any address saves the switch under it, along with a drill that
-it brings back, so returning to an earlier link may not keep them (see REVIEWS.md).
+Reading the address and doing the saving are only tested, and that includes saving the drill with
+the right address. So is whether another address without `exercise=` shows the drill.
 
 **The timer** (`pace`, `transcript`)
 

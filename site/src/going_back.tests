@@ -81,3 +81,14 @@ test "no other address changes her drill, or takes it from the one that she star
     expect tab.screen() == shown and tab.stored(:session, "drill") == saved
   }
 }
+
+// The page loads again if its saved drill changes under it, and none of these is such a change.
+test "a drill that couldn't be saved stays while she uses another tab" {
+  tab = trainee.start()
+  tab.set_storage_full(true)
+  wait(2s)
+  tab.hide()
+  tab.store(:local, "runs", "[]")
+  tab.show()
+  expect clocks(tab) == ["0:02", "2:58"] and tab.browser_messages().is_empty()
+}

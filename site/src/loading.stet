@@ -1,5 +1,6 @@
 // What the page finds as it loads. Only `restored` may replay a drill, so it's private to this
 // file, whose one use of it runs once.
+import browser
 import router
 import storage
 import ./drill { Drill }
@@ -9,8 +10,16 @@ import ./transcript { Transcript }
 
 const nothing_saved: Transcript? = none
 
-// Each tab keeps its own drill, for after a reload.
-pub live saved = storage.slot("drill", nothing_saved, area: :session, shows_notice: false)
+// Each tab keeps its own drill, for after a reload. Back can show a page just as it was left, so
+// one that finds that the drill has changed since loads again, and doesn't save its old one over
+// that.
+pub live saved = storage.slot(
+  "drill",
+  nothing_saved,
+  area: :session,
+  shows_notice: false,
+  on.outside_change: window.location.reload(),
+)
 
 // The briefing has no drill to keep the switch with.
 pub live saved_switch = storage.slot("switch", Switch {}, area: :session, shows_notice: false)

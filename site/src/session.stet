@@ -18,6 +18,10 @@ pub var is_fast = false
 
 pub var may_fail = loading.first_may_fail()
 
+// The drill is saved with the switch and the address that it was started under, even while another
+// address shows it.
+var started_under = loading.saved.value?.switch else Switch {}
+
 var timer = Pace(Stopwatch.now())
 
 pub live can_hurry = @current is some(drill) and pace.can_hurry(drill)
@@ -30,6 +34,7 @@ pub fn start(exercise: Exercise) {
   failure = if @may_fail { loading.link().failure else prompt.draw_failure(incident) } else { none }
 
   @current = Drill(incident, failure: failure)
+  @started_under = switch()
   @timer = Pace(Stopwatch.now())
   Window.scroll("html", 0, 0)
 }
@@ -76,7 +81,7 @@ task keep_time {
 task save {
   restart on @current
 
-  if @current is some(drill) { loading.saved.set(Transcript(drill, switch: switch())) }
+  if @current is some(drill) { loading.saved.set(Transcript(drill, switch: @started_under)) }
 }
 
 task save_switch {
