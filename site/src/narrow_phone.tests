@@ -1,6 +1,13 @@
 // The desk on a narrow touch screen.
+import json
 import test_tabs { BrowserTab, css, open_blank_tab, wait }
+import ./drill { Drill }
+import ./failures { Failure }
+import ./incidents
+import ./rehearsal { order, order_promptly, run }
+import ./reserves { Reserve }
 import ./trainee { bad_line, enter_loss }
+import ./transcript { Transcript }
 
 with test_tabs
 
@@ -44,4 +51,47 @@ test "the desk fits, running or paused, before the deadline and after it" {
   expect_fit(tab, width, height)
   tab.click("Pause")
   expect_fit(tab, width, height)
+}
+
+// The desk at each step, with each alert, and with each length of clock up to a day's.
+fn every_desk() -> List<Drill> {
+  failure = Failure { reserve: :fennick, amount: 0 }
+  var drill = Drill(incidents.draw(:runback, bad_line), failure: failure), desks = List<Drill>()
+  desks.push(drill)
+  drill.act(:confirm_loss(610))
+  for reserve in [Reserve.fennick, :aldermoor, :brackwater] { order(edit drill, reserve) }
+  desks.push(drill)
+  drill.act(:call(:corran))
+  run(edit drill, 1650 - drill.now)
+  desks.push(drill)
+  drill.act(:confirm_readback)
+  for reserve in [Reserve.dunmere, :eastgate] { order_promptly(edit drill, reserve) }
+  for minutes in [3, 13, 24 * 60] {
+    run(edit drill, minutes * 600 - drill.now)
+    desks.push(drill)
+  }
+
+  desks
+}
+
+// These are common phones, and the two sides of each width at which the layout changes.
+const widths = [320, 344, 360, 375, 383, 384, 412, 639, 640, 735, 736, 1087, 1088]
+
+test "every desk fits every width, with a touch screen or without" {
+  set_time_limit(240s)
+  tab = open_blank_tab()
+  if each(true, false) { tab.add_touch_screen() }
+  tab.visit("/")
+  for drill in every_desk() {
+    tab.store(:session, "drill", json.encode(Transcript(drill)))
+    tab.reload()
+    for button in ["Resume", "Pause"] {
+      for width in widths {
+        tab.resize(width, 568)
+        expect_fit(tab, width, 568)
+      }
+
+      tab.click(button)
+    }
+  }
 }
