@@ -34,6 +34,8 @@ as it stood, paused. Those last until you move on or close the tab, and after th
 a line for each of your ten latest runs. With `?seed=7` in the address, or any other whole number of
 up to 18 digits, everyone gets the same loss and the same wrong readbacks.
 
+The desk fits any window from 320 pixels wide, with both clocks and the top bar's buttons in view.
+
 Turn on **A plant may fail** in the briefing to rehearse a reserve that fails to start, or sticks
 partway. The seed decides the failure too. Or an instructor can set one: `?fail=C60` turns the switch
 on, and has Corran stick at 60 MW.

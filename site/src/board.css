@@ -76,7 +76,7 @@ h3 span { font-size: 0.85rem; font-weight: 400 }
   .about { grid-template-columns: 1fr; padding-inline: 0.6rem 0; white-space: normal }
   .about .letter { display: none }
   .about b { font-size: inherit }
-  h3 { justify-content: start; color: var(--tone) }
+  h3 { flex-wrap: wrap; justify-content: start; row-gap: 0; color: var(--tone) }
   .side { grid-area: 1 / 2; padding-inline: 0 0.6rem; text-align: end }
   .state strong { font-size: 1.05rem }
 }

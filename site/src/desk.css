@@ -42,8 +42,10 @@
 @media (width < 46rem) {
   .desk { gap: 0.5rem; padding-inline: 0.5rem }
 
+  /* If a long clock or a wide font leaves the buttons no room, they take a second row. */
   .top-bar {
-    grid-template-columns: auto 1fr;
+    display: flex;
+    flex-wrap: wrap;
     gap: 0.25rem;
     margin-inline: -0.5rem;
     padding-inline: 0.75rem 0.25rem;
@@ -53,6 +55,13 @@
   .clocks { gap: 0.75rem; text-align: start; white-space: nowrap }
   .clocks div, .pause { min-width: 0 }
   .clocks dd { font-size: 1.35rem }
-  .controls { gap: 0 }
+  .controls { flex: auto; gap: 0 }
   .controls button { padding-inline: 0.5rem }
+}
+
+@media (width < 24rem) {
+  .top-bar { padding-inline-start: 0.5rem }
+  .clocks { gap: 0.5rem }
+  .clocks dt { font-size: 0.65rem; letter-spacing: 0 }
+  .pause > :global(svg) { display: none }
 }

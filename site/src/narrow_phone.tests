@@ -23,10 +23,13 @@ fn start_on_phone(address: Str, width: Int, height: Int) -> BrowserTab {
 // Nothing scrolls sideways, and the clocks and the buttons are whole, in view and apart.
 fn expect_fit(tab: BrowserTab, width: Int, height: Int) {
   expect not tab.overflows_horizontally(css("html, .top-bar, .clocks div, .controls button"))
-  expect not tab.overflows_horizontally(css(".procedure"))
+  expect not tab.overflows_horizontally(css(".procedure, .about, .side, .readout"))
   parts = tab.bounding_boxes(css(".clocks div, .controls button"))
   expect parts.size == 4
-  for i, box in parts + [tab.bounding_box(css(".procedure"))] {
+
+  // So is the step, in a window that's narrow enough to pin it.
+  pinned = if width < 1088 { tab.bounding_boxes(css(".procedure")) } else { [] }
+  for i, box in parts + pinned {
     expect box.x >= 0.0 and box.x + box.width <= F64(width)
     expect box.y >= 0.0 and box.y + box.height <= F64(height)
     expect not parts[..i].any(other => other.overlaps(box))
