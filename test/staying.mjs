@@ -29,7 +29,8 @@ async function unsavedRecord(open) {
 }
 
 async function stay(tab, leave) {
-  const look = async () => [await tab.address(), await tab.screen()]
+  const saved = () => tab.run('[sessionStorage.drill, sessionStorage.switch]')
+  const look = async () => [await tab.address(), await tab.screen(), await saved()]
   const [before, asked] = [await look(), tab.asked]
   tab.agrees = false
   await leave(tab)
@@ -40,6 +41,12 @@ async function stay(tab, leave) {
   assert.deepEqual(await look(), before)
   assert.equal(tab.asked, asked + 1)
 }
+
+const waysOut = [
+  tab => tab.run('location.reload()'),
+  tab => tab.run('history.back()'),
+  tab => tab.run('location.assign("?seed=6")'),
+]
 
 await withChromium(async open => {
   let tab = await unsavedRecord(open)
@@ -54,4 +61,24 @@ await withChromium(async open => {
   await tab.move(() => followLink(tab))
   await tab.shows('Start the drill')
   assert.deepEqual([await tab.address(), await isSwitchOn(tab), tab.asked], [link, false, 2])
+
+  // However she was leaving, staying changes nothing. Here the storage fills up in mid-drill, under
+  // the record's own link, so there's an earlier save to lose too.
+  tab = await open('/')
+  await tab.visit(link)
+  await tab.click('A plant may fail')
+  await tab.click('Start the drill')
+  await tab.shows('0:01')
+  await fillStorage(tab)
+  await tab.click('Pause')
+  await tab.shows('Resume')
+  for (const leave of waysOut) await stay(tab, leave)
+  await tab.endDrill()
+  for (const leave of [...waysOut, followLink, ...waysOut]) await stay(tab, leave)
+
+  // Nor does that save come back in place of the link's briefing.
+  tab.agrees = true
+  await tab.move(() => followLink(tab))
+  await tab.shows('Start the drill')
+  assert.equal(await isSwitchOn(tab), false)
 })
