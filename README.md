@@ -136,6 +136,8 @@ The plants, prices and deadlines are invented. Where the brief was silent, these
   under. Any other starts afresh.
 - Following the link leaves the record and opens the briefing, even if the address is the same, and
   adds no run to the list. Opening it in another tab leaves the record where it is.
+- If the browser couldn't save the drill, it asks before you leave the page, by that link or any
+  other way. Staying leaves the drill or record, and the switch, as they were.
 
 ## What's proved
 

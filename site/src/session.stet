@@ -11,6 +11,8 @@ import ./prompt
 import ./stopwatch { Stopwatch }
 import ./transcript { Transcript }
 
+const unsaved_warning = "This browser couldn't save the drill. Leave anyway?"
+
 // This is none during the briefing.
 pub var current: Drill? = loading.first_drill
 
@@ -27,6 +29,8 @@ var timer = Pace(Stopwatch.now())
 pub live can_hurry = @current is some(drill) and pace.can_hurry(drill)
 
 live is_running = @current?.is_running() else false
+
+live is_unsaved = loading.saved.has_failed and @current is not none
 
 pub fn start(exercise: Exercise) {
   seed = loading.link().seed else Random.below(1_000_000_000)
@@ -47,9 +51,16 @@ pub fn leave() {
 
 // A link is read as the page loads, so this loads it again, where the router would only change the
 // address. It leaves no drill or switch saved, or the same address would count as a reload.
-pub fn follow(link: Href) {
+pub action follow(link: Href) {
+  skip if running
+
+  // The browser's own question would come too late, and doesn't tell the page her answer.
+  if @is_unsaved and not window.confirm(unsaved_warning) { return }
   leave()
   loading.saved_switch.set(Switch {})
+
+  // This lets `warn_if_unsaved` stop, so that she isn't asked twice.
+  await sleep(0s)
   window.location.assign(link)
 }
 
@@ -91,9 +102,9 @@ task save_switch {
 }
 
 task warn_if_unsaved {
-  run while loading.saved.has_failed and @current is not none
+  run while @is_unsaved
 
-  await router.ask_before_leaving("This browser couldn't save the drill. Leave anyway?")
+  await router.ask_before_leaving(unsaved_warning)
 }
 
 task pause_when_hidden {
