@@ -12,13 +12,6 @@ been tried only in Chromium.
     stet prove --thorough           # proves the claims
     stet test --thorough --scripts  # runs the tests, a few of which need Chromium
 
-## Open question
-
-Should a record's link have a failure that never happened? The link is meant to give the very drill
-that she was given, but a record must never show a failure that's still to come, and `fail=C60` would
-spell it out. That rule is kept, so such a link has no `fail=`. The same moves still give the same
-record, but other moves won't meet the failure that she might have met.
-
 ## Using it
 
 Choose one of the four exercises, start the drill, and follow the steps.
@@ -42,6 +35,8 @@ on, and has Corran stick at 60 MW.
 
 Every record has a **Link to this drill**, with its whole address written out to copy or print. It
 gives whoever opens it the same exercise, loss and wrong readbacks, and the failure if one happened.
+It has no `fail=` for a failure that was still to come, so the link of a drill that was ended early
+may give an easier one.
 
 ### Writing a link
 
@@ -52,7 +47,10 @@ An instructor can put any of these three after the page's address, as in
 |-|-|-|
 | `exercise=` | `single-trip`, `trip-and-runback`, `short-notice` or `unannounced` | Single trip is chosen |
 | `seed=` | A whole number of up to 18 digits | Each run draws its own |
-| `fail=` | A plant's capital letter, A to F, and the MW that it can't pass: 0, or a multiple of 10 below its full amount | With `exercise=` the switch is off, and without it the tab keeps its own |
+| `fail=` | A plant's capital letter, A to F, and the MW that it can't pass: 0, or a multiple of 10 below its full amount | With `exercise=` the switch is off. Without it, the switch goes off if the tab's last address had `fail=`, and otherwise stays as it was |
+
+**Put `exercise=` in a link for a class.** Without it, a new seed doesn't turn on a switch that a
+trainee has turned off, as when she goes from `?seed=5&fail=C60` to `?seed=7&fail=C60`.
 
 ## The drill's own rules
 
@@ -253,7 +251,10 @@ the right address. So is whether another address without `exercise=` shows the d
   did before rests on the earlier tests of such addresses.
 - That the drill is saved, and that a reload brings back the same one, with its switch and its
   failure, even from before there were call backs, failures or links to an exercise.
-- The record's findings, and the wording of its summary.
+- That Back shows the drill as it now stands, and that choosing to stay loses nothing.
+- The record's findings, and the wording of its summary. Its advice is played through drawn drills,
+  and its warnings of late calls are compared with the slow model. The prompt operator is played
+  through every failure with every loss, and gets no warning.
 - That the page wakes the timer and gives it the real time, that the timer passes your actions on,
   what a pause costs when a tick is overdue, and that leaving the tab pauses. The tests of stalls use
   a fake stopwatch, and a real stall was tried by hand.
@@ -274,8 +275,8 @@ It's all in site/src. The rules have no vars or views, and are in `units`, `rese
 timer, which reads `stopwatch`. `loading` reads the address and brings the drill back after a
 reload, and `history` holds the saved runs. The other files draw the three screens, which are
 `briefing`, `desk` and `record`. proofs/found has the proofs that took a long search, and `stet
-prove` keeps it up to date. The script in test/ plants replays in a copy of the page, to see that
-the compiler refuses them.
+prove` keeps it up to date. One script in test/ plants replays in a copy of the page, to see that
+the compiler refuses them. The other two drive Chromium from Node, to go Back and to answer pop-ups.
 
 The page uses Stet's look, icons, data_table, dialog and shortcuts. It leaves out toasts, since a
 missed readback or a failure should stay in view, and tooltips, since there's no time to hover. It

@@ -58,6 +58,16 @@ test "a link with a failure starts afresh, with the switch on, after a drill wit
   expect tab.is_checked(switch)
 }
 
+test "without an exercise, dropping the failure turns the switch off, and a new seed leaves it" {
+  tab = open_tab("/?exercise=short-notice&seed=7&fail=C60")
+  tab.visit("/?seed=9")
+  expect not tab.is_checked(switch)
+  tab.visit("/?seed=5&fail=C60")
+  tab.click(switch)
+  tab.visit("/?seed=7&fail=C60")
+  expect not tab.is_checked(switch)
+}
+
 // Seed 2 draws a failed start for Brackwater. She has its readback repeated, in case it was wrong.
 test "the seed's failure comes just if the switch is on, even in a second run after a reload" {
   set_time_limit(120s)
