@@ -9,6 +9,7 @@ const link = '/?exercise=single-trip&seed=5'
 const followLink = tab => tab.click('Link to this drill')
 const isSwitchOn = tab => tab.run('document.querySelector("[role=switch]").checked')
 
+// This stalls the page, so the drill's clock mustn't be running.
 function fillStorage(tab) {
   return tab.run(`for (let size = 2 ** 23, filler = ''; size >= 1; size /= 2) {
     try { sessionStorage.filler = filler + 'x'.repeat(size) } catch { continue }
@@ -68,8 +69,10 @@ await withChromium(async open => {
   await tab.visit(link)
   await tab.click('A plant may fail')
   await tab.click('Start the drill')
-  await tab.shows('0:01')
+  await tab.click('Pause')
+  await tab.shows('Resume')
   await fillStorage(tab)
+  await tab.click('Resume')
   await tab.click('Pause')
   await tab.shows('Resume')
   for (const leave of waysOut) await stay(tab, leave)
