@@ -1,12 +1,12 @@
 import ./incidents { Exercise, Incident }
-import ./rehearsal { begin, order, order_promptly, play_to_failure, run }
+import ./rehearsal { begin, order_checked, order_unchecked_in_5s, play_to_failure, run }
 
 test "the power decides whether a recovery was in time, however late it's declared" {
   (hesitation, expected) = each((300, Outcome.in_time), (301, Outcome.late))
   var drill = begin(:single_trip)
   drill.act(:confirm_loss(480))
   run(edit drill, hesitation)
-  for reserve in [Reserve.aldermoor, :brackwater, :corran] { order(edit drill, reserve) }
+  order_unchecked_in_5s(edit drill, [:aldermoor, :brackwater, :corran])
   run(edit drill, 2000)
   drill.act(:declare)
   expect outcome(drill) == expected
@@ -25,7 +25,7 @@ test "each kind of mistake gets a finding" {
     drill.act(:confirm_readback)
   }
 
-  order(edit drill, :aldermoor)
+  order_unchecked_in_5s(edit drill, [:aldermoor])
   drill.act(:abandon)
   expect outcome(drill) == :ended and catches(drill) == (1, 2)
   expect summary(drill) == "At 2:13.0, 325 MW of the 480 MW loss was still uncovered."
@@ -62,9 +62,9 @@ test "a call back that's confirmed at the very tick of the failure counts if it 
   failure = Failure { reserve: :fennick, amount: 30 }
   var drill = begin(:single_trip, slips: [(:fennick, wrong)], failure: failure)
   drill.act(:confirm_loss(480))
-  order(edit drill, :fennick)
+  order_unchecked_in_5s(edit drill, [:fennick])
   run(edit drill, 62)
-  order(edit drill, :fennick)
+  order_unchecked_in_5s(edit drill, [:fennick])
   expect drill.journal.time_of(:failed(failure)) == 162 and texts(drill)[0].ends_with(ending)
 }
 
@@ -72,9 +72,9 @@ test "a call back can be her next call, and another plant's failure doesn't make
   failure = Failure { reserve: :fennick, amount: 0 }
   var drill = begin(:single_trip, slips: [(:corran, 40)], failure: failure)
   drill.act(:confirm_loss(480))
-  for reserve in [Reserve.fennick, :corran] { order(edit drill, reserve) }
+  order_unchecked_in_5s(edit drill, [:fennick, :corran])
   run(edit drill, 50)
-  order(edit drill, :corran)
+  order_unchecked_in_5s(edit drill, [:corran])
   drill.act(:abandon)
 
   // The prompt operator never calls Fennick.
@@ -90,9 +90,9 @@ test "a call back can be her next call, and another plant's failure doesn't make
 test "a cheap recovery that's late earns no praise" {
   var drill = begin(:single_trip, failure: Failure { reserve: :corran, amount: 60 })
   drill.act(:confirm_loss(480))
-  for reserve in [Reserve.aldermoor, :brackwater, :corran] { order(edit drill, reserve) }
+  order_unchecked_in_5s(edit drill, [:aldermoor, :brackwater, :corran])
   run(edit drill, 1200)
-  order(edit drill, :dunmere)
+  order_unchecked_in_5s(edit drill, [:dunmere])
   run(edit drill, 1000)
   drill.act(:declare)
   expect outcome(drill) == :late and plans.cost_so_far(drill) == 27_600
@@ -107,7 +107,7 @@ fn play_calls(calls: [(Reserve, Ticks)]) -> Drill {
   drill.act(:confirm_loss(480))
   for (reserve, at) in calls {
     run(edit drill, at - drill.now)
-    order_promptly(edit drill, reserve)
+    order_checked(edit drill, [reserve])
   }
 
   drill
@@ -147,14 +147,14 @@ test "an order counts toward the excuse just if she confirmed it before the fail
   slips: List<(Reserve, Size)> = if is_call_back { [(:eastgate, 70)] } else { [] }
   var drill = begin(:single_trip, slips: slips, failure: corran_sticks)
   drill.act(:confirm_loss(480))
-  order(edit drill, :brackwater)
+  order_unchecked_in_5s(edit drill, [:brackwater])
   run(edit drill, 30)
-  order(edit drill, :corran)
-  if is_call_back { order(edit drill, :eastgate) }
+  order_unchecked_in_5s(edit drill, [:corran])
+  if is_call_back { order_unchecked_in_5s(edit drill, [:eastgate]) }
   run(edit drill, confirmed_at - 50 - drill.now)
-  order(edit drill, :eastgate)
+  order_unchecked_in_5s(edit drill, [:eastgate])
   run(edit drill, 10)
-  order(edit drill, :dunmere)
+  order_unchecked_in_5s(edit drill, [:dunmere])
   expect drill.journal.time_of(:failed(corran_sticks)) == 1030
   expect late_calls(drill)
     == if confirmed_at < 1030 { [] } else { ["You called Dunmere 9.0 s after its last call."] }
@@ -170,7 +170,7 @@ fn expect_advice_works(incident: Incident, failure: Failure?) {
   (first, later) = advice.cut_text("and then to")
   slips = if advice.starts_with("With no wrong readback") { Map() } else { incident.slips }
   var drill = play_to_failure(Incident { ..incident, slips }, failure, plants_in(first))
-  for reserve in plants_in(later else "") { order_promptly(edit drill, reserve) }
+  order_checked(edit drill, plants_in(later else ""))
   run(edit drill, incident.deadline() - drill.now)
   drill.act(:declare)
   expect outcome(drill) == :in_time

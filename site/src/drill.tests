@@ -1,4 +1,4 @@
-import ./rehearsal { begin, order, run }
+import ./rehearsal { begin, order_unchecked_in_5s, run }
 
 test "nobody can be called until the right loss is confirmed" {
   var drill = begin(:runback)
@@ -43,7 +43,7 @@ test "a wrong amount is delivered unless it's corrected" (is_corrected: Bool) {
 test "only a plant that's still wrong can be called back, and only on a free, running line" {
   var drill = begin(:single_trip, slips: [(:fennick, 30)])
   drill.act(:confirm_loss(480))
-  order(edit drill, :fennick)
+  order_unchecked_in_5s(edit drill, [:fennick])
   drill.act(:call(:corran))
   expect not drill.allows(:call(:fennick))
   run(edit drill, 400)
@@ -52,14 +52,14 @@ test "only a plant that's still wrong can be called back, and only on a free, ru
   expect not drill.allows(:call(:fennick))
   drill.act(:resume)
   expect drill.allows(:call(:fennick)) and not drill.allows(:call(:corran))
-  order(edit drill, :fennick)
+  order_unchecked_in_5s(edit drill, [:fennick])
   expect not drill.allows(:call(:fennick))
 }
 
 test "a call back can be corrected like any other, and changes nothing until it's confirmed" {
   var drill = begin(:single_trip, slips: [(:fennick, 30)])
   drill.act(:confirm_loss(480))
-  order(edit drill, :fennick)
+  order_unchecked_in_5s(edit drill, [:fennick])
   drill.act(:call(:fennick))
   run(edit drill, 40)
   drill.act(:correct_readback)
@@ -73,7 +73,7 @@ test "recovery can be declared from the very tick that the loss is covered" {
   var drill = begin(:single_trip)
   run(edit drill, 300)
   drill.act(:confirm_loss(480))
-  for reserve in [Reserve.aldermoor, :brackwater, :corran] { order(edit drill, reserve) }
+  order_unchecked_in_5s(edit drill, [:aldermoor, :brackwater, :corran])
   run(edit drill, 1349)
   drill.act(:declare)
   expect not drill.is_closed()
@@ -109,9 +109,9 @@ test "the part of a step that a failure cuts off doesn't cover the loss" {
   var drill =
     begin(:single_trip, slips: [(:corran, 119)], failure: Failure { reserve: :fennick, amount: 40 })
   drill.act(:confirm_loss(480))
-  for reserve in [Reserve.corran, :dunmere, :eastgate] { order(edit drill, reserve) }
+  order_unchecked_in_5s(edit drill, [:corran, :dunmere, :eastgate])
   run(edit drill, 1200)
-  order(edit drill, :fennick)
+  order_unchecked_in_5s(edit drill, [:fennick])
 
   // The others give 439 MW, and Fennick's sixteenth step would have taken it to 41.6.
   run(edit drill, 200)

@@ -1,4 +1,4 @@
-import ./rehearsal { begin, order, run }
+import ./rehearsal { begin, order_unchecked_in_5s, run }
 
 test "each tick goes to what she was doing at the time" {
   var drill = begin(:single_trip, slips: [(:aldermoor, 116)])
@@ -10,8 +10,7 @@ test "each tick goes to what she was doing at the time" {
   drill.act(:correct_readback)
   run(edit drill, 45)
   drill.act(:confirm_readback)
-  order(edit drill, :brackwater)
-  order(edit drill, :corran)
+  order_unchecked_in_5s(edit drill, [:brackwater, :corran])
 
   // Aldermoor is the last to reach its limit, at 160 seconds.
   run(edit drill, 1310)

@@ -4,7 +4,7 @@ import test_tabs { BrowserTab, css, open_blank_tab, wait }
 import ./drill { Drill }
 import ./failures { Failure }
 import ./incidents
-import ./rehearsal { order, order_promptly, run }
+import ./rehearsal { order_checked, order_unchecked_in_5s, run }
 import ./reserves { Reserve }
 import ./trainee { bad_line, enter_loss }
 import ./transcript { Transcript }
@@ -62,13 +62,13 @@ fn every_desk() -> List<Drill> {
   var drill = Drill(incidents.draw(:runback, bad_line), failure: failure), desks = List<Drill>()
   desks.push(drill)
   drill.act(:confirm_loss(610))
-  for reserve in [Reserve.fennick, :aldermoor, :brackwater] { order(edit drill, reserve) }
+  order_unchecked_in_5s(edit drill, [:fennick, :aldermoor, :brackwater])
   desks.push(drill)
   drill.act(:call(:corran))
   run(edit drill, 1650 - drill.now)
   desks.push(drill)
   drill.act(:confirm_readback)
-  for reserve in [Reserve.dunmere, :eastgate] { order_promptly(edit drill, reserve) }
+  order_checked(edit drill, [:dunmere, :eastgate])
   for minutes in [3, 13, 24 * 60] {
     run(edit drill, minutes * 600 - drill.now)
     desks.push(drill)

@@ -1,17 +1,11 @@
 import ./incidents { Exercise }
-import ./rehearsal { begin, run }
+import ./rehearsal { begin, confirm_when_heard, order_unchecked, run }
 
 fn after_hesitating(exercise: Exercise, ticks: Ticks) -> Drill {
   var drill = begin(exercise)
   drill.act(:confirm_loss(drill.incident.loss()))
   run(edit drill, ticks)
   drill
-}
-
-fn order_at_once(edit drill: Drill, reserve: Reserve) {
-  drill.act(:call(reserve))
-  while not drill.has_readback() { drill.tick() }
-  drill.act(:confirm_readback)
 }
 
 // A slow model, which plays every sequence of calls through the drill itself.
@@ -22,7 +16,7 @@ fn least_cost_by_playing(drill: Drill) -> Int? {
   for reserve in Reserve.all {
     if not drill.allows(:call(reserve)) { continue }
     var next = copy drill
-    order_at_once(edit next, reserve)
+    order_unchecked(edit next, [reserve])
     price = if drill.called_at(reserve) is none { reserve.cost } else { 0 }
     if least_cost_by_playing(next) is some(rest) { costs.push(price + rest) }
   }
@@ -46,7 +40,7 @@ test "a wrong readback changes the price only once it's too late to put right" {
   expect cheapest(drill)?.cost == 15_600
   drill.act(:confirm_readback)
   expect cheapest(drill)?.cost == 15_600
-  for reserve in [Reserve.brackwater, :corran] { order_at_once(edit drill, reserve) }
+  order_unchecked(edit drill, [:brackwater, :corran])
 
   // The missing 100 MW take 50 seconds, after a readback of 4.
   run(edit drill, 1260 - drill.now)
@@ -61,7 +55,7 @@ test "the plan works, and no sequence of calls is cheaper" {
   expect cheapest(drill)?.cost == least_cost_by_playing(drill)
 
   plan = cheapest(drill) else return
-  for reserve in plan.calls { order_at_once(edit drill, reserve) }
+  order_unchecked(edit drill, plan.calls)
   expect drill.is_covered(drill.incident.deadline()) and cost_so_far(drill) == plan.cost
 }
 
@@ -74,7 +68,7 @@ test "a person who takes 12 seconds over the loss and 7 over each call can match
   run(edit drill, 120)
   drill.act(:confirm_loss(drill.incident.loss()))
   for reserve in calls {
-    order_at_once(edit drill, reserve)
+    order_unchecked(edit drill, [reserve])
     run(edit drill, 30)
   }
 
@@ -96,13 +90,13 @@ test "every loss that can be drawn can be recovered from in time" {
 
 test "the plan is still the cheapest with one plant ordered and another on the line" {
   var drill = after_hesitating(:single_trip, each(260, 600))
-  order_at_once(edit drill, each(Reserve.aldermoor, Reserve.dunmere))
+  order_unchecked(edit drill, [each(Reserve.aldermoor, Reserve.dunmere)])
   drill.act(:call(each(Reserve.corran, Reserve.fennick)))
   run(edit drill, each(0, 39, 500))
   plan = cheapest(drill)
 
-  while not drill.has_readback() { drill.tick() }
-  drill.act(:confirm_readback)
+  expect drill.call_on_line() is not none
+  confirm_when_heard(edit drill)
   expect plan?.cost == least_cost_by_playing(drill).map(rest => cost_so_far(drill) + rest)
 }
 
@@ -111,7 +105,7 @@ test "the plan is still the cheapest with plants to call back, or with one on th
   slips: List<(Reserve, Size)> = [(:aldermoor, 60), (:brackwater, 108), (:dunmere, 140)]
   var drill = begin(each(Exercise.single_trip, Exercise.runback), slips: slips)
   drill.act(:confirm_loss(drill.incident.loss()))
-  for (reserve, _) in slips { order_at_once(edit drill, reserve) }
+  order_unchecked(edit drill, slips.map(slip => slip.0))
   run(edit drill, each(0, 500, 1000, 1040, 1100, 1141, 1400))
   if each(false, true) {
     drill.act(:call(:brackwater))
@@ -119,10 +113,9 @@ test "the plan is still the cheapest with plants to call back, or with one on th
   }
 
   plan = cheapest(drill)
-  while drill.call_on_line() is not none and not drill.has_readback() { drill.tick() }
-  drill.act(:confirm_readback)
+  confirm_when_heard(edit drill)
   expect plan?.cost == least_cost_by_playing(drill).map(rest => cost_so_far(drill) + rest)
 
-  for reserve in plan?.calls else [] { order_at_once(edit drill, reserve) }
+  order_unchecked(edit drill, plan?.calls else [])
   expect drill.is_covered(drill.incident.deadline()) == (plan is not none)
 }

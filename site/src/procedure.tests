@@ -1,8 +1,8 @@
 import test_tabs { css, role, wait }
+import ./rehearsal { begin, order_unchecked, order_unchecked_in_5s, run }
 import ./trainee {
   bad_line, call_and_confirm, call_the_cheapest, enter_loss, start, state_of, step_shown,
 }
-import ./rehearsal
 
 with test_tabs
 
@@ -170,9 +170,7 @@ fn saves_the_deadline(drill: Drill, reserve: Reserve) -> Bool {
   if not drill.allows(:call(reserve)) { return false }
 
   var next = copy drill
-  next.act(:call(reserve))
-  rehearsal.run(edit next, 40)
-  next.act(:confirm_readback)
+  order_unchecked(edit next, [reserve])
   deadline = drill.incident.deadline()
   if next.delivered(deadline) == drill.delivered(deadline) { return false }
   next.is_covered(deadline) or Reserve.all.any(other => saves_the_deadline(next, other))
@@ -181,11 +179,11 @@ fn saves_the_deadline(drill: Drill, reserve: Reserve) -> Bool {
 test "whichever plants are late, she's asked for a call just if that can save the deadline" {
   set_time_limit(120s)
   slips: List<(Reserve, Size)> = [(:brackwater, 80), (:eastgate, 107)]
-  var drill = rehearsal.begin(:runback, slips: if each(false, true) { slips } else { [] })
+  var drill = begin(:runback, slips: if each(false, true) { slips } else { [] })
   drill.act(:confirm_loss(610))
-  rehearsal.run(edit drill, each(400, 680, 1100))
+  run(edit drill, each(400, 680, 1100))
   for reserve in Reserve.all {
-    if each(false, true) { rehearsal.order(edit drill, reserve) }
+    if each(false, true) { order_unchecked_in_5s(edit drill, [reserve]) }
   }
 
   if drill.ordered() < 610 or drill.is_covered(drill.incident.deadline()) { return }

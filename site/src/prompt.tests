@@ -1,23 +1,15 @@
 import ./debrief
 import ./drill { Drill }
 import ./incidents { Exercise }
-import ./rehearsal { run }
-
-fn call_promptly(edit drill: Drill, plan: Plan) {
-  for reserve in plan.calls {
-    drill.act(:call(reserve))
-    while not drill.has_readback() { drill.tick() }
-    drill.act(:confirm_readback)
-  }
-}
+import ./rehearsal { order_unchecked, play_to_failure, run }
 
 // A slow model, which plays her through the drill itself until the failure or else the deadline.
-fn played_to_failure(incident: Incident, failure: Failure) -> Drill {
-  var drill = Drill(Incident { ..incident, slips: Map() }, failure: failure)
-  drill.act(:confirm_loss(incident.loss()))
-  call_promptly(edit drill, plans.ideal(incident))
-  expect drill.failure() is none
-  while drill.failure() is none and drill.now < incident.deadline() { drill.tick() }
+fn play_prompt_operator(incident: Incident, failure: Failure) -> Drill {
+  calls = plans.ideal(incident).calls
+  drill = play_to_failure(Incident { ..incident, slips: Map() }, failure, calls)
+
+  // Nothing failed until those calls were over.
+  expect drill.now > 40 * calls.size
   drill
 }
 
@@ -38,7 +30,7 @@ test "her response to any failure is what playing the drill gives" (exercise: Ex
   incident = incidents.draw(exercise, seed)
   all = failures.possible_in(Reserve.all)
   failure = all[seed.floor_mod(all.size)]
-  expect response(incident, failure) == plans.cheapest(played_to_failure(incident, failure))
+  expect response(incident, failure) == plans.cheapest(play_prompt_operator(incident, failure))
 }
 
 // One incident for each loss and deadline that can be drawn.
@@ -71,8 +63,8 @@ test "whatever the loss and the failure, the record finds no fault with her call
   set_time_limit(120s)
   for incident in every_incident() {
     for failure in failures.possible_in(Reserve.all) {
-      var drill = played_to_failure(incident, failure)
-      call_promptly(edit drill, response(incident, failure))
+      var drill = play_prompt_operator(incident, failure)
+      order_unchecked(edit drill, response(incident, failure).calls)
       run(edit drill, incident.deadline() - drill.now)
       drill.act(:declare)
       warnings = debrief.findings(drill).filter(finding => not finding.is_good)
@@ -90,10 +82,11 @@ test "three drills in four draw a failure, of either kind, and each is fair" {
     failure = draw_failure(incident) else continue
     if failure.amount == 0 { starts += 1 } else { sticks += 1 }
 
-    var drill = played_to_failure(incident, failure)
+    var drill = play_prompt_operator(incident, failure)
     expect drill.failure() == failure and not drill.is_covered(incident.deadline())
     run(edit drill, 200)
-    call_promptly(edit drill, plans.cheapest(drill) else panic("{failure.summary()} is unfair"))
+    plan = plans.cheapest(drill) else panic("{failure.summary()} is unfair")
+    order_unchecked(edit drill, plan.calls)
     expect drill.is_covered(incident.deadline())
   }
 

@@ -21,27 +21,46 @@ pub fn run(edit drill: Drill, ticks: Ticks) {
   for _ in 0..ticks { drill.tick() }
 }
 
-// Calls a reserve, and confirms whatever it read back five seconds later.
-pub fn order(edit drill: Drill, reserve: Reserve) {
-  drill.act(:call(reserve))
-  run(edit drill, 50)
+// Waits for the readback of the call on the line, and confirms it.
+pub fn confirm_when_heard(edit drill: Drill) {
+  while drill.call_on_line() is not none and not drill.has_readback() { drill.tick() }
   drill.act(:confirm_readback)
 }
 
-// Calls a reserve, and answers each readback rightly as soon as it's heard.
-pub fn order_promptly(edit drill: Drill, reserve: Reserve) {
-  drill.act(:call(reserve))
-  while drill.call_on_line() is some(call) {
-    run(edit drill, call.heard_at - drill.now)
-    drill.act(if call.amount == reserve.limit { :confirm_readback } else { :correct_readback })
+// Calls each plant in turn, and confirms whatever it reads back as soon as that's heard.
+pub fn order_unchecked(edit drill: Drill, plants: [Reserve]) {
+  for reserve in plants {
+    expect drill.allows(:call(reserve))
+    drill.act(:call(reserve))
+    confirm_when_heard(edit drill)
   }
 }
 
-// Confirms the loss at 0:00, orders these promptly, and waits for a failure or else the deadline.
-pub fn play_to_failure(incident: Incident, failure: Failure?, calls: [Reserve]) -> Drill {
+// The same, but she confirms five seconds after the call.
+pub fn order_unchecked_in_5s(edit drill: Drill, plants: [Reserve]) {
+  for reserve in plants {
+    drill.act(:call(reserve))
+    run(edit drill, 50)
+    drill.act(:confirm_readback)
+  }
+}
+
+// Calls each plant in turn, and corrects or confirms each readback as soon as it's heard.
+pub fn order_checked(edit drill: Drill, plants: [Reserve]) {
+  for reserve in plants {
+    drill.act(:call(reserve))
+    while drill.call_on_line() is some(call) {
+      run(edit drill, call.heard_at - drill.now)
+      drill.act(if call.amount == reserve.limit { :confirm_readback } else { :correct_readback })
+    }
+  }
+}
+
+// Confirms the loss at 0:00, orders these plants, and waits for a failure or else the deadline.
+pub fn play_to_failure(incident: Incident, failure: Failure?, plants: [Reserve]) -> Drill {
   var drill = Drill(incident, failure: failure)
   drill.act(:confirm_loss(incident.loss()))
-  for reserve in calls { order_promptly(edit drill, reserve) }
+  order_checked(edit drill, plants)
   while drill.failure() is none and drill.now < incident.deadline() { drill.tick() }
   drill
 }
