@@ -1,5 +1,6 @@
 import test_tabs { css, wait }
-import ./trainee { enter_loss, start, state_of }
+import ./readings { state_of }
+import ./trainee { enter_loss, start }
 
 with test_tabs
 

@@ -1,6 +1,7 @@
 // Calling a plant back, through the page.
 import test_tabs { BrowserTab, css, wait }
-import ./trainee { bad_line, enter_loss, start, state_of, step_shown }
+import ./readings { by_deadline, costs, findings, log_lines, points, results, state_of, step_shown }
+import ./trainee { bad_line, enter_loss, start }
 
 with test_tabs
 
@@ -27,8 +28,6 @@ fn fall_short() -> BrowserTab {
   tab
 }
 
-fn by_deadline(tab: BrowserTab) -> Text { tab.texts(css(".power .figure"))[1] }
-
 test "a call back in the start delay costs neither money nor time" {
   set_time_limit(120s)
   tab = miss_aldermoor()
@@ -43,7 +42,7 @@ test "a call back in the start delay costs neither money nor time" {
 
   tab.click("That's correct")
   expect tab.count(css(".missed")) == 0 and by_deadline(tab) == "160 MW"
-  expect tab.texts(css(".cost .figure")) == ["$3,200", "$15,600"]
+  expect costs(tab) == ["$3,200", "$15,600"]
   tab.press("a")
   expect step_shown(tab) == "Call reserves" and tab.count(css(".aldermoor button")) == 0
 
@@ -60,18 +59,16 @@ test "a call back in the start delay costs neither money nor time" {
 test "the best total counts on a call back until that would be too late" {
   set_time_limit(120s)
   tab = fall_short()
-  expect tab.texts(css(".cost .figure")) == ["$15,600", "$15,600"]
+  expect costs(tab) == ["$15,600", "$15,600"]
   wait(106.9s)
   expect state_of(tab, "aldermoor") == "105 MW, ramping"
   wait(100ms)
   expect state_of(tab, "aldermoor") == "106 MW, steady"
   wait(21s)
-  expect tab.texts(css(".cost .figure")) == ["$15,600", "$15,600"]
+  expect costs(tab) == ["$15,600", "$15,600"]
   wait(100ms)
-  expect tab.texts(css(".cost .figure")) == ["$15,600", "$41,600"]
+  expect costs(tab) == ["$15,600", "$41,600"]
 }
-
-fn points(tab: BrowserTab, selector: Str) -> Text? { tab.attribute(css(selector), "points") }
 
 test "the lane outlines what a call back would give, and the chart has it once it's confirmed" {
   set_time_limit(120s)
@@ -126,17 +123,17 @@ test "a late call back saves the deadline, and the record has it, even across re
   tab.press("r")
 
   expect tab.texts(css("h1")) == ["Recovered in time"]
-  expect tab.texts(css(".results .figure")) == ["2:57.0", "130.0 s", "$15,600", "1 of 2"]
+  expect results(tab) == ["2:57.0", "130.0 s", "$15,600", "1 of 2"]
   expect tab.texts(css(".totals .figure"))
     == ["5.0 s", "119.0 s", "12.0 s", "6.0 s", "8.0 s", "27.0 s", "0.0 s"]
   expect tab.texts(css(".calls tbody tr:first-child > *"))[2..]
     == ["0:05.0", "25.0 s early", "160 of 160 MW", "$3,200"]
-  expect tab.texts(css(".findings li")) == [
+  expect findings(tab) == [
     "You missed Aldermoor reading back 106 MW for 160. You put it right at 2:30.0.",
     "You caught Brackwater reading back 80 MW for 180.",
     "No recovery in time could have cost less.",
   ]
-  expect tab.texts(css(".log li")).filter(line => line.contains("Aldermoor"))[3..] == [
+  expect log_lines(tab).filter(line => line.contains("Aldermoor"))[3..] == [
     "2:20.0 Aldermoor called back for 160 MW",
     "2:24.0 Aldermoor read back 160 MW",
     "2:30.0 Aldermoor confirmed at 160 MW",

@@ -1,5 +1,6 @@
 import test_tabs { BrowserTab, css, open_tab, wait }
-import ./trainee { call_the_cheapest, start, state_of }
+import ./readings { clocks, log_lines, results, state_of }
+import ./trainee { call_the_cheapest, start }
 
 with test_tabs
 
@@ -9,11 +10,11 @@ test "the clocks start with the drill, and use the chosen exercise's deadline" {
   wait(5s)
   tab.click("Short notice")
   tab.click("Start the drill")
-  expect tab.texts(css(".clocks dd")) == ["0:00", "2:20"]
+  expect clocks(tab) == ["0:00", "2:20"]
   wait(12.5s)
-  expect tab.texts(css(".clocks dd")) == ["0:12", "2:08"]
+  expect clocks(tab) == ["0:12", "2:08"]
   wait(130s)
-  expect tab.texts(css(".clocks dd")) == ["2:22", "+0:02"]
+  expect clocks(tab) == ["2:22", "+0:02"]
 }
 
 test "leaving the tab pauses the drill until she resumes it" {
@@ -24,10 +25,10 @@ test "leaving the tab pauses the drill until she resumes it" {
   wait(1m)
   tab.show()
   wait(5s)
-  expect tab.texts(css(".clocks dd")) == ["0:03", "2:57"]
+  expect clocks(tab) == ["0:03", "2:57"]
   tab.click("Resume")
   wait(2s)
-  expect tab.texts(css(".clocks dd")) == ["0:05", "2:55"]
+  expect clocks(tab) == ["0:05", "2:55"]
 }
 
 test "fast-forward hurries the clock and the ramps alike, and stops when the loss is covered" {
@@ -37,10 +38,10 @@ test "fast-forward hurries the clock and the ramps alike, and stops when the los
   wait(300ms)
   tab.click("Fast-forward")
   wait(7s)
-  expect tab.texts(css(".clocks dd")) == ["1:35", "1:25"]
+  expect clocks(tab) == ["1:35", "1:25"]
   expect state_of(tab, "aldermoor") == "30 MW, ramping"
   wait(7.4s)
-  expect tab.texts(css(".clocks dd")) == ["2:40", "0:20"] and not tab.is_visible("Fast-forward")
+  expect clocks(tab) == ["2:40", "0:20"] and not tab.is_visible("Fast-forward")
 }
 
 test "a pause ends the fast-forward" {
@@ -51,7 +52,7 @@ test "a pause ends the fast-forward" {
   tab.click("Pause")
   tab.click("Resume")
   wait(1s)
-  expect tab.texts(css(".clocks dd")) == ["0:36", "2:24"]
+  expect clocks(tab) == ["0:36", "2:24"]
 }
 
 test "a pause keeps the part of a tick that had already run" {
@@ -62,7 +63,7 @@ test "a pause keeps the part of a tick that had already run" {
     tab.click("Resume")
   }
 
-  expect tab.texts(css(".clocks dd")) == ["0:01", "2:59"]
+  expect clocks(tab) == ["0:01", "2:59"]
 }
 
 type Interruption = button | key | other_tab | question
@@ -93,7 +94,7 @@ test "the record has just the time that the drill ran, however it was paused" (s
   tab.click("End drill")
   tab.click("End it")
   tenths = spells.sum(spell => Int(spell.running_ms)) / 100
-  expect tab.texts(css(".results .figure"))[0] == "0:0{tenths / 10}.{tenths % 10}"
+  expect results(tab)[0] == "0:0{tenths / 10}.{tenths % 10}"
 }
 
 test "the record counts each stop that she began or came back from, and no other" {
@@ -117,6 +118,6 @@ test "the record counts each stop that she began or came back from, and no other
   record = tab.screen()
   tab.reload()
   expect tab.screen() == record
-  expect tab.texts(css(".log li")).count(line => line.ends_with("Drill paused")) == pauses
+  expect log_lines(tab).count(line => line.ends_with("Drill paused")) == pauses
   expect tab.is_visible(["without a pause", "with 1 pause", "with 2 pauses"][pauses])
 }

@@ -1,10 +1,9 @@
 // An address that names an exercise.
 import test_tabs { css, open_tab, wait }
-import ./trainee { choices, end_drill }
+import ./readings { choices, clocks }
+import ./trainee { end_drill, failure_switch, start }
 
 with test_tabs
-
-const switch = "A plant may fail"
 
 test "each exercise's link opens the briefing with it chosen, and the clock waits" {
   (code, title) = each(
@@ -17,7 +16,7 @@ test "each exercise's link opens the briefing with it chosen, and the clock wait
   wait(5s)
   expect choices(tab) == (title, false)
   tab.click("Start the drill")
-  expect tab.texts(css("h1")) == [title] and tab.texts(css(".clocks dd"))[0] == "0:00"
+  expect tab.texts(css("h1")) == [title] and clocks(tab)[0] == "0:00"
 }
 
 test "a reload brings back the exercise that she chose instead, and another link doesn't" {
@@ -29,7 +28,7 @@ test "a reload brings back the exercise that she chose instead, and another link
   tab.reload()
   wait(1s)
   expect tab.texts(css("h1")) == ["Unannounced"] and tab.is_visible("Resume")
-  expect tab.texts(css(".clocks dd")) == ["0:10", "2:50"]
+  expect clocks(tab) == ["0:10", "2:50"]
   tab.visit("/?exercise=trip-and-runback")
   expect choices(tab) == ("Trip and runback", false)
 
@@ -43,20 +42,20 @@ test "a reload brings back the exercise that she chose instead, and another link
 
 test "a link with an exercise turns the switch off, and a reload keeps it on again" {
   tab = open_tab(each("/", "/?seed=9", "/?exercise=single-trip", "/?exercise=unannounced&seed=9"))
-  tab.click(switch)
+  tab.click(failure_switch)
   tab.visit("/?exercise=single-trip&seed=9")
   expect choices(tab) == ("Single trip", false)
-  tab.click(switch)
+  tab.click(failure_switch)
   tab.reload()
   expect choices(tab) == ("Single trip", true)
 }
 
 test "a link with an exercise and a failure turns the switch on, and a reload keeps it off again" {
   tab = open_tab("/?seed=7&fail=C60")
-  tab.click(switch)
+  tab.click(failure_switch)
   tab.visit("/?exercise=short-notice&seed=7&fail=C60")
   expect choices(tab) == ("Short notice", true)
-  tab.click(switch)
+  tab.click(failure_switch)
   tab.reload()
   expect choices(tab) == ("Short notice", false)
 }
@@ -76,7 +75,7 @@ test "any other exercise is ignored" {
   expect choices(tab) == ("Single trip", false)
 
   // So the tab keeps its switch, as it does under any address without an exercise.
-  tab.click(switch)
+  tab.click(failure_switch)
   tab.visit("/?exercise={code}&seed=9")
   expect choices(tab) == ("Single trip", true)
 }
@@ -85,7 +84,7 @@ test "an address with an ignored exercise is the same as one without" {
   tab = open_tab("/?exercise=runback&seed=9&fail=C60")
   expect choices(tab) == ("Single trip", true)
   tab.click("Start the drill")
-  other = trainee.start(seed: 9, failure: "C60")
+  other = start(seed: 9, failure: "C60")
   expect tab.stored(:session, "drill") is some(saved) and saved == other.stored(:session, "drill")
   other.visit("/?exercise=runback&seed=9&fail=C60")
   expect other.is_visible("Resume")
@@ -100,5 +99,5 @@ test "a switch and a drill that were saved before links had exercises still open
   drill = `{"exercise":"runback","seed":9,"moves":[],"now":300,"switch":` + saved + "}"
   tab.store(:session, "drill", drill)
   tab.reload()
-  expect tab.texts(css(".clocks dd")) == ["0:30", "2:20"]
+  expect clocks(tab) == ["0:30", "2:20"]
 }

@@ -1,6 +1,10 @@
 // A plant that fails, through the page.
 import test_tabs { BrowserTab, css, wait }
-import ./trainee { bad_line, enter_loss, start, state_of, step_shown }
+import ./readings {
+  best_total, by_deadline, calls_column, choosing_and_waiting, clocks, findings, log_lines, page,
+  points, results, state_of, step_shown,
+}
+import ./trainee { bad_line, clear_line, enter_loss, start }
 
 with test_tabs
 
@@ -14,7 +18,7 @@ fn call(tab: BrowserTab, keys: Str) {
 }
 
 // Returns at 0:05.
-fn confirm_loss(failure: Str, seed: Int = trainee.clear_line) -> BrowserTab {
+fn confirm_loss(failure: Str, seed: Int = clear_line) -> BrowserTab {
   tab = start(seed: seed, failure: failure)
   wait(5s)
   enter_loss(tab, "480")
@@ -46,33 +50,14 @@ fn declare_after(tab: BrowserTab, time: Duration) {
   tab.press("r")
 }
 
-// All that's on the screen, apart from the address on its first line.
-fn page(tab: BrowserTab) -> Text { tab.screen().lines()[1..].join("\n") }
-
 fn alerts(tab: BrowserTab) -> List<Text> { tab.texts(css(".procedure [role=alert]")) }
-
-fn by_deadline(tab: BrowserTab) -> Text { tab.texts(css(".power .figure"))[1] }
-
-fn best_total(tab: BrowserTab) -> Text { tab.texts(css(".cost .figure"))[1] }
 
 fn is_fast(tab: BrowserTab) -> Bool { tab.is_visible(css("[aria-pressed=true]")) }
 
-fn results(tab: BrowserTab) -> List<Text> { tab.texts(css(".results .figure")) }
-
-fn findings(tab: BrowserTab) -> List<Text> { tab.texts(css(".findings li")) }
-
 const praise = "You met the deadline despite the failure, for no more than a prompt response costs."
 
-fn choosing_and_waiting(tab: BrowserTab) -> List<Text> {
-  tab.texts(css(".totals :is(.choosing, .waiting) .figure"))
-}
-
-fn due_by_deadline(tab: BrowserTab) -> List<Text> {
-  tab.texts(css(".calls tbody tr > :nth-child(5)"))
-}
-
 fn shapes(tab: BrowserTab, reserve: Str) -> List<Text?> {
-  [".layer", ".reserve"].map(it => tab.attribute(css("{it}.{reserve} .due"), "points"))
+  [".layer", ".reserve"].map(it => points(tab, "{it}.{reserve} .due"))
 }
 
 test "until a plant fails, the desk is that of the same drill without a failure" {
@@ -98,7 +83,7 @@ test "a failed start stops the fast-forward, and reopens step 2" {
   wait(6.6s)
   expect is_fast(tab) and alerts(tab).is_empty()
   wait(100ms)
-  expect not is_fast(tab) and tab.texts(css(".clocks dd")) == ["1:24", "1:36"]
+  expect not is_fast(tab) and clocks(tab) == ["1:24", "1:36"]
   expect alerts(tab) == ["Brackwater failed to start."]
   expect tab.has_text(css("[aria-current=step]"), "You need 180 MW more")
   expect by_deadline(tab) == "300 MW" and best_total(tab) == "$48,000"
@@ -114,14 +99,14 @@ test "a failed start stops the fast-forward, and reopens step 2" {
   declare_after(tab, 300ms)
   expect results(tab) == ["2:29.3", "11.0 s", "$48,000", "–"]
   expect choosing_and_waiting(tab) == ["6.0 s", "118.3 s"]
-  expect due_by_deadline(tab)[1] == "0 of 180 MW"
+  expect calls_column(tab, 5)[1] == "0 of 180 MW"
   expect tab.is_visible("prompt response: $48,000")
     and tab.texts(css(".findings .good")) == [praise]
   expect findings(tab) == [
     "Brackwater failed to start at 1:24.0. Your next call began 6.0 s after the failure.",
     praise,
   ]
-  expect tab.texts(css(".log li")).has("1:24.0 Brackwater failed to start")
+  expect log_lines(tab).has("1:24.0 Brackwater failed to start")
 }
 
 fn reload_and_resume(tab: BrowserTab) {
@@ -172,7 +157,7 @@ test "a plant sticks partway, at the same moment across pauses and reloads" {
     "With no wrong readback, prompt calls to Aldermoor, Brackwater and Corran, and then to "
       + "Dunmere after the failure, would have met the deadline for $27,600.",
   ]
-  expect tab.texts(css(".log li")).has("1:48.0 Corran stuck at 60 MW")
+  expect log_lines(tab).has("1:48.0 Corran stuck at 60 MW")
   expect tab.attribute(css(".timeline .failure"), "style") == "left: 67.5%;"
 }
 
@@ -261,7 +246,7 @@ test "a call back that's on the line at the failure runs its course, and adds no
   hurry(tab, 43s)
   declare_after(tab, 1s)
   expect results(tab)[0] == "2:35.0" and results(tab)[3] == "1 of 2"
-  expect due_by_deadline(tab)[0] == "60 of 160 MW"
+  expect calls_column(tab, 5)[0] == "60 of 160 MW"
   expect findings(tab) == [
     "You missed Aldermoor reading back 106 MW for 160.",
     "You caught Brackwater reading back 80 MW for 180.",

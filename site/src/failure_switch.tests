@@ -1,11 +1,9 @@
 // The switch "A plant may fail", and the links that turn it on.
 import test_tabs { BrowserTab, css, open_tab, wait }
 import ./incidents
-import ./trainee { end_drill, enter_loss }
+import ./trainee { bad_line, end_drill, enter_loss, failure_switch, start }
 
 with test_tabs
-
-const switch = "A plant may fail"
 
 // Fennick starts up in 15 seconds, so its failure is the quickest to find.
 fn does_fennick_fail(tab: BrowserTab) -> Bool {
@@ -19,20 +17,20 @@ fn does_fennick_fail(tab: BrowserTab) -> Bool {
 
 test "the switch starts off, is explained, and outlasts a reload" {
   tab = open_tab("/")
-  expect not tab.is_checked(switch) and tab.has_text(css(".failures"), "sticks partway")
+  expect not tab.is_checked(failure_switch) and tab.has_text(css(".failures"), "sticks partway")
   for is_on in [true, false] {
-    tab.click(switch)
+    tab.click(failure_switch)
     tab.reload()
-    expect tab.is_checked(switch) == is_on
+    expect tab.is_checked(failure_switch) == is_on
   }
 }
 
 test "only a plant's capital letter and an allowed amount turn the switch on" {
   tab = open_tab("/?fail=C60")
-  expect tab.is_checked(switch)
+  expect tab.is_checked(failure_switch)
   for code in ["C140", "C65", "G0", "c60", "C"] {
     tab.visit("/?fail={code}")
-    expect not tab.is_checked(switch)
+    expect not tab.is_checked(failure_switch)
   }
 }
 
@@ -40,8 +38,8 @@ test "she can turn a link's failure off and on again, and a reload keeps her cho
   set_time_limit(120s)
   is_on = each(false, true)
   tab = open_tab("/?seed=5&fail=F0")
-  tab.click(switch)
-  if is_on { tab.click(switch) }
+  tab.click(failure_switch)
+  if is_on { tab.click(failure_switch) }
   tab.reload()
   tab.click("Start the drill")
   tab.reload()
@@ -53,19 +51,19 @@ test "she can turn a link's failure off and on again, and a reload keeps her cho
 }
 
 test "a link with a failure starts afresh, with the switch on, after a drill without one" {
-  tab = trainee.start()
+  tab = start()
   tab.visit("/?seed=5&fail=F0")
-  expect tab.is_checked(switch)
+  expect tab.is_checked(failure_switch)
 }
 
 test "without an exercise, dropping the failure turns the switch off, and a new seed leaves it" {
   tab = open_tab("/?exercise=short-notice&seed=7&fail=C60")
   tab.visit("/?seed=9")
-  expect not tab.is_checked(switch)
+  expect not tab.is_checked(failure_switch)
   tab.visit("/?seed=5&fail=C60")
-  tab.click(switch)
+  tab.click(failure_switch)
   tab.visit("/?seed=7&fail=C60")
-  expect not tab.is_checked(switch)
+  expect not tab.is_checked(failure_switch)
 }
 
 // Seed 2 draws a failed start for Brackwater. She has its readback repeated, in case it was wrong.
@@ -73,13 +71,13 @@ test "the seed's failure comes just if the switch is on, even in a second run af
   set_time_limit(120s)
   is_on = each(false, true)
   tab = open_tab("/?seed=2")
-  if is_on { tab.click(switch) }
+  if is_on { tab.click(failure_switch) }
   tab.click("Start the drill")
   end_drill(tab)
 
   // Her drill keeps its own switch, whatever she does under another link.
   tab.visit("/?seed=3")
-  tab.click(switch)
+  tab.click(failure_switch)
   tab.visit("/?seed=2")
   tab.click("Run it again")
   enter_loss(tab, "480")
@@ -97,12 +95,12 @@ test "the seed's failure comes just if the switch is on, even in a second run af
 test "the switch changes neither the loss nor the wrong readbacks" {
   set_time_limit(120s)
   seen = [false, true].map(is_on => {
-    tab = open_tab("/?seed={trainee.bad_line}")
-    if is_on { tab.click(switch) }
+    tab = open_tab("/?seed={bad_line}")
+    if is_on { tab.click(failure_switch) }
     tab.click("Unannounced")
     tab.click("Start the drill")
     var texts = tab.texts(css(".meters .figure"))
-    enter_loss(tab, "{incidents.draw(:unannounced, trainee.bad_line).loss()}")
+    enter_loss(tab, "{incidents.draw(:unannounced, bad_line).loss()}")
     for key in ["a", "b", "c", "d", "e", "f"] {
       tab.press(key)
       wait(4s)

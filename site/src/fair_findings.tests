@@ -1,6 +1,7 @@
 // The record's advice and warnings are true of the drill that she was given.
 import test_tabs { BrowserTab, css, open_tab, wait }
-import ./trainee { end_drill, enter_loss, start }
+import ./readings { calls_column, findings, log_lines }
+import ./trainee { end_drill, enter_loss, failure_switch, start }
 
 with test_tabs
 
@@ -19,12 +20,10 @@ fn hurry(tab: BrowserTab, real_time: Duration) {
   wait(real_time)
 }
 
-fn findings(tab: BrowserTab) -> List<Text> { tab.texts(css(".findings li")) }
-
 test "after a failure, the advice says that it supposes no wrong readback" {
   set_time_limit(240s)
   tab = open_tab("/?exercise=single-trip&seed=38")
-  tab.click("A plant may fail")
+  tab.click(failure_switch)
   tab.click("Start the drill")
   enter_loss(tab, "480")
   for plant in ["Aldermoor", "Brackwater"] { call(tab, plant, answers: "n y") }
@@ -61,9 +60,9 @@ test "a late call that the failure forced draws no warning, though the table sho
   call(tab, "Dunmere")
   hurry(tab, 6.7s)
   tab.press("r")
-  expect tab.texts(css(".calls tbody tr > :nth-child(4)"))[3] == "8.0 s late"
+  expect calls_column(tab, 4)[3] == "8.0 s late"
   expect tab.texts(css(".lapses .letter")).has("D")
-  expect tab.texts(css(".log li")).has("1:35.0 Dunmere's last call passed")
+  expect log_lines(tab).has("1:35.0 Dunmere's last call passed")
   expect findings(tab) == [
     "Corran stuck at 60 MW at 1:43.0. Your next call began 0.0 s after the failure.",
     "You met the deadline despite the failure, for no more than a prompt response costs.",

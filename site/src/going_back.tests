@@ -1,12 +1,11 @@
 // A drill stays with the address that she started it under, wherever else she looks.
 import test_tabs { BrowserTab, css, open_tab, wait }
-import ./trainee { choices, end_drill, enter_loss }
+import ./readings { choices, clocks, findings }
+import ./trainee { end_drill, enter_loss, failure_switch, start }
 
 with test_tabs
 
 const link = "/?exercise=short-notice&seed=7&fail=C60"
-
-fn clocks(tab: BrowserTab) -> List<Text> { tab.texts(css(".clocks dd")) }
 
 test "a drill and its record come back at their link, after she's seen them under another address" {
   set_time_limit(240s)
@@ -27,7 +26,7 @@ test "a drill and its record come back at their link, after she's seen them unde
   tab.click("Resume")
   wait(90s)
   end_drill(tab)
-  expect tab.texts(css(".findings li")).has("Corran stuck at 60 MW at 1:40.0.")
+  expect findings(tab).has("Corran stuck at 60 MW at 1:40.0.")
 
   record = tab.screen()
   tab.visit("/?seed=7")
@@ -67,7 +66,7 @@ test "no other address changes her drill, or takes it from the one that she star
   set_time_limit(240s)
   (home, flips_switch) = (each(addresses), each(false, true))
   tab = open_tab(home)
-  if flips_switch { tab.click("A plant may fail") }
+  if flips_switch { tab.click(failure_switch) }
   tab.click("Start the drill")
   tab.click("Pause")
 
@@ -76,7 +75,7 @@ test "no other address changes her drill, or takes it from the one that she star
   for other in addresses {
     tab.visit(other)
     if other != home and other.contains("exercise=") { expect tab.is_visible("Start the drill") }
-    if tab.is_visible("Start the drill") { tab.click("A plant may fail") }
+    if tab.is_visible("Start the drill") { tab.click(failure_switch) }
     tab.visit(home)
     expect tab.screen() == shown and tab.stored(:session, "drill") == saved
   }
@@ -84,7 +83,7 @@ test "no other address changes her drill, or takes it from the one that she star
 
 // The page loads again if its saved drill changes under it, and none of these is such a change.
 test "a drill that couldn't be saved stays while she uses another tab" {
-  tab = trainee.start()
+  tab = start()
   tab.set_storage_full(true)
   wait(2s)
   tab.hide()

@@ -1,5 +1,6 @@
 import test_tabs { css, wait }
-import ./trainee { bad_line, enter_loss, start, state_of }
+import ./readings { clocks, results, state_of }
+import ./trainee { bad_line, enter_loss, start }
 
 with test_tabs
 
@@ -20,7 +21,7 @@ test "a whole drill can be run from the keyboard" {
 
   wait(111s)
   tab.press("r")
-  expect tab.texts(css(".results .figure")) == ["2:31.0", "13.0 s", "$15,600", "2 of 2"]
+  expect results(tab) == ["2:31.0", "13.0 s", "$15,600", "2 of 2"]
 }
 
 test "holding a key down doesn't confirm a readback unread" {
@@ -39,5 +40,5 @@ test "the clock can't be restarted behind the question about ending" {
   tab.press("p")
   wait(5s)
   tab.click("Carry on")
-  expect tab.texts(css(".clocks dd")) == ["0:00", "3:00"]
+  expect clocks(tab) == ["0:00", "3:00"]
 }

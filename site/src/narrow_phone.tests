@@ -4,6 +4,7 @@ import test_tabs { BrowserTab, css, open_blank_tab, wait }
 import ./drill { Drill }
 import ./failures { Failure }
 import ./incidents
+import ./readings { clocks }
 import ./rehearsal { order_checked, order_unchecked_in_5s, run }
 import ./reserves { Reserve }
 import ./trainee { bad_line, enter_loss }
@@ -50,7 +51,7 @@ test "the desk fits, running or paused, before the deadline and after it" {
   expect_fit(tab, width, height)
   tab.click("Resume")
   wait(196s)
-  expect tab.texts(css(".clocks dd")) == ["3:20", "+0:20"]
+  expect clocks(tab) == ["3:20", "+0:20"]
   expect_fit(tab, width, height)
   tab.click("Pause")
   expect_fit(tab, width, height)

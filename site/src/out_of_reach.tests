@@ -1,6 +1,7 @@
 // Step 2 once enough is confirmed, but the power will be late.
 import test_tabs { BrowserTab, css, wait }
-import ./trainee { enter_loss, start, step_shown }
+import ./readings { choosing_and_waiting, results, step_shown }
+import ./trainee { enter_loss, start }
 
 with test_tabs
 
@@ -26,8 +27,8 @@ test "with the deadline out of reach, step 2 is done and the time is the plants'
   expect tab.is_visible("Fast-forward") and tab.is_enabled("Call Fennick")
   wait(138s)
   tab.press("r")
-  expect tab.texts(css(".results .figure"))[..2] == ["4:30.0", "120.0 s"]
-  expect tab.texts(css(".totals :is(.choosing, .waiting) .figure")) == ["0.0 s", "138.0 s"]
+  expect results(tab)[..2] == ["4:30.0", "120.0 s"]
+  expect choosing_and_waiting(tab) == ["0.0 s", "138.0 s"]
 }
 
 test "step 2 asks for another plant until the last tick at which one would do" {
@@ -40,8 +41,8 @@ test "step 2 asks for another plant until the last tick at which one would do" {
   expect step_shown(tab) == "Declare recovery"
   wait(25.7s)
   tab.press("r")
-  expect tab.texts(css(".results .figure"))[0] == "3:10.0"
-  expect tab.texts(css(".totals :is(.choosing, .waiting) .figure")) == ["112.3 s", "25.7 s"]
+  expect results(tab)[0] == "3:10.0"
+  expect choosing_and_waiting(tab) == ["112.3 s", "25.7 s"]
 }
 
 test "a call on the line doesn't make step 2 ask for one that's no use" {

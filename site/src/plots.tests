@@ -1,9 +1,8 @@
 import test_tabs { BrowserTab, css, wait }
+import ./readings { points }
 import ./trainee { call_the_cheapest, enter_loss, start }
 
 with test_tabs
-
-fn points(tab: BrowserTab, selector: Str) -> Text? { tab.attribute(css(selector), "points") }
 
 test "an uncalled ramp slides with the clock, and tops out on the deadline at its last call" {
   tab = start()

@@ -1,8 +1,7 @@
 import test_tabs { css, role, wait }
+import ./readings { clocks, state_of, step_shown }
 import ./rehearsal { begin, order_unchecked, order_unchecked_in_5s, run }
-import ./trainee {
-  bad_line, call_and_confirm, call_the_cheapest, enter_loss, start, state_of, step_shown,
-}
+import ./trainee { bad_line, call_and_confirm, call_the_cheapest, enter_loss, start }
 
 with test_tabs
 
@@ -119,7 +118,7 @@ test "a pause freezes the clocks, the countdowns, the ramps and a readback toget
 
   tab.click("Resume")
   wait(1s)
-  expect tab.texts(css(".clocks dd")) == ["1:36", "1:24"] and tab.is_disabled("That's correct")
+  expect clocks(tab) == ["1:36", "1:24"] and tab.is_disabled("That's correct")
   expect state_of(tab, "aldermoor") == "32 MW, ramping"
   expect state_of(tab, "corran") == "0 MW, ramps in 0:04.0"
   expect state_of(tab, "eastgate") == "0:29, left to call"

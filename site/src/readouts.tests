@@ -1,4 +1,5 @@
 import test_tabs { css, wait }
+import ./readings { costs }
 import ./trainee { call_the_cheapest, start }
 
 with test_tabs
@@ -10,7 +11,7 @@ test "the power and the bill follow her calls" {
   call_the_cheapest(tab)
   wait(85s)
   expect tab.texts(css(".power dd")) == ["160 MW", "320 MW short", "480 MW", "covers the loss"]
-  expect tab.texts(css(".cost .figure")) == ["$15,600", "$15,600"]
+  expect costs(tab) == ["$15,600", "$15,600"]
 
   // This is 479.8 MW, which mustn't read as enough.
   wait(49.9s)
@@ -21,10 +22,9 @@ test "the best total climbs while she hesitates, until the deadline is out of re
   set_time_limit(120s)
   tab = start()
   wait(30s)
-  expect tab.texts(css(".cost .figure")) == ["$0", "$15,600"]
-    and tab.is_visible("as low as it gets")
+  expect costs(tab) == ["$0", "$15,600"] and tab.is_visible("as low as it gets")
   wait(1s)
-  expect tab.texts(css(".cost .figure")) == ["$0", "$20,600"]
+  expect costs(tab) == ["$0", "$20,600"]
   expect tab.is_visible("up $5,000 since the trip")
   wait(70s)
   expect tab.is_visible("deadline out of reach")

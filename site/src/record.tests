@@ -1,5 +1,6 @@
 import test_tabs { BrowserTab, css, role, wait }
-import ./trainee { bad_line, call_and_confirm, call_the_cheapest, enter_loss, start, state_of }
+import ./readings { calls_column, findings, log_lines, results, state_of }
+import ./trainee { bad_line, call_and_confirm, call_the_cheapest, enter_loss, start }
 
 with test_tabs
 
@@ -34,8 +35,8 @@ test "the record of a clean run" {
   wait(10s)
   expect tab.is_focused(role(:heading, "Recovered in time"))
   expect tab.is_visible("The 480 MW loss was covered at 2:40.0, 20.0 s early.")
-  expect tab.texts(css(".results .figure")) == ["2:41.5", "14.5 s", "$15,600", "–"]
-  expect tab.texts(css(".findings li")) == ["No recovery in time could have cost less."]
+  expect results(tab) == ["2:41.5", "14.5 s", "$15,600", "–"]
+  expect findings(tab) == ["No recovery in time could have cost less."]
 }
 
 test "the record of a poor run shows where the seconds went" {
@@ -43,7 +44,7 @@ test "the record of a poor run shows where the seconds went" {
   tab = play_badly()
   expect tab.texts(css("h1")) == ["Recovered late"]
   expect tab.is_visible("The 480 MW loss was covered at 3:05.0, 5.0 s late.")
-  expect tab.texts(css(".results .figure")) == ["3:08.0", "150.7 s", "$27,600", "1 of 2"]
+  expect results(tab) == ["3:08.0", "150.7 s", "$27,600", "1 of 2"]
   expect tab.is_visible("cheapest in time: $15,600")
   expect tab.texts(css(".totals .figure"))
     == ["8.0 s", "134.7 s", "16.0 s", "5.0 s", "4.0 s", "17.3 s", "3.0 s"]
@@ -63,21 +64,17 @@ test "the ribbon and the bars are as long as the times that they stand for" {
   }
 }
 
-fn table_column(tab: BrowserTab, number: Int) -> List<Text> {
-  tab.texts(css(".calls tbody tr > :nth-child({number})"))
-}
-
 test "the record lists each call and each event" {
   set_time_limit(120s)
   tab = play_badly()
-  expect table_column(tab, 2) == ["0:30", "0:45", "1:05", "1:35", "2:05", "2:40"]
-  expect table_column(tab, 3)[..5] == ["0:10.0", "0:20.0", "0:25.0", "1:50.0", "Not called"]
-  expect table_column(tab, 4)[2..5] == ["40.0 s early", "15.0 s late", "–"]
-  expect table_column(tab, 5)[1..5]
+  expect calls_column(tab, 2) == ["0:30", "0:45", "1:05", "1:35", "2:05", "2:40"]
+  expect calls_column(tab, 3)[..5] == ["0:10.0", "0:20.0", "0:25.0", "1:50.0", "Not called"]
+  expect calls_column(tab, 4)[2..5] == ["40.0 s early", "15.0 s late", "–"]
+  expect calls_column(tab, 5)[1..5]
     == ["80 of 180 MW", "140 of 140 MW", "75 of 150 MW", "0 of 170 MW"]
-  expect table_column(tab, 6) == ["$3,200", "$5,400", "$7,000", "$12,000", "$0", "$0"]
+  expect calls_column(tab, 6) == ["$3,200", "$5,400", "$7,000", "$12,000", "$0", "$0"]
 
-  log = tab.texts(css(".log li"))
+  log = log_lines(tab)
   expect log[..4] == [
     "0:08.0 Loss confirmed as 480 MW",
     "0:10.0 Aldermoor called for 160 MW",
@@ -118,7 +115,7 @@ test "ending the drill is no pause, also after a reload" {
   wait(1m)
   tab.click("End it")
   if each(false, true) { tab.reload() }
-  expect tab.is_visible("without a pause") and tab.texts(css(".log li")) == ["0:02.0 Drill ended"]
+  expect tab.is_visible("without a pause") and log_lines(tab) == ["0:02.0 Drill ended"]
 }
 
 test "carrying on, or a pause of her own, counts once before the end" {
@@ -159,10 +156,10 @@ test "a call that the end cuts off is paid for, and gives nothing" {
   tab.click("Call Aldermoor")
   tab.click("End drill")
   tab.click("End it")
-  expect tab.texts(css(".results .figure")) == ["0:02.0", "2.0 s", "$3,200", "–"]
+  expect results(tab) == ["0:02.0", "2.0 s", "$3,200", "–"]
   expect tab.texts(css(".calls tbody tr:first-child > *"))[1..]
     == ["Too slow", "0:02.0", "–", "0 of 160 MW", "$3,200"]
-  expect tab.texts(css(".log li")) == [
+  expect log_lines(tab) == [
     "0:00.0 Loss misread as 54 MW",
     "0:00.0 Loss confirmed as 540 MW",
     "0:02.0 Aldermoor called for 160 MW",

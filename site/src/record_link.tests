@@ -1,11 +1,11 @@
 // The record's link to its own drill.
 import test_tabs { BrowserTab, css, open_tab, wait }
-import ./trainee { choices, end_drill, enter_loss }
+import ./readings { choices, page }
+import ./trainee { drop_in, end_drill, enter_loss, failure_switch, start }
 
 with test_tabs
 
 const link = "Link to this drill"
-const switch = "A plant may fail"
 
 // The link's query, which the address that's written beside it has to end with.
 fn query(tab: BrowserTab) -> Text {
@@ -15,8 +15,6 @@ fn query(tab: BrowserTab) -> Text {
 }
 
 fn written(tab: BrowserTab) -> Text { tab.texts(css(".drill-link span")).join("|") }
-
-fn record(tab: BrowserTab) -> List<Text> { tab.texts(css("main")) }
 
 // She confirms the loss and calls a plant at 0:05, confirms it at 0:09, and ends the drill.
 fn call_one(tab: BrowserTab, loss: Str, key: Str, end_at: Duration) {
@@ -51,14 +49,14 @@ test "the link has a failure that was drawn, and the same moves give the same re
   set_time_limit(240s)
   tab = open_tab("/?seed=7")
   tab.click("Short notice")
-  tab.click(switch)
+  tab.click(failure_switch)
   call_one(tab, "540", "c", 105s)
   expect query(tab) == "?exercise=short-notice&seed=7&fail=C60"
 
   other = open_tab("/{query(tab)}")
   expect choices(other) == ("Short notice", true)
   call_one(other, "540", "c", 105s)
-  expect record(other) == record(tab)
+  expect page(other) == page(tab)
   expect other.has_text(css(".findings"), "Corran stuck at 60 MW at 1:40.0.")
 }
 
@@ -81,7 +79,7 @@ test "following the link opens the briefing, even at the same address, and adds 
 
 test "following the link to the same address puts the switch as the link has it" {
   tab = open_tab("/?exercise=single-trip&seed=5")
-  tab.click(switch)
+  tab.click(failure_switch)
   tab.click("Start the drill")
   end_drill(tab)
   expect "/{query(tab)}" == tab.address()
@@ -92,7 +90,7 @@ test "following the link to the same address puts the switch as the link has it"
 // A page test's tab says no to this question, so test/staying.mjs has the other answer.
 test "the link asks first just if the drill couldn't be saved, and staying keeps the record" {
   is_full = each(false, true)
-  tab = trainee.start()
+  tab = start()
   tab.set_storage_full(is_full)
   end_drill(tab)
   shown = tab.screen()
@@ -120,7 +118,7 @@ test "Back from the link doesn't show a record that's no longer saved" {
 fn call_them_all(tab: BrowserTab) -> List<Text> {
   tab.click("Start the drill")
   var seen = tab.texts(css(".meters .figure"))
-  enter_loss(tab, "{seen.sum(trainee.drop_in)}")
+  enter_loss(tab, "{seen.sum(drop_in)}")
   for key in ["f", "e", "d", "c", "b", "a"] {
     tab.press(key)
     wait(4s)
@@ -157,10 +155,10 @@ test "the link doesn't give away a failure that hasn't happened, whether drawn o
   records = ["off", "drawn", "set"].map(failure => {
     tab = open_tab(if failure == "set" { "/?seed=7&fail=C0" } else { "/?seed=7" })
     tab.click("Short notice")
-    if failure == "drawn" { tab.click(switch) }
+    if failure == "drawn" { tab.click(failure_switch) }
     call_one(tab, "540", "c", 10s)
     expect query(tab) == "?exercise=short-notice&seed=7"
-    record(tab)
+    page(tab)
   })
 
   expect records[1] == records[0] and records[2] == records[0]
@@ -168,7 +166,7 @@ test "the link doesn't give away a failure that hasn't happened, whether drawn o
 
 test "the link has no failure from the address if she turned the switch off" {
   tab = open_tab("/?seed=-5&fail=F0")
-  tab.click(switch)
+  tab.click(failure_switch)
   call_one(tab, "480", "f", 25s)
   expect query(tab) == "?exercise=single-trip&seed=-5"
 }
@@ -185,12 +183,12 @@ test "the whole address keeps the page's path, and drops its fragment" {
 }
 
 test "opening the link elsewhere leaves this tab's record, even after a reload" {
-  tab = trainee.start()
+  tab = start()
   end_drill(tab)
-  shown = record(tab)
+  shown = page(tab)
   tab.press_in(link, each("ctrl+enter", "shift+enter"))
   tab.reload()
-  expect record(tab) == shown and tab.address() == "/?seed=5"
+  expect page(tab) == shown and tab.address() == "/?seed=5"
 }
 
 test "the longest link fits a phone, and is printed" {

@@ -1,6 +1,7 @@
 import random
 import test_tabs { BrowserTab, css, open_tab, role, wait }
 import ./incidents { Exercise }
+import ./readings { clocks, results }
 import ./trainee { bad_line, drop_in, enter_loss, start }
 
 with test_tabs
@@ -12,7 +13,7 @@ test "a reload brings the drill back as it stood, and paused" {
   wait(3s)
   tab.reload()
   wait(5s)
-  expect tab.texts(css(".clocks dd")) == ["0:03", "2:57"]
+  expect clocks(tab) == ["0:03", "2:57"]
   tab.click("Resume")
   wait(1s)
   expect tab.texts(css(".heard q")) == ["Understood, raising to 106 MW."]
@@ -88,7 +89,7 @@ test "a link with another seed opens the briefing, and her drill is there if she
   tab.visit("/?seed=2")
   expect tab.is_visible("Start the drill")
   tab.visit("/?seed=1")
-  expect tab.texts(css(".clocks dd")) == ["0:01", "2:59"]
+  expect clocks(tab) == ["0:01", "2:59"]
 }
 
 test "a link with another failure opens the briefing, and one with none doesn't" {
@@ -97,7 +98,7 @@ test "a link with another failure opens the briefing, and one with none doesn't"
   tab.visit("/?seed=5&fail=C50")
   expect tab.is_visible("Start the drill")
   tab.visit(each("/?seed=5&fail=C60", "/?seed=5", "/?fail=C65"))
-  expect tab.texts(css(".clocks dd")) == ["0:01", "2:59"]
+  expect clocks(tab) == ["0:01", "2:59"]
 }
 
 test "a reload asks first, just if the drill couldn't be saved" {
@@ -133,12 +134,12 @@ test "a drill and a run that were saved before there were call backs still open"
   tab.store(:session, "drill", drill + ending + `],"now":300}`)
   tab.store(:local, "runs", "[{run}]")
   tab.reload()
-  expect tab.texts(css(".results .figure")) == ["0:30.0", "26.0 s", "$3,200", "0 of 1"]
+  expect results(tab) == ["0:30.0", "26.0 s", "$3,200", "0 of 1"]
   tab.click("Back to the briefing")
   expect tab.texts(css(".runs tbody tr > *"))[3..] == ["26.0 s", "1", "$3,200"]
 
   tab.store(:session, "drill", drill + `],"now":300}`)
   tab.reload()
   tab.click("Resume")
-  expect tab.texts(css(".clocks dd")) == ["0:30", "2:30"] and tab.is_enabled("Call back Aldermoor")
+  expect clocks(tab) == ["0:30", "2:30"] and tab.is_enabled("Call back Aldermoor")
 }

@@ -1,5 +1,6 @@
 import test_tabs { css, wait }
-import ./trainee { enter_loss, state_of }
+import ./readings { clocks, state_of }
+import ./trainee { enter_loss }
 
 port Hand {
   move_on(time: Duration)
@@ -79,5 +80,5 @@ test "a stall in a fast-forward costs her no time either, and ends it" {
   stall(1m)
   tab.click("Resume")
   run_smoothly(1s)
-  expect tab.texts(css(".clocks dd")) == ["0:23", "2:37"]
+  expect clocks(tab) == ["0:23", "2:37"]
 }

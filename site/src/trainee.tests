@@ -7,6 +7,8 @@ pub const clear_line = 5
 // With this one, Aldermoor first reads back 106 MW, and Brackwater 80.
 pub const bad_line = 9
 
+pub const failure_switch = "A plant may fail"
+
 pub fn start(
   exercise: Str = "Single trip",
   seed: Int = clear_line,
@@ -32,18 +34,6 @@ pub fn enter_loss(tab: BrowserTab, typed: Str) {
 pub fn end_drill(tab: BrowserTab) {
   tab.click("End drill")
   tab.click("End it")
-}
-
-// The exercise that's chosen in the briefing, and whether "A plant may fail" is on.
-pub fn choices(tab: BrowserTab) -> (Text, Bool) {
-  (tab.name_of(css("[name=exercise]:checked")), tab.is_checked("A plant may fail"))
-}
-
-pub fn step_shown(tab: BrowserTab) -> Text { tab.texts(css("[aria-current=step] h2")).join("|") }
-
-// What the board says of a reserve, as in "0:30, left to call".
-pub fn state_of(tab: BrowserTab, reserve: Str) -> Text {
-  tab.texts(css(".reserve.{reserve} .state > *")).join(", ")
 }
 
 // Calls a plant, and confirms whatever it read back five seconds later.
