@@ -1,5 +1,5 @@
 import test_tabs { BrowserTab, css, open_tab, wait }
-import ./trainee { bad_line, call_and_confirm, enter_loss, start }
+import ./trainee { bad_line, end_drill, enter_loss, order_by_buttons_in_5s, start }
 
 with test_tabs
 
@@ -12,11 +12,10 @@ test "every screen fits a phone, and a readback is in reach without scrolling" {
   expect tab.bounding_box(css(".reserve.aldermoor")).y > 50.0
   enter_loss(tab, "480")
   tab.click("Call Fennick")
-  answer = tab.bounding_box("That's correct")
-  expect 0.0 < answer.y and answer.y + answer.height < 700.0
+  button = tab.bounding_box("That's correct")
+  expect 0.0 < button.y and button.y + button.height < 700.0
   expect not tab.overflows_horizontally(css("html"))
-  tab.click("End drill")
-  tab.click("End it")
+  end_drill(tab)
   expect not tab.overflows_horizontally(css("html")) and tab.bounding_box(css("h1")).y > 0.0
 }
 
@@ -26,7 +25,7 @@ test "a phone shows only the current step, and any readback that she missed" {
   tab.resize(360, 700)
   expect tab.is_visible("Confirm the loss") and not tab.is_visible("Call reserves")
   enter_loss(tab, "480")
-  call_and_confirm(tab, "Aldermoor")
+  order_by_buttons_in_5s(tab, "Aldermoor")
   expect tab.is_visible("Call reserves") and tab.is_visible(css(".missed"))
 }
 
@@ -56,7 +55,7 @@ test "in any window, the focused call button is clear of the top bar and the pro
   enter_loss(tab, "480")
 
   // Missed readbacks make the pinned step taller.
-  for plant in ["Aldermoor", "Brackwater"] { call_and_confirm(tab, plant) }
+  for plant in ["Aldermoor", "Brackwater"] { order_by_buttons_in_5s(tab, plant) }
   for (width, height) in [(1280, 300), (1024, 600), (844, 390), (683, 384), (360, 500)] {
     tab.resize(width, height)
     tab.focus("End drill")
@@ -94,7 +93,7 @@ test "in a short window, each kind of mistake is reported where she can see it" 
 
   enter_loss(tab, "480")
   for plant in ["Aldermoor", "Brackwater"] {
-    call_and_confirm(tab, plant)
+    order_by_buttons_in_5s(tab, plant)
     expect shows_in_procedure(tab, css(".missed:last-child"))
   }
 }
@@ -105,7 +104,7 @@ test "in a short window, a failure is in view, and so are the answers to the nex
   tab = start(failure: "F0")
   tab.resize(width, height)
   enter_loss(tab, "480")
-  call_and_confirm(tab, "Fennick")
+  order_by_buttons_in_5s(tab, "Fennick")
 
   // It fails while another plant is on the line.
   tab.click("Call Eastgate")

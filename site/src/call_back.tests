@@ -1,32 +1,9 @@
 // Calling a plant back, through the page.
 import test_tabs { BrowserTab, css, wait }
 import ./readings { by_deadline, costs, findings, log_lines, points, results, state_of, step_shown }
-import ./trainee { bad_line, enter_loss, start }
+import ./trainee { fall_short, miss_aldermoor, reload_and_resume }
 
 with test_tabs
-
-// Returns at 0:09, with Aldermoor called at 0:05 and confirmed at 106 MW.
-fn miss_aldermoor() -> BrowserTab {
-  tab = start(seed: bad_line)
-  wait(5s)
-  enter_loss(tab, "480")
-  tab.press("a")
-  wait(4s)
-  tab.press("y")
-  tab
-}
-
-// Goes on to get all of Brackwater and Corran, and returns at 0:21.
-fn fall_short() -> BrowserTab {
-  tab = miss_aldermoor()
-  for keys in ["b", "n", "y c"] {
-    for key in keys.words() { tab.press(key) }
-    wait(4s)
-  }
-
-  tab.press("y")
-  tab
-}
 
 test "a call back in the start delay costs neither money nor time" {
   set_time_limit(120s)
@@ -87,11 +64,6 @@ test "the lane outlines what a call back would give, and the chart has it once i
   tab.press("y")
   expect points(tab, ".layer .due") == put_right and points(tab, ".reserve .due") == put_right
   expect tab.count(css(".aldermoor .possible")) == 0
-}
-
-fn reload_and_resume(tab: BrowserTab) {
-  tab.reload()
-  tab.click("Resume")
 }
 
 test "a late call back saves the deadline, and the record has it, even across reloads" {

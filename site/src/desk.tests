@@ -1,6 +1,6 @@
 import test_tabs { BrowserTab, css, open_tab, wait }
 import ./readings { clocks, log_lines, results, state_of }
-import ./trainee { call_the_cheapest, start }
+import ./trainee { call_the_cheapest, end_drill, start }
 
 with test_tabs
 
@@ -91,8 +91,7 @@ test "the record has just the time that the drill ran, however it was paused" (s
     interrupt(tab, spell.interruption, Duration.from_ms(spell.paused_ms))
   }
 
-  tab.click("End drill")
-  tab.click("End it")
+  end_drill(tab)
   tenths = spells.sum(spell => Int(spell.running_ms)) / 100
   expect results(tab)[0] == "0:0{tenths / 10}.{tenths % 10}"
 }
@@ -113,8 +112,7 @@ test "the record counts each stop that she began or came back from, and no other
     if each(false, true) { interrupt(tab, :question, 1s) }
   }
 
-  tab.click("End drill")
-  tab.click("End it")
+  end_drill(tab)
   record = tab.screen()
   tab.reload()
   expect tab.screen() == record

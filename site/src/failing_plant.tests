@@ -4,43 +4,9 @@ import ./readings {
   best_total, by_deadline, calls_column, choosing_and_waiting, clocks, findings, log_lines, page,
   points, results, state_of, step_shown,
 }
-import ./trainee { bad_line, clear_line, enter_loss, start }
+import ./trainee { fall_short, fast_forward, order_by_keys, reload_and_resume, start_at_step_2 }
 
 with test_tabs
-
-// Calls each of these plants, and confirms its readback as soon as it's heard.
-fn call(tab: BrowserTab, keys: Str) {
-  for key in keys.words() {
-    tab.press(key)
-    wait(4s)
-    tab.press("y")
-  }
-}
-
-// Returns at 0:05.
-fn confirm_loss(failure: Str, seed: Int = clear_line) -> BrowserTab {
-  tab = start(seed: seed, failure: failure)
-  wait(5s)
-  enter_loss(tab, "480")
-  tab
-}
-
-// Returns at 0:21, with Aldermoor confirmed at 106 MW and all of Brackwater and Corran.
-fn miss_aldermoor(failure: Str) -> BrowserTab {
-  tab = confirm_loss(failure, seed: bad_line)
-  call(tab, "a")
-  tab.press("b")
-  wait(4s)
-  call(tab, "n c")
-  tab
-}
-
-// Fast-forwards through this much of the drill, in whole seconds.
-fn hurry(tab: BrowserTab, time: Duration) {
-  tab.click("Fast-forward")
-  wait(time / 10)
-  tab.click("Fast-forward")
-}
 
 // She tries a tenth of a second too early, as well.
 fn declare_after(tab: BrowserTab, time: Duration) {
@@ -63,9 +29,9 @@ fn shapes(tab: BrowserTab, reserve: Str) -> List<Text?> {
 test "until a plant fails, the desk is that of the same drill without a failure" {
   set_time_limit(240s)
   desks = ["", "B0"].map(failure => {
-    tab = confirm_loss(failure)
-    call(tab, "a b c")
-    hurry(tab, 66s)
+    tab = start_at_step_2(failure: failure)
+    order_by_keys(tab, "a b c")
+    fast_forward(tab, 66s)
     wait(900ms)
     desk = (page(tab), shapes(tab, "brackwater"))
     tab.close()
@@ -77,8 +43,8 @@ test "until a plant fails, the desk is that of the same drill without a failure"
 
 test "a failed start stops the fast-forward, and reopens step 2" {
   set_time_limit(240s)
-  tab = confirm_loss("B0")
-  call(tab, "a b c")
+  tab = start_at_step_2(failure: "B0")
+  order_by_keys(tab, "a b c")
   tab.click("Fast-forward")
   wait(6.6s)
   expect is_fast(tab) and alerts(tab).is_empty()
@@ -93,8 +59,8 @@ test "a failed start stops the fast-forward, and reopens step 2" {
   expect step_shown(tab) == "Call reserves" and tab.count(css(".brackwater button")) == 0
 
   wait(6s)
-  call(tab, "d e")
-  hurry(tab, 51s)
+  order_by_keys(tab, "d e")
+  fast_forward(tab, 51s)
   expect alerts(tab) == ["Brackwater failed to start."]
   declare_after(tab, 300ms)
   expect results(tab) == ["2:29.3", "11.0 s", "$48,000", "–"]
@@ -109,19 +75,14 @@ test "a failed start stops the fast-forward, and reopens step 2" {
   expect log_lines(tab).has("1:24.0 Brackwater failed to start")
 }
 
-fn reload_and_resume(tab: BrowserTab) {
-  tab.reload()
-  tab.click("Resume")
-}
-
 test "a plant sticks partway, at the same moment across pauses and reloads" {
   set_time_limit(240s)
   is_interrupted = each(false, true)
-  tab = confirm_loss("C60")
-  call(tab, "a b c")
-  hurry(tab, 43s)
+  tab = start_at_step_2(failure: "C60")
+  order_by_keys(tab, "a b c")
+  fast_forward(tab, 43s)
   if is_interrupted { reload_and_resume(tab) }
-  hurry(tab, 47s)
+  fast_forward(tab, 47s)
   wait(900ms)
   if is_interrupted {
     tab.click("Pause")
@@ -146,8 +107,8 @@ test "a plant sticks partway, at the same moment across pauses and reloads" {
   wait(900ms)
   if is_interrupted { reload_and_resume(tab) }
   wait(4s)
-  call(tab, "e")
-  hurry(tab, 41s)
+  order_by_keys(tab, "e")
+  fast_forward(tab, 41s)
   declare_after(tab, 1s)
   expect results(tab) == ["2:40.0", "11.0 s", "$36,000", "–"]
   expect choosing_and_waiting(tab) == ["6.0 s", "133.0 s"]
@@ -163,8 +124,8 @@ test "a plant sticks partway, at the same moment across pauses and reloads" {
 
 test "a failure stops the fast-forward even if she needs no more calls" {
   set_time_limit(240s)
-  tab = confirm_loss("A80")
-  call(tab, "a b c d")
+  tab = start_at_step_2(failure: "A80")
+  order_by_keys(tab, "a b c d")
 
   // From here, the failure comes in the middle of one of the fast-forward's strides.
   wait(300ms)
@@ -172,7 +133,7 @@ test "a failure stops the fast-forward even if she needs no more calls" {
   wait(9.4s)
   expect not is_fast(tab) and alerts(tab) == ["Aldermoor is stuck at 80 MW."]
   expect by_deadline(tab) == "550 MW" and step_shown(tab) == "Declare recovery"
-  hurry(tab, 9s)
+  fast_forward(tab, 9s)
   declare_after(tab, 900ms)
   expect results(tab)[..3] == ["2:04.9", "5.0 s", "$27,600"]
   expect choosing_and_waiting(tab)[0] == "0.0 s"
@@ -182,8 +143,8 @@ test "a failure stops the fast-forward even if she needs no more calls" {
 
 test "a plant that's kept waiting on the line fails as she confirms it" {
   set_time_limit(240s)
-  tab = confirm_loss("C0")
-  call(tab, "a b")
+  tab = start_at_step_2(failure: "C0")
+  order_by_keys(tab, "a b")
   tab.press("c")
   wait(87s)
   expect alerts(tab).is_empty() and best_total(tab) == "$15,600"
@@ -195,10 +156,10 @@ test "a failure that never comes leaves the record as it is without one" {
   set_time_limit(240s)
   failure = each("A120", "F0")
   records = ["", failure].map(it => {
-    tab = miss_aldermoor(it)
+    tab = fall_short(failure: it)
     wait(9s)
-    call(tab, "d")
-    hurry(tab, 90s)
+    order_by_keys(tab, "d")
+    fast_forward(tab, 90s)
     declare_after(tab, 500ms)
     record = page(tab)
     tab.close()
@@ -210,10 +171,10 @@ test "a failure that never comes leaves the record as it is without one" {
 
 test "a plant that was misheard below its stuck amount fails after a call back" {
   set_time_limit(240s)
-  tab = miss_aldermoor("A120")
+  tab = fall_short(failure: "A120")
   wait(109s)
   expect by_deadline(tab) == "426 MW"
-  call(tab, "a")
+  order_by_keys(tab, "a")
   expect by_deadline(tab) == "480 MW" and step_shown(tab) == "Declare recovery"
   wait(6.9s)
   expect alerts(tab).is_empty()
@@ -221,7 +182,7 @@ test "a plant that was misheard below its stuck amount fails after a call back" 
   expect alerts(tab) == ["Aldermoor is stuck at 120 MW."]
   expect by_deadline(tab) == "440 MW" and best_total(tab) == "$41,600"
   wait(4s)
-  call(tab, "f")
+  order_by_keys(tab, "f")
   declare_after(tab, 12.6s)
   expect results(tab)[0] == "2:41.6"
   expect findings(tab)[0].ends_with("You put it right at 2:14.0.")
@@ -229,7 +190,7 @@ test "a plant that was misheard below its stuck amount fails after a call back" 
 
 test "a call back that's on the line at the failure runs its course, and adds nothing" {
   set_time_limit(240s)
-  tab = miss_aldermoor("A60")
+  tab = fall_short(failure: "A60")
   wait(82s)
   tab.press("a")
   wait(2s)
@@ -242,8 +203,8 @@ test "a call back that's on the line at the failure runs its course, and adds no
   expect by_deadline(tab) == "380 MW" and step_shown(tab) == "Call reserves"
   expect tab.count(css(".aldermoor button")) == 0
 
-  call(tab, "e")
-  hurry(tab, 43s)
+  order_by_keys(tab, "e")
+  fast_forward(tab, 43s)
   declare_after(tab, 1s)
   expect results(tab)[0] == "2:35.0" and results(tab)[3] == "1 of 2"
   expect calls_column(tab, 5)[0] == "60 of 160 MW"

@@ -1,16 +1,16 @@
 // The switch "A plant may fail", and the links that turn it on.
 import test_tabs { BrowserTab, css, open_tab, wait }
 import ./incidents
-import ./trainee { bad_line, end_drill, enter_loss, failure_switch, start }
+import ./trainee {
+  bad_line, end_drill, enter_loss, failure_switch, order_by_keys, reload_and_resume, start,
+}
 
 with test_tabs
 
 // Fennick starts up in 15 seconds, so its failure is the quickest to find.
 fn does_fennick_fail(tab: BrowserTab) -> Bool {
   enter_loss(tab, "480")
-  tab.press("f")
-  wait(4s)
-  tab.press("y")
+  order_by_keys(tab, "f")
   wait(11s)
   tab.is_visible("Fennick failed to start.")
 }
@@ -42,8 +42,7 @@ test "she can turn a link's failure off and on again, and a reload keeps her cho
   if is_on { tab.click(failure_switch) }
   tab.reload()
   tab.click("Start the drill")
-  tab.reload()
-  tab.click("Resume")
+  reload_and_resume(tab)
   expect does_fennick_fail(tab) == is_on
   end_drill(tab)
   tab.click("Run it again")
@@ -81,13 +80,9 @@ test "the seed's failure comes just if the switch is on, even in a second run af
   tab.visit("/?seed=2")
   tab.click("Run it again")
   enter_loss(tab, "480")
-  for key in ["b", "n", "y"] {
-    tab.press(key)
-    wait(4s)
-  }
-
-  tab.reload()
-  tab.click("Resume")
+  order_by_keys(tab, "b", answers: "n y")
+  wait(4s)
+  reload_and_resume(tab)
   wait(63s)
   expect tab.is_visible("Brackwater failed to start.") == is_on
 }

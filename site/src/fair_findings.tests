@@ -1,24 +1,9 @@
 // The record's advice and warnings are true of the drill that she was given.
 import test_tabs { BrowserTab, css, open_tab, wait }
 import ./readings { calls_column, findings, log_lines }
-import ./trainee { end_drill, enter_loss, failure_switch, start }
+import ./trainee { answer, end_drill, enter_loss, failure_switch, order_by_keys, start }
 
 with test_tabs
-
-// Calls a plant, and gives each readback its answer as soon as it's heard.
-fn call(tab: BrowserTab, plant: Str, answers: Str = "y") {
-  tab.click("Call {plant}")
-  for key in answers.words() {
-    wait(4s)
-    tab.press(key)
-  }
-}
-
-// A fast-forward stops by itself at a failure, and once the loss is covered.
-fn hurry(tab: BrowserTab, real_time: Duration) {
-  tab.click("Fast-forward")
-  wait(real_time)
-}
 
 test "after a failure, the advice says that it supposes no wrong readback" {
   set_time_limit(240s)
@@ -26,10 +11,14 @@ test "after a failure, the advice says that it supposes no wrong readback" {
   tab.click(failure_switch)
   tab.click("Start the drill")
   enter_loss(tab, "480")
-  for plant in ["Aldermoor", "Brackwater"] { call(tab, plant, answers: "n y") }
-  call(tab, "Corran")
-  hurry(tab, 10.4s)
-  call(tab, "Dunmere", answers: "n y")
+  order_by_keys(tab, "a b", answers: "n y")
+  order_by_keys(tab, "c")
+
+  // This stops by itself, at the failure.
+  tab.click("Fast-forward")
+  wait(10.4s)
+  tab.click("Call Dunmere")
+  answer(tab, "n y")
   wait(53s)
   tab.press("r")
   expect tab.texts(css("h1")) == ["Recovered late"]
@@ -55,10 +44,15 @@ test "a late call that the failure forced draws no warning, though the table sho
   set_time_limit(240s)
   tab = start(failure: "C60")
   enter_loss(tab, "480")
-  for plant in ["Aldermoor", "Brackwater", "Corran"] { call(tab, plant) }
-  hurry(tab, 9.1s)
-  call(tab, "Dunmere")
-  hurry(tab, 6.7s)
+  order_by_keys(tab, "a b c")
+
+  // A fast-forward stops by itself at the failure, and once the loss is covered.
+  tab.click("Fast-forward")
+  wait(9.1s)
+  tab.click("Call Dunmere")
+  answer(tab, "y")
+  tab.click("Fast-forward")
+  wait(6.7s)
   tab.press("r")
   expect calls_column(tab, 4)[3] == "8.0 s late"
   expect tab.texts(css(".lapses .letter")).has("D")

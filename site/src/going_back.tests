@@ -1,7 +1,7 @@
 // A drill stays with the address that she started it under, wherever else she looks.
 import test_tabs { BrowserTab, css, open_tab, wait }
 import ./readings { choices, clocks, findings }
-import ./trainee { end_drill, enter_loss, failure_switch, start }
+import ./trainee { end_drill, enter_loss, failure_switch, order_by_keys, start }
 
 with test_tabs
 
@@ -13,9 +13,7 @@ test "a drill and its record come back at their link, after she's seen them unde
   tab.click("Start the drill")
   wait(5s)
   enter_loss(tab, "540")
-  tab.press("c")
-  wait(4s)
-  tab.press("y")
+  order_by_keys(tab, "c")
   wait(1s)
   tab.visit("/")
   tab.reload()

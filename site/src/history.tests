@@ -1,5 +1,7 @@
 import test_tabs { css, open_tab, role, wait }
-import ./trainee { bad_line, call_and_confirm, call_the_cheapest, enter_loss, start }
+import ./trainee {
+  bad_line, call_the_cheapest, end_drill, enter_loss, order_by_buttons_in_5s, start,
+}
 
 with test_tabs
 
@@ -10,7 +12,7 @@ test "a finished run is listed after a reload, and an unfinished one isn't" {
   expect open_tab("/").count(css(".runs")) == 0
   tab.click("Resume")
   call_the_cheapest(tab)
-  call_and_confirm(tab, "Eastgate")
+  order_by_buttons_in_5s(tab, "Eastgate")
   wait(110s)
   tab.click(role(:button, "Declare recovery"))
   tab.click("Back to the briefing")
@@ -24,8 +26,7 @@ test "a finished run is listed after a reload, and an unfinished one isn't" {
 test "only the latest ten runs are kept" {
   tab = start()
   for _ in 0..11 {
-    tab.click("End drill")
-    tab.click("End it")
+    end_drill(tab)
     tab.click("Run it again")
   }
 
@@ -35,8 +36,7 @@ test "only the latest ten runs are kept" {
 
 test "going back to the briefing shows the run, and keeps her choice of exercise" {
   tab = start(exercise: "Unannounced")
-  tab.click("End drill")
-  tab.click("End it")
+  end_drill(tab)
   tab.click("Back to the briefing")
   expect tab.texts(css(".runs tbody tr > *"))[1..3]
     == ["Unannounced", "Ended without a declaration"]
@@ -55,8 +55,7 @@ test "two tabs that run at the same time both keep their runs" {
 test "she still gets her record if the browser's storage is full" {
   tab = start()
   tab.set_storage_full(true)
-  tab.click("End drill")
-  tab.click("End it")
+  end_drill(tab)
   expect tab.texts(css("h1")) == ["Ended without a declaration"]
 }
 
@@ -64,10 +63,9 @@ test "a run is marked just if its failure had happened" {
   tab = start(failure: "F0")
   for time in [9.9s, 10s] {
     enter_loss(tab, "480")
-    call_and_confirm(tab, "Fennick")
+    order_by_buttons_in_5s(tab, "Fennick")
     wait(time)
-    tab.click("End drill")
-    tab.click("End it")
+    end_drill(tab)
     tab.click("Run it again")
   }
 

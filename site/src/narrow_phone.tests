@@ -6,7 +6,6 @@ import ./failures { Failure }
 import ./incidents
 import ./readings { clocks }
 import ./rehearsal { order_checked, order_unchecked_in_5s, run }
-import ./reserves { Reserve }
 import ./trainee { bad_line, enter_loss }
 import ./transcript { Transcript }
 

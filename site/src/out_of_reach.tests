@@ -1,7 +1,7 @@
 // Step 2 once enough is confirmed, but the power will be late.
 import test_tabs { BrowserTab, css, wait }
 import ./readings { choosing_and_waiting, results, step_shown }
-import ./trainee { enter_loss, start }
+import ./trainee { enter_loss, order_by_keys, start }
 
 with test_tabs
 
@@ -10,12 +10,7 @@ fn call_the_cheapest_from(time: Duration) -> BrowserTab {
   tab = start()
   wait(time)
   enter_loss(tab, "480")
-  for key in ["a", "b", "c"] {
-    tab.press(key)
-    wait(4s)
-    tab.press("y")
-  }
-
+  order_by_keys(tab, "a b c")
   tab
 }
 

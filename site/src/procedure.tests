@@ -1,7 +1,9 @@
 import test_tabs { css, role, wait }
 import ./readings { clocks, state_of, step_shown }
 import ./rehearsal { begin, order_unchecked, order_unchecked_in_5s, run }
-import ./trainee { bad_line, call_and_confirm, call_the_cheapest, enter_loss, start }
+import ./trainee {
+  bad_line, call_the_cheapest, end_drill, enter_loss, order_by_buttons_in_5s, start,
+}
 
 with test_tabs
 
@@ -33,8 +35,7 @@ test "a loss with a misplaced MW is refused, and isn't logged" {
   tab = start()
   enter_loss(tab, each("4mw80", "mw480", "480mwmw"))
   expect tab.is_visible("Enter the loss as a whole number of MW.")
-  tab.click("End drill")
-  tab.click("End it")
+  end_drill(tab)
   expect not tab.has_text(css(".log"), "Loss")
 }
 
@@ -82,7 +83,7 @@ test "she catches one wrong readback, and is held to another that she misses" {
   wait(4s)
   expect tab.texts(css("q")) == ["Negative. I say again, 160 MW.", "Understood, raising to 160 MW."]
   tab.click("That's correct")
-  call_and_confirm(tab, "Brackwater")
+  order_by_buttons_in_5s(tab, "Brackwater")
   expect tab.texts(css(".missed"))
     == ["You confirmed 80 MW from Brackwater, but had asked for 180. Call it back, at no cost."]
   expect tab.is_visible("240 MW is confirmed. You need 240 MW more to cover the loss.")
@@ -141,7 +142,7 @@ test "she's told to call back when missed readbacks have left too little to reco
   tab = start(exercise: "Trip and runback", seed: 2)
   enter_loss(tab, "610")
   for plant in ["Aldermoor", "Brackwater", "Corran", "Dunmere", "Eastgate", "Fennick"] {
-    call_and_confirm(tab, plant)
+    order_by_buttons_in_5s(tab, plant)
   }
 
   expect tab.has_text(css(".procedure"), "they come to 80 MW too little. Call a plant back.")
@@ -157,7 +158,7 @@ test "she isn't sent after a quicker plant when the slowest would save the deadl
   enter_loss(tab, "610")
   wait(68s)
   for plant in ["Brackwater", "Corran", "Dunmere", "Eastgate", "Fennick"] {
-    call_and_confirm(tab, plant)
+    order_by_buttons_in_5s(tab, plant)
   }
 
   expect tab.is_visible("11 MW short") and state_of(tab, "aldermoor") == "Expired, 14 MW in time"

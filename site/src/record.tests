@@ -1,6 +1,8 @@
 import test_tabs { BrowserTab, css, role, wait }
 import ./readings { calls_column, findings, log_lines, results, state_of }
-import ./trainee { bad_line, call_and_confirm, call_the_cheapest, enter_loss, start }
+import ./trainee {
+  bad_line, call_the_cheapest, end_drill, enter_loss, order_by_buttons_in_5s, start,
+}
 
 with test_tabs
 
@@ -17,10 +19,10 @@ fn play_badly() -> BrowserTab {
   tab.click("Wrong amount")
   wait(4s)
   tab.click("That's correct")
-  call_and_confirm(tab, "Brackwater")
-  call_and_confirm(tab, "Corran")
+  order_by_buttons_in_5s(tab, "Brackwater")
+  order_by_buttons_in_5s(tab, "Corran")
   wait(80s)
-  call_and_confirm(tab, "Dunmere")
+  order_by_buttons_in_5s(tab, "Dunmere")
   wait(73s)
   tab.click(role(:button, "Declare recovery"))
   tab
@@ -56,8 +58,7 @@ test "the ribbon and the bars are as long as the times that they stand for" {
   wait(1s)
   enter_loss(tab, "480")
   wait(3s)
-  tab.click("End drill")
-  tab.click("End it")
+  end_drill(tab)
   for selector in [".ribbon span", ".totals :is(.confirming, .choosing) .bar"] {
     widths = tab.bounding_boxes(css(selector)).map(box => box.width)
     expect widths.size == 2 and (widths[1] / widths[0] - 3.0).abs() < 0.01
@@ -101,8 +102,7 @@ test "ending early asks first, with the clock stopped" {
   tab.click("End drill")
   tab.press("escape")
   wait(1m)
-  tab.click("End drill")
-  tab.click("End it")
+  end_drill(tab)
   expect tab.texts(css("h1")) == ["Ended without a declaration"]
   expect tab.is_visible("At 0:03.0, 480 MW of the 480 MW loss was still uncovered.")
   expect tab.is_visible("with 2 pauses")
@@ -121,8 +121,7 @@ test "ending the drill is no pause, also after a reload" {
 test "carrying on, or a pause of her own, counts once before the end" {
   tab = start()
   for button in each("End drill,Carry on", "Pause").split(',') { tab.click(button) }
-  tab.click("End drill")
-  tab.click("End it")
+  end_drill(tab)
   expect tab.is_visible("with 1 pause")
 }
 
@@ -130,8 +129,7 @@ test "a second run keeps nothing from one that ended in the middle of a call" {
   tab = start(exercise: "Trip and runback")
   enter_loss(tab, "610")
   tab.click("Call Corran")
-  tab.click("End drill")
-  tab.click("End it")
+  end_drill(tab)
   tab.click("Run it again")
   wait(1s)
   expect state_of(tab, "corran") == "0:54, left to call" and tab.value("Loss in MW") == ""
@@ -140,10 +138,9 @@ test "a second run keeps nothing from one that ended in the middle of a call" {
 test "the ribbon marks the last calls that she let pass" {
   tab = start()
   enter_loss(tab, "480")
-  call_and_confirm(tab, "Brackwater")
+  order_by_buttons_in_5s(tab, "Brackwater")
   wait(70s)
-  tab.click("End drill")
-  tab.click("End it")
+  end_drill(tab)
   expect tab.texts(css(".lapses .letter")) == ["A", "C"]
   expect tab.attribute(css(".lapses .aldermoor"), "style") == "left: 40%;"
 }
@@ -154,8 +151,7 @@ test "a call that the end cuts off is paid for, and gives nothing" {
   enter_loss(tab, "540")
   wait(2s)
   tab.click("Call Aldermoor")
-  tab.click("End drill")
-  tab.click("End it")
+  end_drill(tab)
   expect results(tab) == ["0:02.0", "2.0 s", "$3,200", "–"]
   expect tab.texts(css(".calls tbody tr:first-child > *"))[1..]
     == ["Too slow", "0:02.0", "–", "0 of 160 MW", "$3,200"]

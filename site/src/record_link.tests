@@ -1,7 +1,7 @@
 // The record's link to its own drill.
 import test_tabs { BrowserTab, css, open_tab, wait }
 import ./readings { choices, page }
-import ./trainee { drop_in, end_drill, enter_loss, failure_switch, start }
+import ./trainee { answer, drop_in, end_drill, enter_loss, failure_switch, order_by_keys, start }
 
 with test_tabs
 
@@ -21,9 +21,7 @@ fn call_one(tab: BrowserTab, loss: Str, key: Str, end_at: Duration) {
   tab.click("Start the drill")
   wait(5s)
   enter_loss(tab, loss)
-  tab.press(key)
-  wait(4s)
-  tab.press("y")
+  order_by_keys(tab, key)
   wait(end_at - 9s)
   end_drill(tab)
 }
@@ -124,8 +122,7 @@ fn call_them_all(tab: BrowserTab) -> List<Text> {
     wait(4s)
     seen.append(tab.texts(css(".heard b")))
     tab.press("n")
-    wait(4s)
-    tab.press("y")
+    answer(tab, "y")
   }
 
   seen

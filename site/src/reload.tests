@@ -2,7 +2,7 @@ import random
 import test_tabs { BrowserTab, css, open_tab, role, wait }
 import ./incidents { Exercise }
 import ./readings { clocks, results }
-import ./trainee { bad_line, drop_in, enter_loss, start }
+import ./trainee { bad_line, drop_in, end_drill, enter_loss, reload_and_resume, start }
 
 with test_tabs
 
@@ -22,8 +22,7 @@ test "a reload brings the drill back as it stood, and paused" {
 test "a reload keeps the closing record until she leaves it, and lists the run once" {
   tab = start()
   wait(2s)
-  tab.click("End drill")
-  tab.click("End it")
+  end_drill(tab)
   record = tab.screen()
   tab.reload()
   expect tab.screen() == record
@@ -36,10 +35,8 @@ test "a reload during the question about ending leaves one pause" {
   tab = start()
   wait(2s)
   tab.click("End drill")
-  tab.reload()
-  tab.click("Resume")
-  tab.click("End drill")
-  tab.click("End it")
+  reload_and_resume(tab)
+  end_drill(tab)
   expect tab.is_visible("with 1 pause")
 }
 
@@ -71,8 +68,7 @@ test "wherever she has got to, a reload changes nothing that she can see" {
     tab.click("Resume")
   }
 
-  tab.click("End drill")
-  tab.click("End it")
+  end_drill(tab)
   expect_same_after_reload(tab)
 }
 
@@ -139,7 +135,6 @@ test "a drill and a run that were saved before there were call backs still open"
   expect tab.texts(css(".runs tbody tr > *"))[3..] == ["26.0 s", "1", "$3,200"]
 
   tab.store(:session, "drill", drill + `],"now":300}`)
-  tab.reload()
-  tab.click("Resume")
+  reload_and_resume(tab)
   expect clocks(tab) == ["0:30", "2:30"] and tab.is_enabled("Call back Aldermoor")
 }

@@ -36,8 +36,36 @@ pub fn end_drill(tab: BrowserTab) {
   tab.click("End it")
 }
 
+pub fn reload_and_resume(tab: BrowserTab) {
+  tab.reload()
+  tab.click("Resume")
+}
+
+// Fast-forwards through this much of the drill's time, in whole seconds.
+pub fn fast_forward(tab: BrowserTab, drill_time: Duration) {
+  tab.click("Fast-forward")
+  wait(drill_time / 10)
+  tab.click("Fast-forward")
+}
+
+// Answers each readback of the call that she has just made as soon as it's heard, as in "n y".
+pub fn answer(tab: BrowserTab, keys: Str) {
+  for key in keys.words() {
+    wait(4s)
+    tab.press(key)
+  }
+}
+
+// Calls each of these plants, as in "a b c", and answers as soon as it reads back.
+pub fn order_by_keys(tab: BrowserTab, plants: Str, answers: Str = "y") {
+  for key in plants.words() {
+    tab.press(key)
+    answer(tab, answers)
+  }
+}
+
 // Calls a plant, and confirms whatever it read back five seconds later.
-pub fn call_and_confirm(tab: BrowserTab, plant: Str) {
+pub fn order_by_buttons_in_5s(tab: BrowserTab, plant: Str) {
   tab.click("Call {plant}")
   wait(5s)
   tab.click("That's correct")
@@ -49,5 +77,28 @@ pub fn call_the_cheapest(tab: BrowserTab) {
   wait(7s)
   enter_loss(tab, "480")
   wait(3s)
-  for plant in ["Aldermoor", "Brackwater", "Corran"] { call_and_confirm(tab, plant) }
+  for plant in ["Aldermoor", "Brackwater", "Corran"] { order_by_buttons_in_5s(tab, plant) }
+}
+
+// Starts Single trip, and returns at 0:05 with the loss just confirmed.
+pub fn start_at_step_2(seed: Int = clear_line, failure: Str = "") -> BrowserTab {
+  tab = start(seed: seed, failure: failure)
+  wait(5s)
+  enter_loss(tab, "480")
+  tab
+}
+
+// Returns at 0:09, with Aldermoor called at 0:05 and confirmed at 106 MW.
+pub fn miss_aldermoor(failure: Str = "") -> BrowserTab {
+  tab = start_at_step_2(seed: bad_line, failure: failure)
+  order_by_keys(tab, "a")
+  tab
+}
+
+// Goes on to get all of Brackwater and Corran, and returns at 0:21.
+pub fn fall_short(failure: Str = "") -> BrowserTab {
+  tab = miss_aldermoor(failure: failure)
+  order_by_keys(tab, "b", answers: "n y")
+  order_by_keys(tab, "c")
+  tab
 }
