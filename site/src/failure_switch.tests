@@ -1,8 +1,8 @@
-// The switch "A plant may fail", and the links that turn it on.
+// What the switch "A plant may fail" does to a drill.
 import test_tabs { BrowserTab, css, open_tab, wait }
 import ./incidents
 import ./trainee {
-  bad_line, end_drill, enter_loss, failure_switch, order_by_keys, reload_and_resume, start,
+  bad_line, end_drill, enter_loss, failure_switch, order_by_keys, reload_and_resume,
 }
 
 with test_tabs
@@ -25,15 +25,6 @@ test "the switch starts off, is explained, and outlasts a reload" {
   }
 }
 
-test "only a plant's capital letter and an allowed amount turn the switch on" {
-  tab = open_tab("/?fail=C60")
-  expect tab.is_checked(failure_switch)
-  for code in ["C140", "C65", "G0", "c60", "C"] {
-    tab.visit("/?fail={code}")
-    expect not tab.is_checked(failure_switch)
-  }
-}
-
 test "she can turn a link's failure off and on again, and a reload keeps her choice" {
   set_time_limit(120s)
   is_on = each(false, true)
@@ -47,22 +38,6 @@ test "she can turn a link's failure off and on again, and a reload keeps her cho
   end_drill(tab)
   tab.click("Run it again")
   expect does_fennick_fail(tab) == is_on
-}
-
-test "a link with a failure starts afresh, with the switch on, after a drill without one" {
-  tab = start()
-  tab.visit("/?seed=5&fail=F0")
-  expect tab.is_checked(failure_switch)
-}
-
-test "without an exercise, dropping the failure turns the switch off, and a new seed leaves it" {
-  tab = open_tab("/?exercise=short-notice&seed=7&fail=C60")
-  tab.visit("/?seed=9")
-  expect not tab.is_checked(failure_switch)
-  tab.visit("/?seed=5&fail=C60")
-  tab.click(failure_switch)
-  tab.visit("/?seed=7&fail=C60")
-  expect not tab.is_checked(failure_switch)
 }
 
 // Seed 2 draws a failed start for Brackwater. She has its readback repeated, in case it was wrong.

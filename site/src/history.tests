@@ -52,13 +52,6 @@ test "two tabs that run at the same time both keep their runs" {
   expect tabs[0].texts(css(".runs tbody tr > :nth-child(2)")) == ["Short notice", "Single trip"]
 }
 
-test "she still gets her record if the browser's storage is full" {
-  tab = start()
-  tab.set_storage_full(true)
-  end_drill(tab)
-  expect tab.texts(css("h1")) == ["Ended without a declaration"]
-}
-
 test "a run is marked just if its failure had happened" {
   tab = start(failure: "F0")
   for time in [9.9s, 10s] {

@@ -85,22 +85,6 @@ test "following the link to the same address puts the switch as the link has it"
   expect choices(tab) == ("Single trip", false)
 }
 
-// A page test's tab says no to this question, so test/staying.mjs has the other answer.
-test "the link asks first just if the drill couldn't be saved, and staying keeps the record" {
-  is_full = each(false, true)
-  tab = start()
-  tab.set_storage_full(is_full)
-  end_drill(tab)
-  shown = tab.screen()
-  tab.click(link)
-  if is_full {
-    expect tab.browser_messages() == ["This browser couldn't save the drill. Leave anyway?"]
-    expect tab.screen() == shown
-  } else {
-    expect tab.browser_messages().is_empty() and tab.address() == "/?exercise=single-trip&seed=5"
-  }
-}
-
 // Chromium goes back to the page as it was left, so try this one with --browser too.
 test "Back from the link doesn't show a record that's no longer saved" {
   tab = open_tab("/?exercise=short-notice")

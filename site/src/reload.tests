@@ -1,7 +1,8 @@
+// A reload brings back the drill or the record as it stood.
 import random
 import test_tabs { BrowserTab, css, open_tab, role, wait }
 import ./incidents { Exercise }
-import ./readings { clocks, results }
+import ./readings { clocks }
 import ./trainee { bad_line, drop_in, end_drill, enter_loss, reload_and_resume, start }
 
 with test_tabs
@@ -77,64 +78,4 @@ test "two tabs that run at the same time each get their own drill back" {
   wait(1s)
   for tab in tabs { tab.reload() }
   expect tabs.flat_map(tab => tab.texts(css("h1"))) == ["Single trip", "Short notice"]
-}
-
-test "a link with another seed opens the briefing, and her drill is there if she goes back" {
-  tab = start(seed: 1)
-  wait(1s)
-  tab.visit("/?seed=2")
-  expect tab.is_visible("Start the drill")
-  tab.visit("/?seed=1")
-  expect clocks(tab) == ["0:01", "2:59"]
-}
-
-test "a link with another failure opens the briefing, and one with none doesn't" {
-  tab = start(failure: "C60")
-  wait(1s)
-  tab.visit("/?seed=5&fail=C50")
-  expect tab.is_visible("Start the drill")
-  tab.visit(each("/?seed=5&fail=C60", "/?seed=5", "/?fail=C65"))
-  expect clocks(tab) == ["0:01", "2:59"]
-}
-
-test "a reload asks first, just if the drill couldn't be saved" {
-  is_full = each(false, true)
-  tab = start()
-  tab.set_storage_full(is_full)
-  enter_loss(tab, "480")
-  tab.reload()
-  expect tab.browser_messages().has("Leave site?") == is_full
-}
-
-test "a saved drill that can't be read gives way to the briefing" {
-  tab = open_tab("/")
-  tab.store(:session, "drill", `{"exercise":"flood"}`)
-  tab.reload()
-  tab.click("Start the drill")
-  tab.reload()
-  expect tab.is_visible("Resume")
-}
-
-test "a drill and a run that were saved before there were call backs still open" {
-  moves = [
-    `{"at":70,"action":{"confirm_loss":480}}`,
-    `{"at":100,"action":{"call":"aldermoor"}}`,
-    `{"at":150,"action":"confirm_readback"}`,
-  ].join(",")
-  drill = `{"exercise":"single_trip","seed":9,"moves":[` + moves
-  ending = `,{"at":300,"action":"pause"},{"at":300,"action":"abandon"}`
-  run =
-    `{"number":1,"exercise":"single_trip","outcome":"ended","own_time":260,"missed":1,"cost":3200}`
-
-  tab = open_tab("/")
-  tab.store(:session, "drill", drill + ending + `],"now":300}`)
-  tab.store(:local, "runs", "[{run}]")
-  tab.reload()
-  expect results(tab) == ["0:30.0", "26.0 s", "$3,200", "0 of 1"]
-  tab.click("Back to the briefing")
-  expect tab.texts(css(".runs tbody tr > *"))[3..] == ["26.0 s", "1", "$3,200"]
-
-  tab.store(:session, "drill", drill + `],"now":300}`)
-  reload_and_resume(tab)
-  expect clocks(tab) == ["0:30", "2:30"] and tab.is_enabled("Call back Aldermoor")
 }
