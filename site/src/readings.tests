@@ -1,6 +1,6 @@
 // Helpers that read what the page shows.
 import test_tabs { BrowserTab, css }
-import ./trainee { failure_switch }
+import ./trainee { drill_link, failure_switch }
 
 // The exercise that's chosen in the briefing, and whether "A plant may fail" is on.
 pub fn choices(tab: BrowserTab) -> (Text, Bool) {
@@ -45,3 +45,12 @@ pub fn calls_column(tab: BrowserTab, number: Int) -> List<Text> {
 }
 
 pub fn log_lines(tab: BrowserTab) -> List<Text> { tab.texts(css(".log li")) }
+
+pub fn written_link(tab: BrowserTab) -> Text { tab.texts(css(".drill-link span")).join("|") }
+
+// The query of the record's link, which the address that's written beside it has to end with.
+pub fn link_query(tab: BrowserTab) -> Text {
+  href = tab.attribute(drill_link, "href") else panic("the link leads nowhere")
+  expect written_link(tab).ends_with("/{href}")
+  href
+}

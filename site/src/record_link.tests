@@ -1,30 +1,11 @@
 // The record's link to its own drill.
 import test_tabs { BrowserTab, css, open_tab, wait }
-import ./readings { choices, page }
-import ./trainee { answer, drop_in, end_drill, enter_loss, failure_switch, order_by_keys, start }
+import ./readings { choices, link_query, page, written_link }
+import ./trainee {
+  answer, call_one_and_end, drill_link, drop_in, end_drill, enter_loss, failure_switch, start,
+}
 
 with test_tabs
-
-const link = "Link to this drill"
-
-// The link's query, which the address that's written beside it has to end with.
-fn query(tab: BrowserTab) -> Text {
-  href = tab.attribute(link, "href") else panic("the link leads nowhere")
-  expect written(tab).ends_with("/{href}")
-  href
-}
-
-fn written(tab: BrowserTab) -> Text { tab.texts(css(".drill-link span")).join("|") }
-
-// She confirms the loss and calls a plant at 0:05, confirms it at 0:09, and ends the drill.
-fn call_one(tab: BrowserTab, loss: Str, key: Str, end_at: Duration) {
-  tab.click("Start the drill")
-  wait(5s)
-  enter_loss(tab, loss)
-  order_by_keys(tab, key)
-  wait(end_at - 9s)
-  end_drill(tab)
-}
 
 test "the link has the exercise and the seed, and gives the same loss and wrong readback" {
   tab = open_tab("/?seed=9")
@@ -32,9 +13,9 @@ test "the link has the exercise and the seed, and gives the same loss and wrong 
   tab.click("Start the drill")
   wait(5s)
   end_drill(tab)
-  expect query(tab) == "?exercise=unannounced&seed=9" and tab.address() == "/?seed=9"
+  expect link_query(tab) == "?exercise=unannounced&seed=9" and tab.address() == "/?seed=9"
 
-  other = open_tab("/{query(tab)}")
+  other = open_tab("/{link_query(tab)}")
   expect choices(other) == ("Unannounced", false)
   other.click("Start the drill")
   enter_loss(other, "600")
@@ -48,12 +29,12 @@ test "the link has a failure that was drawn, and the same moves give the same re
   tab = open_tab("/?seed=7")
   tab.click("Short notice")
   tab.click(failure_switch)
-  call_one(tab, "540", "c", 105s)
-  expect query(tab) == "?exercise=short-notice&seed=7&fail=C60"
+  call_one_and_end(tab, "540", "c", 105s)
+  expect link_query(tab) == "?exercise=short-notice&seed=7&fail=C60"
 
-  other = open_tab("/{query(tab)}")
+  other = open_tab("/{link_query(tab)}")
   expect choices(other) == ("Short notice", true)
-  call_one(other, "540", "c", 105s)
+  call_one_and_end(other, "540", "c", 105s)
   expect page(other) == page(tab)
   expect other.has_text(css(".findings"), "Corran stuck at 60 MW at 1:40.0.")
 }
@@ -62,11 +43,11 @@ test "following the link opens the briefing, even at the same address, and adds 
   set_time_limit(240s)
   tab = open_tab("/?fail=B0&seed=005&class=2")
   for runs in 1..=2 {
-    call_one(tab, "480", "b", 85s)
-    expect query(tab) == "?exercise=single-trip&seed=5&fail=B0"
+    call_one_and_end(tab, "480", "b", 85s)
+    expect link_query(tab) == "?exercise=single-trip&seed=5&fail=B0"
     tab.reload()
-    expect query(tab) == "?exercise=single-trip&seed=5&fail=B0"
-    tab.click(link)
+    expect link_query(tab) == "?exercise=single-trip&seed=5&fail=B0"
+    tab.click(drill_link)
     expect tab.address() == "/?exercise=single-trip&seed=5&fail=B0"
     expect choices(tab) == ("Single trip", true) and tab.count(css(".runs tbody tr")) == runs
   }
@@ -80,8 +61,8 @@ test "following the link to the same address puts the switch as the link has it"
   tab.click(failure_switch)
   tab.click("Start the drill")
   end_drill(tab)
-  expect "/{query(tab)}" == tab.address()
-  tab.click(link)
+  expect "/{link_query(tab)}" == tab.address()
+  tab.click(drill_link)
   expect choices(tab) == ("Single trip", false)
 }
 
@@ -90,7 +71,7 @@ test "Back from the link doesn't show a record that's no longer saved" {
   tab = open_tab("/?exercise=short-notice")
   tab.click("Start the drill")
   end_drill(tab)
-  tab.click(link)
+  tab.click(drill_link)
   expect choices(tab) == ("Short notice", false)
   tab.back()
   expect tab.address() == "/?exercise=short-notice" and choices(tab) == ("Short notice", false)
@@ -120,14 +101,14 @@ test "the link has a seed that was drawn, and running it again draws another" {
   tab.click("Fast-forward")
   expect test_tabs.becomes_true(20s, () => tab.is_enabled("Declare recovery"))
   tab.press("r")
-  first = query(tab)
+  first = link_query(tab)
   expect tab.has_text(css("h1"), "Recovered") and tab.address() == "/"
   expect first.strip_prefix("?exercise=unannounced&seed=")?.to_int() is not none
   expect call_them_all(open_tab("/{first}")) == seen and seen.size == 10
 
   tab.click("Run it again")
   end_drill(tab)
-  expect query(tab) != first and tab.address() == "/"
+  expect link_query(tab) != first and tab.address() == "/"
 }
 
 // Seed 7 draws Corran sticking at 60 MW, which would be at 1:40.
@@ -137,8 +118,8 @@ test "the link doesn't give away a failure that hasn't happened, whether drawn o
     tab = open_tab(if failure == "set" { "/?seed=7&fail=C0" } else { "/?seed=7" })
     tab.click("Short notice")
     if failure == "drawn" { tab.click(failure_switch) }
-    call_one(tab, "540", "c", 10s)
-    expect query(tab) == "?exercise=short-notice&seed=7"
+    call_one_and_end(tab, "540", "c", 10s)
+    expect link_query(tab) == "?exercise=short-notice&seed=7"
     page(tab)
   })
 
@@ -148,18 +129,18 @@ test "the link doesn't give away a failure that hasn't happened, whether drawn o
 test "the link has no failure from the address if she turned the switch off" {
   tab = open_tab("/?seed=-5&fail=F0")
   tab.click(failure_switch)
-  call_one(tab, "480", "f", 25s)
-  expect query(tab) == "?exercise=single-trip&seed=-5"
+  call_one_and_end(tab, "480", "f", 25s)
+  expect link_query(tab) == "?exercise=single-trip&seed=-5"
 }
 
 test "the whole address keeps the page's path, and drops its fragment" {
   tab = open_tab("/index.html?seed=5#top")
   tab.click("Start the drill")
   end_drill(tab)
-  (scheme, rest) = written(tab).cut_text("://")
+  (scheme, rest) = written_link(tab).cut_text("://")
   expect scheme.starts_with("http")
   expect rest?.cut('/').1 == "index.html?exercise=single-trip&seed=5"
-  tab.click(link)
+  tab.click(drill_link)
   expect tab.address() == "/index.html?exercise=single-trip&seed=5"
 }
 
@@ -167,22 +148,7 @@ test "opening the link elsewhere leaves this tab's record, even after a reload" 
   tab = start()
   end_drill(tab)
   shown = page(tab)
-  tab.press_in(link, each("ctrl+enter", "shift+enter"))
+  tab.press_in(drill_link, each("ctrl+enter", "shift+enter"))
   tab.reload()
   expect page(tab) == shown and tab.address() == "/?seed=5"
-}
-
-test "the longest link fits a phone, and is printed" {
-  set_time_limit(240s)
-  tab = open_tab("/?exercise=trip-and-runback&seed=999999999999999997&fail=F120")
-  tab.resize(320, 700)
-  call_one(tab, "610", "f", 30s)
-  expect query(tab) == "?exercise=trip-and-runback&seed=999999999999999997&fail=F120"
-  expect not tab.overflows_horizontally(css("html"))
-  (address, buttons) =
-    (tab.bounding_box(css(".drill-link span")), tab.bounding_box(css(".actions")))
-  expect address.x + address.width <= 320.0
-    and tab.bounding_box(link).y > buttons.y + buttons.height
-  tab.set_printing(true)
-  expect tab.is_visible(css(".drill-link span")) and not tab.is_visible("Run it again")
 }

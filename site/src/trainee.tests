@@ -8,6 +8,7 @@ pub const clear_line = 5
 pub const bad_line = 9
 
 pub const failure_switch = "A plant may fail"
+pub const drill_link = "Link to this drill"
 
 pub fn start(
   exercise: Str = "Single trip",
@@ -101,4 +102,14 @@ pub fn fall_short(failure: Str = "") -> BrowserTab {
   order_by_keys(tab, "b", answers: "n y")
   order_by_keys(tab, "c")
   tab
+}
+
+// She confirms the loss and calls a plant at 0:05, confirms it at 0:09, and ends the drill.
+pub fn call_one_and_end(tab: BrowserTab, loss: Str, key: Str, end_at: Duration) {
+  tab.click("Start the drill")
+  wait(5s)
+  enter_loss(tab, loss)
+  order_by_keys(tab, key)
+  wait(end_at - 9s)
+  end_drill(tab)
 }

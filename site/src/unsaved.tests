@@ -1,7 +1,7 @@
 // A drill that the browser couldn't save.
 import test_tabs { css, wait }
 import ./readings { clocks }
-import ./trainee { end_drill, enter_loss, start }
+import ./trainee { drill_link, end_drill, enter_loss, start }
 
 with test_tabs
 
@@ -28,7 +28,7 @@ test "the link asks first just if the drill couldn't be saved, and staying keeps
   tab.set_storage_full(is_full)
   end_drill(tab)
   shown = tab.screen()
-  tab.click("Link to this drill")
+  tab.click(drill_link)
   if is_full {
     expect tab.browser_messages() == ["This browser couldn't save the drill. Leave anyway?"]
     expect tab.screen() == shown

@@ -1,4 +1,4 @@
-// The record's advice and warnings are true of the drill that she was given.
+// The record's findings, through the page. debrief.tests has their edge cases.
 import test_tabs { BrowserTab, css, open_tab, wait }
 import ./readings { calls_column, findings, log_lines }
 import ./trainee { answer, end_drill, enter_loss, failure_switch, order_by_keys, start }
