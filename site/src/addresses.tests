@@ -1,7 +1,7 @@
 // How the parts of an address are read.
 import test_tabs { css, open_tab, wait }
-import ./readings { choices, clocks }
-import ./trainee { failure_switch, start }
+import ./readings { choices, clocks, link_query }
+import ./trainee { end_drill, failure_switch, start }
 
 with test_tabs
 
@@ -47,4 +47,28 @@ test "only a plant's capital letter and an allowed amount turn the switch on" {
     tab.visit("/?fail={code}")
     expect not tab.is_checked(failure_switch)
   }
+}
+
+fn link_of_a_drill_at(address: Str) -> Text {
+  tab = open_tab(address)
+  tab.click("Start the drill")
+  end_drill(tab)
+  tab.reload()
+  link_query(tab)
+}
+
+test "a seed is any whole number that fits in 64 bits, and a reload keeps it" {
+  (written, seed) = each(
+    ("1000000000000000005", 1_000_000_000_000_000_005),
+    ("9223372036854775807", Int.max_value()),
+    ("-9223372036854775808", Int.min_value()),
+    ("%2B00000000000000000007", 7),
+  )
+  expect link_of_a_drill_at("/?seed={written}") == "?exercise=single-trip&seed={seed}"
+}
+
+test "any other seed is ignored, and one is drawn" {
+  written = each("9223372036854775808", "-9223372036854775809", "7.0", "seven", "")
+  drawn = link_of_a_drill_at("/?seed={written}").strip_prefix("?exercise=single-trip&seed=")
+  expect drawn?.to_int() is some(seed) and 7 < seed < 1_000_000_000
 }

@@ -23,6 +23,32 @@ test "a link with another failure opens the briefing, and one with none doesn't"
   expect clocks(tab) == ["0:01", "2:59"]
 }
 
+test "a drill whose failure she turned off comes back with that failure's link, switch and all" {
+  tab = open_tab("/?seed=5&fail=C60")
+  tab.click(failure_switch)
+  tab.click("Start the drill")
+  wait(3s)
+  tab.visit("/?fail=C60")
+  expect clocks(tab) == ["0:03", "2:57"]
+  tab.visit("/?fail=B0")
+  expect choices(tab) == ("Single trip", true)
+  tab.visit("/?seed=5")
+  expect clocks(tab) == ["0:03", "2:57"]
+  end_drill(tab)
+  tab.click("Back to the briefing")
+  expect choices(tab) == ("Single trip", false)
+}
+
+// Seed 2 draws a failed start for Brackwater.
+test "a link with the failure that her drill drew brings it back" {
+  is_on = each(false, true)
+  tab = open_tab("/?seed=2")
+  if is_on { tab.click(failure_switch) }
+  tab.click("Start the drill")
+  tab.visit("/?seed=2&fail=B0")
+  expect tab.is_visible(if is_on { "Resume" } else { "Start the drill" })
+}
+
 test "a link with a failure starts afresh, with the switch on, after a drill without one" {
   tab = start()
   tab.visit("/?seed=5&fail=F0")

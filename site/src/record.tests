@@ -1,7 +1,8 @@
-import test_tabs { BrowserTab, css, role, wait }
+import test_tabs { BrowserTab, css, open_tab, role, wait }
 import ./readings { calls_column, findings, log_lines, results, state_of }
 import ./trainee {
-  bad_line, call_the_cheapest, end_drill, enter_loss, order_by_buttons_in_5s, start,
+  bad_line, call_the_cheapest, end_drill, enter_loss, fast_forward, order_by_buttons_in_5s,
+  order_by_keys, start,
 }
 
 with test_tabs
@@ -38,6 +39,22 @@ test "the record of a clean run" {
   expect tab.is_focused(role(:heading, "Recovered in time"))
   expect tab.is_visible("The 480 MW loss was covered at 2:40.0, 20.0 s early.")
   expect results(tab) == ["2:41.5", "14.5 s", "$15,600", "–"]
+  expect findings(tab) == ["No recovery in time could have cost less."]
+}
+
+test "the record of a run that's declared during a pause" {
+  set_time_limit(240s)
+  tab = open_tab("/?exercise=trip-and-runback&seed=5")
+  tab.click("Start the drill")
+  enter_loss(tab, "610")
+  order_by_keys(tab, "a b c d")
+  fast_forward(tab, 123s)
+  wait(3s)
+  tab.click("Pause")
+  tab.press("r")
+  expect tab.texts(css("h1")) == ["Recovered in time"] and tab.is_visible("with 1 pause")
+  expect tab.is_visible("The 610 MW loss was covered at 2:20.0, 30.0 s early.")
+  expect results(tab)[..3] == ["2:22.0", "2.0 s", "$27,600"]
   expect findings(tab) == ["No recovery in time could have cost less."]
 }
 
