@@ -1,6 +1,7 @@
 import ./briefing { Briefing }
 import ./desk { Desk }
 import ./drill { Drill }
+import ./keeping
 import ./loading
 import ./pace { Pace }
 import ./record { Record }
@@ -21,6 +22,7 @@ claim never uses Transcript.replay except [loading.restored]
 
 // Nothing on the screen can know of a failure that's still to come.
 claim never uses Drill.failure_to_save except [Transcript.new]
+claim never uses Transcript.has_failure except [keeping.keeps_drill]
 
 view Page() {
   match session.current {

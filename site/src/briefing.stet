@@ -8,7 +8,7 @@ import ./rule_sheet { RuleSheet }
 import ./session
 import ./units { clock, seconds }
 
-var chosen = loading.link().exercise else Exercise.single_trip
+var chosen = loading.address().exercise else Exercise.single_trip
 
 pub view Briefing() {
   <main class="sheet-page">

@@ -1,22 +1,9 @@
 // The ways in which a called plant can fail.
-import json { Json }
-import ./incidents { Exercise }
 import ./reserves { Reserve }
 
 // A plant, and the MW that it can't pass. At 0 it fails to start.
 pub data Failure { reserve: Reserve, amount: Size }
   where amount % 10 == 0 and amount < reserve.limit
-
-// The switch "A plant may fail" as it's saved. The rest is the failure, the exercise and the seed
-// that the address had, so that a reload can be told from a new link whatever she has chosen since.
-pub data Switch {
-  is_on: Bool = false,
-  link: Failure? = none,
-  link_exercise: Exercise? = none,
-  link_seed: Int? = none,
-}
-
-pub Switch is Json
 
 // As in "Corran stuck at 60 MW".
 pub fn Failure.summary(self) -> Text {

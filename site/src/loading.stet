@@ -3,9 +3,10 @@
 import browser
 import router
 import storage
+import ./addresses { Address, Switch }
 import ./drill { Drill }
-import ./failures { Switch }
-import ./links { Link }
+import ./failures
+import ./keeping
 import ./transcript { Transcript }
 
 const nothing_saved: Transcript? = none
@@ -24,25 +25,17 @@ pub live saved = storage.slot(
 // The briefing has no drill to keep the switch with.
 pub live saved_switch = storage.slot("switch", Switch {}, area: :session, shows_notice: false)
 
+pub var kept = keeping.at(address(), @saved.value, @saved_switch.value)
+
 pub var first_drill: Drill? = restored()
 
-// Whether the switch is on as the page loads.
-pub fn first_may_fail() -> Bool {
-  if @first_drill is not none and @saved.value is some(kept) { return kept.switch.is_on }
-  link().may_fail(@saved_switch.value)
-}
-
-// The link that the page was opened by.
-pub fn link() -> Link {
-  Link {
-    exercise: links.parse_exercise(router.query("exercise") else ""),
+// The address that the page was opened at.
+pub fn address() -> Address {
+  Address {
+    exercise: addresses.parse_exercise(router.query("exercise") else ""),
     seed: router.query("seed")?.to_int(),
     failure: failures.parse(router.query("fail") else ""),
   }
 }
 
-// A link with another exercise, seed or failure is for a new drill.
-fn restored() -> Drill? {
-  kept = try @saved.value
-  if kept.fits_link(link()) { kept.replay() } else { none }
-}
+fn restored() -> Drill? { @kept.drill?.replay() }

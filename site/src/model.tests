@@ -2,6 +2,7 @@
 // clock, the model keeps a counter for each thing and steps them all. It calls none of the rules.
 import json
 import random
+import ./addresses
 import ./debrief { Outcome }
 import ./drill { Action, Drill }
 import ./failures { Failure }
@@ -10,7 +11,6 @@ import ./journal { Activity, Entry, Event }
 import ./plans
 import ./reserves { Reserve }
 import ./standing { Standing }
-import ./links
 import ./transcript { Transcript }
 
 // Times and power are in tenths, and `confirmed` is in MW.
@@ -294,7 +294,7 @@ fn expect_same_record(drill: Drill, model: Model) {
 // Makes each move on the drill that a link gives, and then waits for that many ticks.
 fn play_link(query: Str, moves: [(Action, Int)]) -> Drill {
   parts = Map.of(query.split('&').list(), part => (part.cut('=').0, part.cut('=').1 else ""))
-  exercise = links.parse_exercise(parts["?exercise"]) else panic("the exercise can't be read")
+  exercise = addresses.parse_exercise(parts["?exercise"]) else panic("the exercise can't be read")
   seed = parts["seed"].to_int() else panic("the seed can't be read")
   failure = failures.parse(parts.get("fail") else "")
   var drill = Drill(incidents.draw(exercise, seed), failure: failure)
@@ -335,10 +335,10 @@ fn play(exercise: Exercise, seed: Int, failure: Failure? = none, saves_until: In
   expect_same_record(drill, model)
 
   // Its link and the same moves give the same record, and that has the same link.
-  query = links.query_for(drill)
+  query = addresses.query_for(drill)
   again = play_link(query, moves)
   expect_same_record(again, model)
-  expect again.incident == incident and links.query_for(again) == query
+  expect again.incident == incident and addresses.query_for(again) == query
 
   // It's the same drill after a reload, which pauses it in place of any question about ending.
   restored = json.decode<Transcript>(json.encode(Transcript(drill))).replay()

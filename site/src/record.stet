@@ -1,11 +1,11 @@
 // The closing record.
 import browser
 import icons { Icon }
+import ./addresses
 import ./call_table { CallTable }
 import ./debrief
 import ./drill { Drill }
 import ./event_log { EventLog }
-import ./links
 import ./plans
 import ./plots { PowerChart }
 import ./session
@@ -28,7 +28,7 @@ pub view Record(drill: Drill) {
         </button>
         <button class="outlined" on.click={session.leave()}>"Back to the briefing"</button>
       </div>
-      <DrillLink query={links.query_for(drill)}/>
+      <DrillLink query={addresses.query_for(drill)}/>
     </header>
     <section><h2>"Where your seconds went"</h2><TimeSpent drill={drill}/></section>
     <section><h2>"Findings"</h2><Findings drill={drill}/></section>

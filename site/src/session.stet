@@ -1,8 +1,8 @@
 // The drill that's on the screen, and the one task that moves its clock.
 import browser
 import router
+import ./addresses { Address, Switch }
 import ./drill { Action, Drill }
-import ./failures { Switch }
 import ./history
 import ./incidents { Exercise }
 import ./loading
@@ -18,11 +18,10 @@ pub var current: Drill? = loading.first_drill
 
 pub var is_fast = false
 
-pub var may_fail = loading.first_may_fail()
+pub var may_fail = loading.kept.may_fail
 
-// The drill is saved with the switch and the address that it was started under, even while another
-// address shows it.
-var started_under = loading.saved.value?.switch else Switch {}
+// The drill is saved with the address that it was started under, even while another one shows it.
+var started_under: Address = loading.kept.drill?.started_under() else loading.address()
 
 var timer = Pace(Stopwatch.now())
 
@@ -33,12 +32,13 @@ live is_running = @current?.is_running() else false
 live is_unsaved = loading.saved.has_failed and @current is not none
 
 pub fn start(exercise: Exercise) {
-  seed = loading.link().seed else Random.below(1_000_000_000)
+  address = loading.address()
+  seed = address.seed else Random.below(1_000_000_000)
   incident = incidents.draw(exercise, seed)
-  failure = if @may_fail { loading.link().failure else prompt.draw_failure(incident) } else { none }
+  failure = if @may_fail { address.failure else prompt.draw_failure(incident) } else { none }
 
   @current = Drill(incident, failure: failure)
-  @started_under = switch()
+  @started_under = address
   @timer = Pace(Stopwatch.now())
   Window.scroll("html", 0, 0)
 }
@@ -77,8 +77,6 @@ pub fn toggle_speed() { @is_fast = @can_hurry and not @is_fast }
 
 pub fn set_may_fail(is_on: Bool) { @may_fail = is_on }
 
-fn switch() -> Switch { loading.link().switch(@may_fail) }
-
 task keep_time {
   run while @is_running
 
@@ -92,13 +90,15 @@ task keep_time {
 task save {
   restart on @current
 
-  if @current is some(drill) { loading.saved.set(Transcript(drill, switch: @started_under)) }
+  // Only the briefing has the switch, so it's still as it was at the start.
+  switch = Switch(@may_fail, @started_under)
+  if @current is some(drill) { loading.saved.set(Transcript(drill, switch: switch)) }
 }
 
 task save_switch {
   restart on @may_fail
 
-  loading.saved_switch.set(switch())
+  loading.saved_switch.set(Switch(@may_fail, loading.address()))
 }
 
 task warn_if_unsaved {

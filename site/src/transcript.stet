@@ -1,18 +1,19 @@
 // A drill as it's saved, which is just what she did and when. It comes back by being played again,
 // so no saved text can make a drill that breaks the rules.
 import json { Json }
+import ./addresses { Address, Switch }
 import ./drill { Action, Drill }
-import ./failures { Failure, Switch }
+import ./failures { Failure }
 import ./incidents { Exercise }
 import ./journal { Event }
-import ./links { Link }
 import ./units { Ticks }
 
 data Move { at: Ticks, action: Action }
 
 pub type Transcript {
   exercise: Exercise,
-  seed: Int,
+  pub readonly seed: Int,
+  // The switch and the address as they were when she started the drill.
   pub readonly switch: Switch = Switch {},
   failure: Failure? = none,
   moves: List<Move>,
@@ -27,21 +28,10 @@ pub fn Transcript.new(drill: Drill, switch: Switch = Switch {}) -> Transcript {
   Transcript { exercise, seed, switch, failure: drill.failure_to_save(), moves, now: drill.now }
 }
 
-// Whether opening this link brings the drill back. One with an exercise asks for the briefing,
-// unless the drill was saved under it.
-pub fn Transcript.fits_link(self, link: Link) -> Bool {
-  spec is_own_link = @switch == link.switch(@switch.is_on)
+pub fn Transcript.started_under(self) -> Address { @switch.saved_under() }
 
-  // A reload never costs her the drill, whichever exercise and switch she chose for it.
-  claim if is_own_link and (link.seed is none or link.seed == @seed) { result }
-
-  // No other link with an exercise gets it in place of the briefing.
-  claim if link.exercise is not none and not is_own_link { not result }
-
-  if link.exercise is not none { return link.is_reload(@switch) }
-  (link.seed is none or link.seed == @seed)
-    and (link.failure is none or link.failure == @failure or link.failure == @switch.link)
-}
+// Whether this is the drill's failure, even if it's still to come.
+pub fn Transcript.has_failure(self, failure: Failure) -> Bool { @failure == failure }
 
 fn cause_of(event: Event) -> Action? {
   match event {
