@@ -1,7 +1,6 @@
 // What the closing record concludes from a drill's journal.
-import ./drill { Drill, covers, supply_never_falls }
-import ./failures { Failure }
-import ./journal { Entry }
+import ./drill { Drill, covers, supply, supply_never_falls }
+import ./journal { Event }
 import ./plans
 import ./prompt
 import ./reserves { Order, Reserve }
@@ -72,19 +71,48 @@ pub fn catches(drill: Drill) -> (Int, Int) {
 pub data Finding { text: Text, is_good: Bool = false }
 
 pub fn findings(drill: Drill) -> List<Finding> {
-  drill.journal.entries.filter_map(entry => event_finding(entry, drill))
-    + drill.orders.values().filter_map(order => timing_finding(order.without_failure(), drill))
-    + [
-      if drill.failure() is some(failure) {
-        response_finding(failure, drill)
-      } else {
-        cost_finding(drill)
-      },
-    ]
+  setback = setback_in(drill)
+  drill.journal.entries.filter_map(entry => event_finding(entry.event, drill, setback))
+    + drill.orders.values().filter_map(order => timing_finding(order, drill, setback))
+    + [cost_finding(drill)]
 }
 
-fn event_finding(entry: Entry, drill: Drill) -> Finding? {
-  match entry.event {
+// How things stood when a plant failed.
+data Setback {
+  reserve: Reserve,
+  at: Ticks,
+  // What she had confirmed by then, as if no plant had failed.
+  orders: Map<Reserve, Order>,
+  // Whether that would have covered the loss by the deadline.
+  was_on_course: Bool,
+  next_call_at: Ticks?,
+}
+
+// This goes by the log's order and not by its times, since a confirmation can come on either side
+// of a failure within one tick.
+fn setback_in(drill: Drill) -> Setback? {
+  failure = try drill.failure()
+  later = drill.journal.after_failure()
+  var orders = Map<Reserve, Order>()
+  for reserve, order in drill.orders {
+    if later.any(it => it.event == :confirmed(reserve, order.amount)) { continue }
+    orders[reserve] = order.without_failure()
+    if later.any(it => it.event == :confirmed(reserve, reserve.limit)) {
+      orders[reserve].put_right_at = none
+    }
+  }
+
+  Setback {
+    reserve: failure.reserve,
+    at: try drill.journal.time_of(:failed(failure)),
+    was_on_course: supply(orders, drill.incident.deadline()) >= megawatts(drill.incident.loss()),
+    orders,
+    next_call_at: later.first_where(it => it.event is :called(_) | :called_back(_))?.at,
+  }
+}
+
+fn event_finding(event: Event, drill: Drill, setback: Setback?) -> Finding? {
+  match event {
     :wrong_loss(amount) => Finding { text: "You misread the loss as {amount} MW." }
     :corrected(reserve, amount) if amount == reserve.limit => Finding {
       text: "You made {reserve.title} repeat a readback that was right.",
@@ -95,21 +123,16 @@ fn event_finding(entry: Entry, drill: Drill) -> Finding? {
     }
     :confirmed(reserve, amount) if amount != reserve.limit => {
       var text = "You missed {reserve.title} reading back {amount} MW for {reserve.limit}."
-
-      // A call back that's confirmed after the plant has failed puts nothing right.
-      was_in_vain = drill.failure()?.reserve == reserve
-        and drill.journal.after_failure().any(it => it.event == :confirmed(reserve, reserve.limit))
-      if drill.orders[reserve].put_right_at is some(time) and not was_in_vain {
+      if put_right_at(reserve, drill, setback) is some(time) {
         text.add(" You put it right at {exact_clock(time)}.")
       }
 
       Finding { text }
     }
-    :failed(failure) => {
-      var text = "{failure.summary()} at {exact_clock(entry.at)}."
-      later = drill.journal.after_failure()
-      if later.first_where(it => it.event is :called(_) | :called_back(_)) is some(call) {
-        text.add(" Your next call began {seconds_text(call.at - entry.at)} after the failure.")
+    :failed(failure) if setback is some(Setback { at, next_call_at, .. }) => {
+      var text = "{failure.summary()} at {exact_clock(at)}."
+      if next_call_at is some(time) {
+        text.add(" Your next call began {seconds_text(time - at)} after the failure.")
       }
 
       Finding { text }
@@ -118,18 +141,22 @@ fn event_finding(entry: Entry, drill: Drill) -> Finding? {
   }
 }
 
-fn timing_finding(order: Order, drill: Drill) -> Finding? {
-  deadline = drill.incident.deadline()
-  (plant, last_call) = (order.reserve.title, order.reserve.last_call(deadline))
+// A call back that's confirmed after its plant has failed puts nothing right.
+fn put_right_at(reserve: Reserve, drill: Drill, setback: Setback?) -> Ticks? {
+  if setback is some(it) and it.reserve == reserve {
+    it.orders[reserve].put_right_at
+  } else {
+    drill.orders[reserve].put_right_at
+  }
+}
 
-  // She isn't to blame for a last call that came before the trip.
-  if last_call < 0 or order.output(deadline) == megawatts(order.target()) { return none }
-  if order.called_at > last_call {
-    // Nor for one that passed before anything showed that she'd need the plant.
-    if surprised_at(drill) is some(time) and last_call <= time <= order.called_at { return none }
-    Finding {
-      text: "You called {plant} {seconds_text(order.called_at - last_call)} after its last call.",
-    }
+fn timing_finding(order: Order, drill: Drill, setback: Setback?) -> Finding? {
+  deadline = drill.incident.deadline()
+  if is_timing_excused(order, deadline, setback) { return none }
+
+  (plant, lateness) = (order.reserve.title, order.called_at - order.reserve.last_call(deadline))
+  if lateness > 0 {
+    Finding { text: "You called {plant} {seconds_text(lateness)} after its last call." }
   } else {
     Finding {
       text: "You called {plant} in time, but confirmed too late for it to deliver in full.",
@@ -137,62 +164,67 @@ fn timing_finding(order: Order, drill: Drill) -> Finding? {
   }
 }
 
-// When a plant failed, if what she had confirmed by then would otherwise have met the deadline.
-fn surprised_at(drill: Drill) -> Ticks? {
-  later = drill.journal.after_failure().map(entry => entry.event)
-  expected = drill.orders.values().sum(order => {
-    if later.has(:confirmed(order.reserve, order.amount)) { return 0 }
-    var as_it_stood = order.without_failure()
-    if later.has(:confirmed(order.reserve, order.reserve.limit)) { as_it_stood.put_right_at = none }
-    as_it_stood.output(drill.incident.deadline())
-  })
+fn is_timing_excused(order: Order, deadline: Ticks, setback: Setback?) -> Bool {
+  last_call = order.reserve.last_call(deadline)
+  was_never_open = last_call < 0
 
-  if expected < megawatts(drill.incident.loss()) { return none }
-  drill.journal.time_of(:failed(try drill.failure()))
+  // What the plant's own failure took away isn't her doing.
+  sound = order.without_failure()
+  cost_no_power = sound.output(deadline) == megawatts(sound.target())
+
+  // She let its last call pass before anything showed that she'd need it.
+  was_forced = order.called_at > last_call
+    and setback is some(it)
+    and it.was_on_course
+    and last_call <= it.at <= order.called_at
+
+  was_never_open or cost_no_power or was_forced
 }
 
-fn cost_finding(drill: Drill) -> Finding {
+// What her cost is compared with, and what the record says if she matches it or doesn't.
+data Yardstick { name: Text, cost: Int, praise: Text, advice: Text }
+
+fn yardstick_for(drill: Drill) -> Yardstick {
   ideal = plans.ideal(drill.incident)
-  if outcome(drill) == :in_time and plans.cost_so_far(drill) == ideal.cost {
-    return Finding { text: "No recovery in time could have cost less.", is_good: true }
+  failure = drill.failure() else return Yardstick {
+    name: "cheapest in time",
+    cost: ideal.cost,
+    praise: "No recovery in time could have cost less.",
+    advice: "Prompt calls to {listed(ideal.calls)}",
   }
 
-  Finding {
-    text: "Prompt calls to {listed(ideal.calls)} would have met the deadline for {dollars(ideal.cost)}.",
-  }
-}
-
-// She may well beat the prompt operator, by calling a spare plant before the failure.
-fn response_finding(failure: Failure, drill: Drill) -> Finding {
-  response = prompt.response(drill.incident, failure)
-  if outcome(drill) == :in_time and plans.cost_so_far(drill) <= response.cost {
-    return Finding {
-      text: "You met the deadline despite the failure, for no more than a prompt response costs.",
-      is_good: true,
-    }
-  }
-
-  before = listed(plans.ideal(drill.incident).calls)
-  after = if response.calls.is_empty() {
+  response = prompt.response(drill.incident, ideal, failure)
+  more = if response.calls.is_empty() {
     "with no more"
   } else {
     "and then to {listed(response.calls)}"
   }
 
-  // A repeated readback puts off the later calls, and so a failure, which can leave too little
-  // time.
-  Finding {
-    text: "With no wrong readback, prompt calls to {before}, {after} after the failure, "
-      + "would have met the deadline for {dollars(response.cost)}.",
+  Yardstick {
+    name: "prompt response",
+    cost: response.cost,
+    praise: "You met the deadline despite the failure, for no more than a prompt response costs.",
+    // A repeated readback puts off the later calls, and so a failure, which can leave too little
+    // time.
+    advice: "With no wrong readback, prompt calls to {listed(ideal.calls)}, {more} after the failure,",
   }
 }
 
-// What her cost is compared with.
-pub fn benchmark(drill: Drill) -> Text {
-  match drill.failure() {
-    some(failure) => "prompt response: {dollars(prompt.response(drill.incident, failure).cost)}"
-    none => "cheapest in time: {dollars(plans.ideal(drill.incident).cost)}"
+// She can't beat the cheapest plan. But she may beat the prompt operator, by calling a spare plant
+// before the failure.
+fn cost_finding(drill: Drill) -> Finding {
+  yardstick = yardstick_for(drill)
+  if outcome(drill) == :in_time and plans.cost_so_far(drill) <= yardstick.cost {
+    return Finding { text: yardstick.praise, is_good: true }
   }
+
+  Finding { text: "{yardstick.advice} would have met the deadline for {dollars(yardstick.cost)}." }
+}
+
+// The note under her cost, as in "cheapest in time: $15,600".
+pub fn benchmark(drill: Drill) -> Text {
+  yardstick = yardstick_for(drill)
+  "{yardstick.name}: {dollars(yardstick.cost)}"
 }
 
 fn listed(plants: [Reserve]) -> Text {

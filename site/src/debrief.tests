@@ -1,3 +1,4 @@
+import ./failures { Failure }
 import ./incidents { Exercise, Incident }
 import ./rehearsal { begin, order_checked, order_unchecked_in_5s, play_to_failure, run }
 

@@ -8,10 +8,9 @@ import ./plans { Plan }
 import ./reserves { Order, Reserve }
 import ./units { Ticks, seconds }
 
-// The calls that she adds to the ideal plan at the failure, and her whole bill.
-pub fn response(incident: Incident, failure: Failure) -> Plan {
-  plan_after(incident, plans.ideal(incident), failure, 0)
-    else panic("this failure can't be recovered from in time")
+// The calls that she adds at the failure to `first`, which is the ideal plan, and her whole bill.
+pub fn response(incident: Incident, first: Plan, failure: Failure) -> Plan {
+  plan_after(incident, first, failure, 0) else panic("this failure can't be recovered from in time")
 }
 
 // What's open to her this long after the failure, when she began with the plan `first`.

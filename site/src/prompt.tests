@@ -14,7 +14,8 @@ fn play_prompt_operator(incident: Incident, failure: Failure) -> Drill {
 }
 
 fn response_to(code: Str, exercise: Exercise = :single_trip) -> Plan {
-  response(incidents.draw(exercise, 0), failures.parse(code) else panic("no such failure"))
+  incident = incidents.draw(exercise, 0)
+  response(incident, plans.ideal(incident), failures.parse(code) else panic("no such failure"))
 }
 
 test "she answers a failure with the cheapest plan that's then open" {
@@ -30,7 +31,8 @@ test "her response to any failure is what playing the drill gives" (exercise: Ex
   incident = incidents.draw(exercise, seed)
   all = failures.possible_in(Reserve.all)
   failure = all[seed.floor_mod(all.size)]
-  expect response(incident, failure) == plans.cheapest(play_prompt_operator(incident, failure))
+  expect response(incident, plans.ideal(incident), failure)
+    == plans.cheapest(play_prompt_operator(incident, failure))
 }
 
 // One incident for each loss and deadline that can be drawn.
@@ -64,7 +66,7 @@ test "whatever the loss and the failure, the record finds no fault with her call
   for incident in every_incident() {
     for failure in failures.possible_in(Reserve.all) {
       var drill = play_prompt_operator(incident, failure)
-      order_unchecked(edit drill, response(incident, failure).calls)
+      order_unchecked(edit drill, response(incident, plans.ideal(incident), failure).calls)
       run(edit drill, incident.deadline() - drill.now)
       drill.act(:declare)
       warnings = debrief.findings(drill).filter(finding => not finding.is_good)
