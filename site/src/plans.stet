@@ -1,5 +1,5 @@
 // What a drill has cost, and the least that recovering by the deadline can still cost.
-import ./drill { Action, Drill, readback_time, supply }
+import ./drill { Action, Call, Drill, readback_time, supply }
 import ./incidents { Incident }
 import ./reserves { Order, Reserve }
 import ./units { Power, Ticks, megawatts }
@@ -46,35 +46,50 @@ pub fn only_calls_cost(drill: Drill, action: Action) -> Bool {
   cost_so_far(next) == cost_so_far(drill) + price
 }
 
-// This supposes that she wastes no time from now on, and that every readback is right. It's none
-// if even that wouldn't meet the deadline.
+// The cheapest plan that's still open in a drill that isn't over.
 pub fn cheapest(drill: Drill) -> Plan? {
-  deadline = drill.incident.deadline()
-  var missing = megawatts(drill.incident.loss()) - drill.delivered(deadline)
-  var callable = drill.misheard_orders().map(order => order.reserve) + drill.uncalled()
-  var free_at = drill.now
+  cheapest_from(drill.incident, drill.orders, drill.now, on_line: drill.call_on_line())
+}
+
+// The cheapest plan at the moment of the trip.
+pub fn ideal(incident: Incident) -> Plan {
+  cheapest_from(incident, Map(), 0) else panic("this incident can't be recovered from in time")
+}
+
+// This supposes that she wastes no time from `now` on, and that every readback is right. It's none
+// if even that wouldn't meet the deadline.
+//
+// It takes a drill's parts because the prompt operator has no Drill. One only gets to a later
+// moment by being played, and app.stet lets nothing but the timer and a reload do that.
+pub fn cheapest_from(
+  incident: Incident,
+  orders: Map<Reserve, Order>,
+  now: Ticks,
+  on_line: Call? = none,
+) -> Plan? {
+  deadline = incident.deadline()
+  uncalled = Reserve.all.filter(reserve => not orders.has(reserve))
+  var callable = orders.keys().filter(reserve => orders[reserve].is_misheard()) + uncalled
+  var missing = megawatts(incident.loss()) - supply(orders, deadline)
+  var cost = orders.keys().sum(reserve => reserve.cost)
+  var free_at = now
 
   // The amount that was read back is ignored, or the price would give a wrong one away.
-  if drill.call_on_line() is some(call) {
-    free_at = max(drill.now, call.heard_at)
-    missing -= gain(drill.orders, deadline, call.reserve, call.called_at, free_at)
+  if on_line is some(call) {
+    free_at = max(now, call.heard_at)
+    missing -= gain(orders, deadline, call.reserve, call.called_at, free_at)
+    cost += price_of_calling(call.reserve, orders)
     callable.retain(reserve => reserve != call.reserve)
   }
 
   var best: Plan? = none
-  so_far = Plan { calls: [], cost: cost_so_far(drill) }
-  search(drill.orders, deadline, so_far, callable, missing, free_at, edit best)
+  search(orders, deadline, Plan { calls: [], cost }, callable, missing, free_at, edit best)
   best
 }
 
-// The same for someone who has these orders, none of them misheard, and a free line.
-pub fn cheapest_after(orders: Map<Reserve, Order>, incident: Incident, now: Ticks) -> Plan? {
-  missing = megawatts(incident.loss()) - supply(orders, incident.deadline())
-  callable = Reserve.all.filter(reserve => not orders.has(reserve))
-  var best: Plan? = none
-  so_far = Plan { calls: [], cost: orders.keys().sum(reserve => reserve.cost) }
-  search(orders, incident.deadline(), so_far, callable, missing, now, edit best)
-  best
+// A call back is free.
+fn price_of_calling(reserve: Reserve, orders: Map<Reserve, Order>) -> Int {
+  if orders.has(reserve) { 0 } else { reserve.cost }
 }
 
 // What a call or a call back adds by the deadline, if she confirms the full amount.
@@ -88,13 +103,8 @@ fn gain(
   if orders.get(reserve) is some(order) {
     Order { ..order, put_right_at: confirmed_at }.output(deadline) - order.output(deadline)
   } else {
-    Order { ..reserve.order_at(called_at), confirmed_at }.output(deadline)
+    reserve.full_order(called_at, confirmed_at).output(deadline)
   }
-}
-
-// The cheapest plan at the moment of the trip.
-pub fn ideal(incident: Incident) -> Plan {
-  cheapest(Drill(incident)) else panic("this incident can't be recovered from in time")
 }
 
 // Tries every way to carry on from `plan`. Their order matters, since each call takes up the line.
@@ -118,7 +128,7 @@ fn search(
   if gains.sum() < missing { return }
   for i, reserve in callable {
     if gains[i] == 0 { continue }
-    price = if orders.has(reserve) { 0 } else { reserve.cost }
+    price = price_of_calling(reserve, orders)
     longer = Plan { calls: copy plan.calls + [reserve], cost: plan.cost + price }
     others = callable.filter(other => other != reserve)
     search(orders, deadline, longer, others, missing - gains[i], heard_at, edit best)

@@ -15,7 +15,7 @@ pub view Lane(
   order: Order? = none,
   if_called_back: Order? = none,
 ) {
-  shown = order else Order { ..reserve.order_at(called_at else axis.now), confirmed_at: axis.now }
+  shown = order else reserve.full_order(called_at else axis.now, axis.now)
   last_call = reserve.last_call(axis.deadline)
 
   <div class="plot lane">

@@ -18,10 +18,7 @@ fn plan_after(incident: Incident, first: Plan, failure: Failure, hesitation: Tic
   var orders = Map<Reserve, Order>()
   for i, reserve in first.calls {
     called_at = i * readback_time
-    orders[reserve] = Order {
-      ..reserve.order_at(called_at),
-      confirmed_at: called_at + readback_time,
-    }
+    orders[reserve] = reserve.full_order(called_at, called_at + readback_time)
   }
 
   // A plant that she doesn't call can't fail her.
@@ -30,7 +27,7 @@ fn plan_after(incident: Incident, first: Plan, failure: Failure, hesitation: Tic
 
   // Her line is free by then, since an ideal plan calls its quick plants last.
   orders[failure.reserve].stuck_amount = failure.amount
-  plans.cheapest_after(orders, incident, failed_at + hesitation)
+  plans.cheapest_from(incident, orders, failed_at + hesitation)
 }
 
 // A drawn failure gives her at least this long to think.

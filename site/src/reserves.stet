@@ -44,12 +44,17 @@ pub fn Order.is_misheard(self) -> Bool {
   @amount != @reserve.limit and @put_right_at is none and not @has_failed()
 }
 
+// An order for the reserve's full amount.
+pub fn Reserve.full_order(self, called_at: Ticks, confirmed_at: Ticks) -> Order {
+  Order { reserve: self, called_at, confirmed_at, amount: @limit }
+}
+
 // The order that a call at this moment leads to, if nothing holds it up and nothing is misheard.
 pub fn Reserve.order_at(self, called_at: Ticks) -> Order {
   claim result.reserve == self and result.amount == @limit
   claim result.called_at == called_at and result.confirmed_at == called_at
 
-  Order { reserve: self, called_at, confirmed_at: called_at, amount: @limit }
+  @full_order(called_at, called_at)
 }
 
 // The most that the reserve can give this long after it's called.
