@@ -12,6 +12,9 @@ import ./units { Power, Ticks, megawatts, seconds }
 // How long a plant takes to read an order back.
 pub const readback_time = seconds(4)
 
+// Other claims are written with it, so a slip here would otherwise change them unnoticed.
+claim readback_time == seconds(4)
+
 // Even a corrected readback fits in the start delay, so a plant's slip can't spoil a timely call.
 claim every reserve: Reserve { 2 * readback_time < seconds(reserve.delay) }
 
@@ -62,24 +65,24 @@ pub type Drill {
     order.without_failure().is_misheard()
       and call.is_repeat
       and call.called_at == order.called_at
-      and order.confirmed_at + seconds(4) <= call.heard_at
+      and order.confirmed_at + readback_time <= call.heard_at
   }
   claim if @stage is :confirming_loss { @orders.is_empty() }
   claim if @stage is :declared { covers(@orders, @incident, @now) }
   // No order was confirmed before its readback could have been heard.
   claim every _, order in @orders {
-    0 <= order.called_at and order.called_at + seconds(4) <= order.confirmed_at <= @now
+    0 <= order.called_at and order.called_at + readback_time <= order.confirmed_at <= @now
   }
   // Nor was one put right before a second readback, or if it was right already.
   claim every _, order in @orders {
     if order.put_right_at is some(at) {
-      order.amount != order.reserve.limit and order.confirmed_at + seconds(4) <= at <= @now
+      order.amount != order.reserve.limit and order.confirmed_at + readback_time <= at <= @now
     }
   }
   // A readback is never more than 4 seconds away. Only a first one can be wrong, and only if the
   // incident has that plant mishear.
   claim if @stage is :on_line(call) {
-    0 <= call.called_at and call.called_at + seconds(4) <= call.heard_at <= @now + seconds(4)
+    0 <= call.called_at and call.called_at + readback_time <= call.heard_at <= @now + readback_time
   }
   claim if @stage is :on_line(call) {
     slip = if call.is_repeat { none } else { @incident.slips.get(call.reserve) }
@@ -323,7 +326,6 @@ pub fn Drill.tick(edit self) {
   claim @hidden_failure == old @hidden_failure
   claim has_same_calls(@orders, old @orders) and @stage == old @stage
   claim if @failure() == old @failure() { identical(@orders, old @orders) }
-  claim @knows_loss() == old @knows_loss()
   claim every amount: Int {
     @journal.time_of(:loss_confirmed(amount)) == (old @journal).time_of(:loss_confirmed(amount))
   }
@@ -377,6 +379,8 @@ pub fn Drill.tick(edit self) {
   @journal.note_all(@now, arrivals(@stage, @orders, @incident, @now))
 }
 
+// The journal after a tick in which no plant fails. `ticks_hide_failure` needs it spelled out, to
+// show that a failure that's still to come leaves no trace there.
 spec fn ticked(
   journal: Journal,
   from: Ticks,
@@ -527,119 +531,38 @@ fn arrivals(
   events
 }
 
-// Does nothing if the action isn't allowed now.
+// Does nothing if the action isn't allowed now. The rules that its claims name are just below it.
 pub fn Drill.act(edit self, action: Action) {
   spec before = old self
-  spec delivered = Reserve.all.sum(reserve => before.output(reserve, before.now))
-
-  // Recovery is declared only when she asks, and then exactly if the power covers the loss.
-  claim if not before.is_closed() {
-    (@stage is :declared) == (action is :declare and delivered >= megawatts(before.incident.loss()))
-  }
-
-  // An order comes only from confirming a readback that has been heard, and so does its one change.
-  claim every reserve: Reserve {
-    @orders.get(reserve) == before.orders.get(reserve)
-      or (action is :confirm_readback and is_confirmed_now(before, reserve, @orders.get(reserve)))
-  }
-
-  // The right loss frees the line, and a wrong one doesn't.
-  claim if before.stage is :confirming_loss and not @is_closed() {
-    is_right = action == :confirm_loss(before.incident.loss()) and not before.is_paused
-    @stage == if is_right { :line_free } else { :confirming_loss }
-  }
-
-  // A plant comes on the line only when she calls it, and reads back 4 seconds later. That's a
-  // repeat just if she's calling it back.
-  claim if before.stage is :line_free and not @is_closed() {
-    if action is :call(reserve) and not before.is_paused and not before.is_settled(reserve) {
-      @stage is :on_line(call)
-        and call.is_repeat == before.orders.has(reserve)
-        and call.heard_at == @now + seconds(4)
-    } else {
-      @stage is :line_free
-    }
-  }
-
-  // It stays there until she answers a readback that she's heard. A correction gets her the right
-  // amount 4 seconds later, and keeps the time of the call.
-  claim if before.stage is :on_line(call) and not @is_closed() {
-    can_answer = call.heard_at <= @now and not before.is_paused
-    match action {
-      :confirm_readback if can_answer => @stage is :line_free
-      :correct_readback if can_answer => @stage is :on_line(again) and repeats(again, call, @now)
-      else => @stage == before.stage
-    }
-  }
 
   // The buttons and keys go by `allows`, so they offer just the actions that do something.
   claim before.allows(action) != identical(self, before)
-
-  // The drill is ended early exactly when she asks, and once it's over nothing changes it.
-  claim if not before.is_closed() { (@stage is :abandoned) == (action is :abandon) }
   claim if before.is_closed() { identical(self, before) }
 
-  // A call on a free line, and the confirmation of a readback, take effect at once.
-  claim if action is :call(reserve) and before.is_running() and before.stage is :line_free {
-    first_call = before.called_at(reserve) else @now
-    before.is_settled(reserve)
-      or (@stage is :on_line(call) and call.reserve == reserve and call.called_at == first_call)
-  }
-
-  claim if action is :confirm_readback and before.is_running() and before.stage is :on_line(call) {
-    is_confirmed_now(before, call.reserve, @orders.get(call.reserve)) == (call.heard_at <= @now)
-  }
-
-  // Only confirming the loss, or making a first call, changes what the journal says of those. That
-  // holds for the action that ends the drill too.
-  claim @knows_loss() == (before.knows_loss() or @stage is :line_free)
-  claim every amount: Int {
-    is_new =
-      amount == @incident.loss() and before.stage is :confirming_loss and @stage is :line_free
-    @journal.time_of(:loss_confirmed(amount))
-      == if is_new { @now } else { before.journal.time_of(:loss_confirmed(amount)) }
-  }
-
-  claim every reserve: Reserve {
-    is_called_now =
-      action == :call(reserve) and before.allows(action) and not before.orders.has(reserve)
-    @called_at(reserve) == if is_called_now { @now } else { before.called_at(reserve) }
-  }
-
-  // No action moves the clock, or makes a reserve's output jump.
+  // No action moves the clock, or changes the incident or its failure.
   claim @now == before.now and identical(@incident, before.incident)
   claim @hidden_failure == before.hidden_failure
-  claim every it: Reserve {
-    share_of(it, @orders, @now) == share_of(it, before.orders, @now)
-  }
 
-  // Nor does one change what was given earlier, so a late call can't make up for a missed deadline.
-  claim every reserve: Reserve {
-    every at in 0..@now {
-      share_of(reserve, @orders, at) == share_of(reserve, before.orders, at)
-    }
-  }
+  // The stages.
+  claim ends_just_as_asked(before, action, self)
+  claim leaves_step_1_by_the_right_loss(before, action, self)
+  claim logs_the_loss_once(before, self)
+  claim @knows_loss() == (before.knows_loss() or @stage is :line_free)
 
-  // Nor can one mend a plant that has failed.
+  // The calls.
+  claim takes_the_line_by_a_call(before, action, self)
+  claim holds_the_line_until_answered(before, action, self)
+  claim logs_each_first_call(before, action, self)
+
+  // The orders, and their power.
+  claim orders_only_by_confirming(before, action, self)
+  claim confirms_once_heard(before, action, self)
+  claim keeps_the_power_so_far(before, self)
   claim if before.failure() is not none { @failure() == before.failure() }
 
-  // She can always pause and resume, but can't work on steps 1 to 3 during a pause.
-  claim if not before.is_closed() {
-    @is_paused == (action is :pause | :ask_to_end or (before.is_paused and action is not :resume))
-  }
-
-  claim if before.is_paused and action is not :resume | :declare | :abandon {
-    identical(self, before)
-  }
-
-  // A pause of hers counts once. So does the question about ending, unless she ends the drill.
-  spec is_pause = action is :pause or (before.is_asking and action is not :abandon)
-  claim @journal.pauses()
-    == before.journal.pauses() + if is_pause and before.allows(action) { 1 } else { 0 }
-  claim if not @is_closed() {
-    @is_asking
-      == if before.is_paused { before.is_asking and @is_paused } else { action is :ask_to_end }
-  }
+  // The pauses.
+  claim pauses_just_as_asked(before, action, self)
+  claim counts_each_pause_once(before, action, self)
 
   if not @allows(action) { return }
   match action {
@@ -653,6 +576,137 @@ pub fn Drill.act(edit self, action: Action) {
     :resume => @resume()
     :ask_to_end => @ask_to_end()
   }
+}
+
+// The drill is ended early exactly when she asks. Recovery is declared only when she asks, and then
+// exactly if the power covers the loss.
+spec fn ends_just_as_asked(before: Drill, action: Action, after: Drill) -> Bool {
+  if before.is_closed() { return true }
+  delivered = Reserve.all.sum(reserve => before.output(reserve, before.now))
+  is_covered = delivered >= megawatts(before.incident.loss())
+  (after.stage is :abandoned) == (action is :abandon)
+    and (after.stage is :declared) == (action is :declare and is_covered)
+}
+
+// The right loss frees the line, and a wrong one doesn't.
+spec fn leaves_step_1_by_the_right_loss(before: Drill, action: Action, after: Drill) -> Bool {
+  if before.stage is not :confirming_loss or after.is_closed() { return true }
+  is_right = action == :confirm_loss(before.incident.loss()) and not before.is_paused
+  after.stage == if is_right { :line_free } else { :confirming_loss }
+}
+
+// Only leaving step 1 changes what the journal says of the loss.
+spec fn logs_the_loss_once(before: Drill, after: Drill) -> Bool {
+  is_confirmed = before.stage is :confirming_loss and after.stage is :line_free
+  every amount: Int {
+    is_new = is_confirmed and amount == after.incident.loss()
+    after.journal.time_of(:loss_confirmed(amount))
+      == if is_new { after.now } else { before.journal.time_of(:loss_confirmed(amount)) }
+  }
+}
+
+// A plant comes on a free line just when she calls it, and reads back 4 seconds later. A call back
+// is a repeat, and keeps the time of the first call.
+spec fn takes_the_line_by_a_call(before: Drill, action: Action, after: Drill) -> Bool {
+  if before.stage is not :line_free { return true }
+  if action is :call(reserve) and not before.is_paused and not before.is_settled(reserve) {
+    after.stage is :on_line(call)
+      and call.reserve == reserve
+      and call.called_at == (before.called_at(reserve) else after.now)
+      and call.is_repeat == before.orders.has(reserve)
+      and call.heard_at == after.now + readback_time
+  } else {
+    after.stage is :line_free or after.is_closed()
+  }
+}
+
+// It stays there until she answers a readback that she's heard. A correction gets her the right
+// amount 4 seconds later, and keeps the time of the call.
+spec fn holds_the_line_until_answered(before: Drill, action: Action, after: Drill) -> Bool {
+  :on_line(call) = before.stage else return true
+  can_answer = call.heard_at <= after.now and not before.is_paused
+  match action {
+    :confirm_readback if can_answer => after.stage is :line_free
+    :correct_readback if can_answer => after.stage is :on_line(again)
+      and again.is_repeat
+      and again.reserve == call.reserve
+      and again.called_at == call.called_at
+      and again.amount == call.reserve.limit
+      and again.heard_at == after.now + readback_time
+    else => after.stage == before.stage or after.is_closed()
+  }
+}
+
+// Only a first call changes when the journal has a plant as called. Ending the drill doesn't.
+spec fn logs_each_first_call(before: Drill, action: Action, after: Drill) -> Bool {
+  every reserve: Reserve {
+    is_new = action == :call(reserve) and before.allows(action) and not before.orders.has(reserve)
+    after.called_at(reserve) == if is_new { after.now } else { before.called_at(reserve) }
+  }
+}
+
+// An order comes only from confirming a readback that has been heard, and so does its one change.
+spec fn orders_only_by_confirming(before: Drill, action: Action, after: Drill) -> Bool {
+  every reserve: Reserve {
+    after.orders.get(reserve) == before.orders.get(reserve)
+      or (action is :confirm_readback
+        and is_confirmed_now(before, reserve, after.orders.get(reserve)))
+  }
+}
+
+// Confirming a readback takes effect at once, just if it has been heard.
+spec fn confirms_once_heard(before: Drill, action: Action, after: Drill) -> Bool {
+  if action is not :confirm_readback or not before.is_running() { return true }
+  :on_line(call) = before.stage else return true
+  is_confirmed_now(before, call.reserve, after.orders.get(call.reserve))
+    == (call.heard_at <= after.now)
+}
+
+// Whether this is the order that confirming the readback on the line gives the plant.
+spec fn is_confirmed_now(drill: Drill, reserve: Reserve, order: Order?) -> Bool {
+  :on_line(call) = drill.stage else return false
+  if call.reserve != reserve or call.heard_at > drill.now { return false }
+  if drill.orders.get(reserve)?.without_failure() is some(first) {
+    first.is_misheard() and order?.without_failure() == Order { ..first, put_right_at: drill.now }
+  } else {
+    order?.without_failure()
+      == Order { reserve, called_at: call.called_at, confirmed_at: drill.now, amount: call.amount }
+  }
+}
+
+// No reserve's output jumps, and what it gave earlier stays, so a late call can't make up for a
+// missed deadline.
+spec fn keeps_the_power_so_far(before: Drill, after: Drill) -> Bool {
+  every reserve: Reserve {
+    every at in 0..=after.now {
+      share_of(reserve, after.orders, at) == share_of(reserve, before.orders, at)
+    }
+  }
+}
+
+// She can always pause and resume, but can't work on steps 1 to 3 during a pause.
+spec fn pauses_just_as_asked(before: Drill, action: Action, after: Drill) -> Bool {
+  if before.is_closed() { return true }
+  if before.is_paused and action is not :resume | :declare | :abandon {
+    return identical(after, before)
+  }
+
+  after.is_paused
+    == (action is :pause | :ask_to_end or (before.is_paused and action is not :resume))
+}
+
+// A pause of hers counts once. So does the question about ending, unless she ends the drill.
+spec fn counts_each_pause_once(before: Drill, action: Action, after: Drill) -> Bool {
+  is_pause = action is :pause or (before.is_asking and action is not :abandon)
+  added = if is_pause and before.allows(action) { 1 } else { 0 }
+  is_asking = if before.is_paused {
+    before.is_asking and after.is_paused
+  } else {
+    action is :ask_to_end
+  }
+
+  after.journal.pauses() == before.journal.pauses() + added
+    and (after.is_closed() or after.is_asking == is_asking)
 }
 
 // Until the failure happens, a drill is in every other way the same drill without one.
@@ -682,25 +736,6 @@ pub fn actions_hide_failure(drill: Drill, action: Action) -> Bool {
   prove sound.orders == next.orders
   prove sound.journal == next.journal
   sound == Drill { ..next, hidden_failure: none }
-}
-
-spec fn is_confirmed_now(drill: Drill, reserve: Reserve, order: Order?) -> Bool {
-  :on_line(call) = drill.stage else return false
-  if call.reserve != reserve or call.heard_at > drill.now { return false }
-  if drill.orders.get(reserve)?.without_failure() is some(first) {
-    first.is_misheard() and order?.without_failure() == Order { ..first, put_right_at: drill.now }
-  } else {
-    order?.without_failure()
-      == Order { reserve, called_at: call.called_at, confirmed_at: drill.now, amount: call.amount }
-  }
-}
-
-spec fn repeats(again: Call, first: Call, now: Ticks) -> Bool {
-  again.is_repeat
-    and again.reserve == first.reserve
-    and again.called_at == first.called_at
-    and again.amount == first.reserve.limit
-    and again.heard_at == now + seconds(4)
 }
 
 fn Drill.confirm_loss(edit self, amount: Int) {
