@@ -379,8 +379,8 @@ pub fn Drill.tick(edit self) {
   @journal.note_all(@now, arrivals(@stage, @orders, @incident, @now))
 }
 
-// The journal after a tick in which no plant fails. `ticks_hide_failure` needs it spelled out, to
-// show that a failure that's still to come leaves no trace there.
+// The journal after a tick in which no plant fails. `prove_ticks_hide_failure` needs it spelled
+// out, to show that a failure that's still to come leaves no trace there.
 spec fn ticked(
   journal: Journal,
   from: Ticks,
@@ -709,35 +709,6 @@ spec fn counts_each_pause_once(before: Drill, action: Action, after: Drill) -> B
     and (after.is_closed() or after.is_asking == is_asking)
 }
 
-// Until the failure happens, a drill is in every other way the same drill without one.
-pub fn ticks_hide_failure(drill: Drill) -> Bool {
-  claim result
-
-  if drill.failure() is not none { return true }
-  var next = copy drill, sound = Drill { ..drill, hidden_failure: none }
-  prove plans.cheapest(sound) == plans.cheapest(next)
-  next.tick()
-  sound.tick()
-  if next.failure() is not none { return true }
-  prove identical(sound.orders, next.orders)
-  sound == Drill { ..next, hidden_failure: none }
-}
-
-pub fn actions_hide_failure(drill: Drill, action: Action) -> Bool {
-  claim result
-
-  if drill.failure() is not none { return true }
-  var next = copy drill, sound = Drill { ..drill, hidden_failure: none }
-  prove sound.allows(action) == next.allows(action)
-  next.act(action)
-  sound.act(action)
-  if next.failure() is not none { return true }
-  prove sound.stage == next.stage
-  prove sound.orders == next.orders
-  prove sound.journal == next.journal
-  sound == Drill { ..next, hidden_failure: none }
-}
-
 fn Drill.confirm_loss(edit self, amount: Int) {
   proved require @stage is :confirming_loss
 
@@ -842,4 +813,35 @@ fn Drill.ask_to_end(edit self) {
 fn Drill.carry_on(edit self) {
   if @is_asking { @journal.note(@now, :paused) }
   @is_asking = false
+}
+
+// These two are proofs, which nothing calls. They show that until the failure happens, a drill is
+// in every other way the same drill without one. A lemma can't rely on a call that edits a drill,
+// so each is a function that makes the calls on copies, and claims that it always returns true.
+pub fn prove_ticks_hide_failure(drill: Drill) -> Bool {
+  claim result
+
+  if drill.failure() is not none { return true }
+  var next = copy drill, sound = Drill { ..drill, hidden_failure: none }
+  prove plans.cheapest(sound) == plans.cheapest(next)
+  next.tick()
+  sound.tick()
+  if next.failure() is not none { return true }
+  prove identical(sound.orders, next.orders)
+  sound == Drill { ..next, hidden_failure: none }
+}
+
+pub fn prove_actions_hide_failure(drill: Drill, action: Action) -> Bool {
+  claim result
+
+  if drill.failure() is not none { return true }
+  var next = copy drill, sound = Drill { ..drill, hidden_failure: none }
+  prove sound.allows(action) == next.allows(action)
+  next.act(action)
+  sound.act(action)
+  if next.failure() is not none { return true }
+  prove sound.stage == next.stage
+  prove sound.orders == next.orders
+  prove sound.journal == next.journal
+  sound == Drill { ..next, hidden_failure: none }
 }

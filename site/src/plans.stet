@@ -25,8 +25,10 @@ spec fn charge_for(reserve: Reserve, drill: Drill) -> Int {
   if drill.called_at(reserve) is none { 0 } else { reserve.cost }
 }
 
-// Only a first call changes the bill, so ending the drill in the middle of one doesn't refund it.
-pub fn only_calls_cost(drill: Drill, action: Action) -> Bool {
+// This is a proof, which nothing calls. It shows that only a first call changes the bill, so ending
+// the drill in the middle of one doesn't refund it. A lemma can't rely on a call that edits a
+// drill, so it's a function that acts on a copy, and claims that it always returns true.
+pub fn prove_only_calls_cost(drill: Drill, action: Action) -> Bool {
   claim result
 
   price = match action {

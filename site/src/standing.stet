@@ -90,15 +90,6 @@ pub fn if_called_back(drill: Drill, reserve: Reserve) -> Order? {
 }
 
 // So the rows add up to the figure that decides whether she can declare.
-pub fn rows_add_up(drill: Drill) -> Bool {
-  claim result
-
-  var shown = 0
-  for at, reserve in Reserve.all {
-    invariant shown == Reserve.all[..at].sum(it => share_of(it, drill.orders, drill.now))
-
-    shown += of(drill, reserve).power()
-  }
-
-  shown == drill.delivered(drill.now)
+pub proof fn rows_add_up(drill: Drill) {
+  claim Reserve.all.sum(reserve => of(drill, reserve).power()) == drill.delivered(drill.now)
 }
