@@ -22,6 +22,9 @@ pub data Switch { is_on: Bool = false, address: Flat<Address> = Flat(Address {})
 pub Switch is Json
 
 pub fn Switch.new(is_on: Bool, address: Address) -> Switch {
+  // The claims on what a tab keeps rely on getting both back.
+  claim result.is_on == is_on and result.saved_under() == address
+
   Switch { is_on, address: Flat(address) }
 }
 

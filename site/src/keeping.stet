@@ -16,7 +16,7 @@ pub fn at(address: Address, saved_drill: Transcript?, saved_switch: Switch) -> K
 
 fn keeps_drill(address: Address, drill: Transcript) -> Bool {
   // A reload never costs her the drill, whichever exercise and switch she chose for it.
-  spec is_reload = address == drill.started_under()
+  spec is_reload = address == drill.switch.saved_under()
   claim if is_reload and (address.seed is none or address.seed == drill.seed) { result }
 
   // No other address with an exercise gets it in place of the briefing.
