@@ -1,7 +1,7 @@
 // Which addresses bring back a saved drill, and which keep the switch "A plant may fail".
 import test_tabs { css, open_tab, wait }
 import ./readings { choices, clocks, findings }
-import ./trainee { end_drill, enter_loss, failure_switch, order_by_keys, start }
+import ./trainee { class_link, end_drill, enter_loss, failure_switch, order_by_keys, start }
 
 with test_tabs
 
@@ -85,11 +85,9 @@ test "a reload brings back the exercise that she chose instead, and another link
   expect tab.screen() == record
 }
 
-const link = "/?exercise=short-notice&seed=7&fail=C60"
-
 test "a drill and its record come back at their link, after she's seen them under another address" {
   set_time_limit(240s)
-  tab = open_tab(link)
+  tab = open_tab(class_link)
   tab.click("Start the drill")
   wait(5s)
   enter_loss(tab, "540")
@@ -100,7 +98,7 @@ test "a drill and its record come back at their link, after she's seen them unde
   expect clocks(tab) == ["0:10", "2:10"]
   tab.back()
   tab.reload()
-  expect tab.address() == link and clocks(tab) == ["0:10", "2:10"]
+  expect tab.address() == class_link and clocks(tab) == ["0:10", "2:10"]
   tab.click("Resume")
   wait(90s)
   end_drill(tab)
@@ -113,25 +111,32 @@ test "a drill and its record come back at their link, after she's seen them unde
   expect tab.screen() == record
   tab.visit("/?exercise=short-notice&seed=8")
   expect choices(tab) == ("Short notice", false)
-  tab.visit(link)
+  tab.visit(class_link)
   tab.click("Back to the briefing")
   expect choices(tab) == ("Short notice", true)
 }
 
 test "running it again under another address starts a drill that belongs to that one" {
-  tab = open_tab(link)
+  tab = open_tab(class_link)
   tab.click("Start the drill")
   end_drill(tab)
   tab.visit("/?seed=7")
   tab.click("Run it again")
   wait(1s)
-  tab.visit(link)
+  tab.visit(class_link)
   expect choices(tab) == ("Short notice", true)
   tab.visit("/?seed=7")
   expect clocks(tab) == ["0:01", "2:19"]
 }
 
-const visited = ["/", "/?seed=7", "/?fail=C60", "/?seed=8&fail=F0", "/?exercise=short-notice", link]
+const visited = [
+  "/",
+  "/?seed=7",
+  "/?fail=C60",
+  "/?seed=8&fail=F0",
+  "/?exercise=short-notice",
+  class_link,
+]
 
 test "no other address changes her drill, or takes it from the one that she started it under" {
   set_time_limit(240s)
@@ -165,7 +170,7 @@ test "a link with an exercise turns the switch off, and a reload keeps it on aga
 test "a link with an exercise and a failure turns the switch on, and a reload keeps it off again" {
   tab = open_tab("/?seed=7&fail=C60")
   tab.click(failure_switch)
-  tab.visit("/?exercise=short-notice&seed=7&fail=C60")
+  tab.visit(class_link)
   expect choices(tab) == ("Short notice", true)
   tab.click(failure_switch)
   tab.reload()
@@ -173,7 +178,7 @@ test "a link with an exercise and a failure turns the switch on, and a reload ke
 }
 
 test "without an exercise, dropping the failure turns the switch off, and a new seed leaves it" {
-  tab = open_tab("/?exercise=short-notice&seed=7&fail=C60")
+  tab = open_tab(class_link)
   tab.visit("/?seed=9")
   expect not tab.is_checked(failure_switch)
   tab.visit("/?seed=5&fail=C60")

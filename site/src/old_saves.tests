@@ -1,7 +1,7 @@
 // What an earlier version of the page has left in the browser.
 import test_tabs { css, open_tab, wait }
 import ./readings { choices, clocks, results, state_of }
-import ./trainee { order_by_keys, reload_and_resume }
+import ./trainee { class_link, order_by_keys, reload_and_resume }
 
 with test_tabs
 
@@ -50,10 +50,9 @@ test "a switch and a drill that were saved before links had exercises still open
   expect clocks(tab) == ["0:30", "2:20"]
 }
 
-const link = "/?exercise=short-notice&seed=7&fail=C60"
 const other_link = "/?exercise=short-notice&seed=8&fail=C60"
 
-// A switch that was saved under `link`.
+// A switch that was saved under `class_link`.
 fn saved_switch(is_on: Bool) -> Text {
   `{"is_on":`
     + "{is_on},"
@@ -69,7 +68,7 @@ test "a drill that was saved under a link opens there with its failure, and at n
     + `"moves":[{"at":50,"action":{"confirm_loss":540}}],"now":100}`
   tab = open_tab("/")
   tab.store(:session, "drill", drill)
-  tab.visit(link)
+  tab.visit(class_link)
   expect tab.texts(css("h1")) == ["Short notice"] and clocks(tab) == ["0:10", "2:10"]
   tab.click("Resume")
   order_by_keys(tab, "c")
@@ -84,7 +83,7 @@ test "a drill that was saved under a link opens there with its failure, and at n
 test "a switch that was saved under a link is kept there, and at no other link" {
   tab = open_tab("/")
   tab.store(:session, "switch", saved_switch(false))
-  tab.visit(link)
+  tab.visit(class_link)
   expect choices(tab) == ("Short notice", false)
   expect tab.stored(:session, "switch") == saved_switch(false)
   tab.visit(other_link)

@@ -7,6 +7,9 @@ pub const clear_line = 5
 // With this one, Aldermoor first reads back 106 MW, and Brackwater 80.
 pub const bad_line = 9
 
+// An instructor's link, with all three parts.
+pub const class_link = "/?exercise=short-notice&seed=7&fail=C60"
+
 pub const failure_switch = "A plant may fail"
 pub const drill_link = "Link to this drill"
 
